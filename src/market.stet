@@ -1,0 +1,150 @@
+// What a market is, and the rules that every layout of it has to obey.
+
+// A width along the aisle, in whatever unit the manager uses.
+pub type Frontage = Decimal(2) where it > 0
+
+// Years at the market, or any other score in which more is senior.
+pub type Seniority = Decimal(2) where it >= 0
+
+// Stalls and vendors are identified by their positions in the Market's lists.
+pub type StallId = Size
+pub type VendorId = Size
+
+pub data Stall {
+  name: Text,
+  frontage: Frontage,
+  has_power: Bool,
+  has_water: Bool,
+  neighbors: List<StallId>,
+}
+
+pub data Vendor {
+  name: Text,
+  products: List<Text>,
+  frontage: Frontage,
+  needs_power: Bool,
+  needs_water: Bool,
+  seniority: Seniority,
+  choices: List<StallId>,  // The first choice comes first.
+}
+
+pub type Market {
+  pub readonly stalls: List<Stall>,
+  pub readonly vendors: List<Vendor>,
+  pub readonly competing: List<List<Text>>,  // The products in a group all compete with each other.
+}
+  // The most senior vendor comes first, so a lower VendorId means a better rank.
+  claim every i in 1..@vendors.size { @vendors[i - 1].seniority >= @vendors[i].seniority }
+
+// Vendors of equal seniority stay in the order that they're given in.
+pub fn Market.new(stalls: [Stall], vendors: [Vendor], competing: [List<Text>]) -> Market {
+  claim result.stalls == stalls and result.competing == competing
+  claim is_permutation(result.vendors, vendors)
+
+  Market { stalls, vendors: vendors.sorted_by(vendor => -vendor.seniority.units), competing }
+}
+
+pub table Shortfall | phrase: Str {
+  frontage          | "is too narrow"
+  power             | "has no power"
+  water             | "has no water"
+}
+
+pub fn Stall.lacks(self, need: Shortfall, vendor: Vendor) -> Bool {
+  match need {
+    :frontage => @frontage < vendor.frontage
+    :power => vendor.needs_power and not @has_power
+    :water => vendor.needs_water and not @has_water
+  }
+}
+
+pub fn Stall.suits(self, vendor: Vendor) -> Bool {
+  not (@lacks(:frontage, vendor) or @lacks(:power, vendor) or @lacks(:water, vendor))
+}
+
+// It's enough for one of the two stalls to list the other.
+pub fn Market.are_neighbors(self, a: StallId, b: StallId) -> Bool {
+  @stalls[a].neighbors.has(b) or @stalls[b].neighbors.has(a)
+}
+
+pub fn Market.products_compete(self, a: Str, b: Str) -> Bool {
+  a == b or @competing.any(group => group.has(a) and group.has(b))
+}
+
+pub fn Market.are_competitors(self, a: VendorId, b: VendorId) -> Bool {
+  @vendors[a].products.any(mine => {
+    @vendors[b].products.any(theirs => @products_compete(mine, theirs))
+  })
+}
+
+// The three spec functions below are the rules in the spec's words. They share no code with the
+// functions above, so that a slip in one of those fails the proof.
+
+// Every placed vendor gets a real stall, with enough frontage and the utilities that they need.
+pub spec fn meets_needs(market: Market, layout: [StallId?]) -> Bool {
+  every v in 0..layout.size {
+    if layout[v] is some(s) {
+      v < market.vendors.size
+        and s < market.stalls.size
+        and market.stalls[s].frontage >= market.vendors[v].frontage
+        and (market.stalls[s].has_power or not market.vendors[v].needs_power)
+        and (market.stalls[s].has_water or not market.vendors[v].needs_water)
+    }
+  }
+}
+
+pub spec fn shares_no_stall(layout: [StallId?]) -> Bool {
+  every v in 0..layout.size {
+    every w in 0..layout.size {
+      if v != w and layout[v] is some(s) { layout[w] != s }
+    }
+  }
+}
+
+pub spec fn keeps_competitors_apart(market: Market, layout: [StallId?]) -> Bool {
+  every v in 0..min(layout.size, market.vendors.size) {
+    every w in 0..min(layout.size, market.vendors.size) {
+      if v != w
+          and layout[v] is some(s)
+          and layout[w] is some(t)
+          and s < market.stalls.size
+          and market.stalls[s].neighbors.has(t) {
+        every mine in market.vendors[v].products {
+          every theirs in market.vendors[w].products {
+            mine != theirs
+              and every group in market.competing { not (group.has(mine) and group.has(theirs)) }
+          }
+        }
+      }
+    }
+  }
+}
+
+// A layout has each vendor's stall, or none for a vendor who has to wait.
+pub fn Market.allows(self, layout: [StallId?]) -> Bool {
+  claim result
+    == (layout.size == @vendors.size
+      and meets_needs(self, layout)
+      and shares_no_stall(layout)
+      and keeps_competitors_apart(self, layout))
+
+  if layout.size != @vendors.size { return false }
+  for vendor, place in layout {
+    if place is some(stall)
+        and not (stall < @stalls.size and @stalls[stall].suits(@vendors[vendor])) {
+      return false
+    }
+  }
+
+  for vendor, place in layout {
+    stall = place else continue
+    for other, other_place in layout {
+      other_stall = other_place else continue
+      if other == vendor { continue }
+      if other_stall == stall { return false }
+      if @are_neighbors(stall, other_stall) and @are_competitors(vendor, other) { return false }
+    }
+  }
+
+  true
+}
