@@ -1,10 +1,12 @@
 // What a market is, and the rules that every layout of it has to obey.
 
+pub type Number = Decimal(2)
+
 // A width along the aisle, in whatever unit the manager uses.
-pub type Frontage = Decimal(2) where it > 0
+pub type Frontage = Number where it > 0
 
 // Years at the market, or any other score in which more is senior.
-pub type Seniority = Decimal(2) where it >= 0
+pub type Seniority = Number where it >= 0
 
 // Stalls and vendors are identified by their positions in the Market's lists.
 pub type StallId = Size

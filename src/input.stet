@@ -1,0 +1,174 @@
+// Reads the manager's three files, which are CSV, into a Market.
+import csv
+import unicode
+import ./market { Frontage, Market, Number, Seniority, Stall, StallId, Vendor }
+
+pub type Source = stalls | vendors | competing
+pub data Mistake { source: Source, line: Int, message: Text }
+
+// A line of a file, with its cells in the order that the columns were asked for.
+type Row { source: Source, line: Int, columns: List<Text>, cells: List<Text> }
+
+const stall_columns: List<Text> = ["stall", "frontage", "power", "water", "neighbors"]
+
+const vendor_columns: List<Text> = [
+  "vendor", "sells", "frontage", "power", "water", "seniority", "prefers",
+]
+
+const list_separators = ascii_set(";,\n")
+
+fn csv_mistake(source: Source, problem: csv.ParseError) -> Mistake {
+  Mistake { source, line: problem.line, message: "{problem.kind.message()}" }
+}
+
+// Every column is required, since a misspelled heading would otherwise drop a need unnoticed.
+fn read_rows(source: Source, text: Str, columns: [Text]) -> List<Row> {
+  var rows = List<Row>()
+  {
+    var reader = csv.named_reader(text, ',')
+    reader.rename_columns(name => unicode.name_key(name))
+    positions = columns.map(column => {
+      reader.names.find(column) else fail Mistake {
+        source,
+        line: 1,
+        message: "there's no column \"{column}\" (expected {columns.join(",")})",
+      }
+    })
+
+    while reader.next() {
+      if reader.row.all(cell => cell.is_blank()) { continue }
+      cells: List<Text> = positions.map(at => copy unicode.trim(reader.row[at]))
+      rows.push(Row { source, line: reader.line, columns, cells })
+    }
+  } catch csv.ParseError(problem) {
+    fail csv_mistake(source, problem)
+  }
+
+  rows
+}
+
+// The items of a cell such as "A1; A2".
+fn split_list(cell: Str) -> List<Text> {
+  var items = List<Text>()
+  for item in cell.split_in(list_separators) {
+    if not unicode.trim(item).is_empty() { items.push(unicode.trim(item)) }
+  }
+
+  items
+}
+
+fn Row.cell(self, column: Str) -> Str {
+  @cells[@columns.find(column) else panic("a row has each of its file's columns")]
+}
+
+fn Row.mistake(self, message: Str) -> Mistake { Mistake { source: @source, line: @line, message } }
+
+fn Row.bad_cell(self, column: Str, expected: Str) -> Mistake {
+  @mistake("{column} should be {expected}, not \"{@cell(column)}\"")
+}
+
+fn Row.yes_or_no(self, column: Str) -> Bool {
+  match @cell(column).lower_ascii() {
+    "yes" | "y" | "true" | "1" => true
+    "no" | "n" | "false" | "0" | "" => false
+    else => fail @bad_cell(column, "yes or no")
+  }
+}
+
+fn Row.number(self, column: Str) -> Number {
+  Number.read(@cell(column)) else fail @bad_cell(column, "a number with at most two decimals")
+}
+
+fn Row.frontage(self) -> Frontage {
+  Frontage.of(@number("frontage")) else fail @bad_cell("frontage", "above 0")
+}
+
+fn Row.seniority(self) -> Seniority {
+  Seniority.of(@number("seniority")) else fail @bad_cell("seniority", "0 or more")
+}
+
+// A stall that's listed again is counted once.
+fn Row.stall_list(self, column: Str, stall_ids: Map<Text, Size>) -> List<StallId> {
+  var stalls = Set<StallId>()
+  for name in split_list(@cell(column)) {
+    stall = stall_ids.get(unicode.name_key(name))
+      else fail @mistake("{column} lists \"{name}\", but there's no such stall")
+    _ = stalls.add(stall)
+  }
+
+  stalls.keys()
+}
+
+// Finds each row's position by the key of its name, which has to be present and unique.
+fn index_names(rows: [Row], column: Str) -> Map<Text, Size> {
+  var positions = Map<Text, Size>()
+  for position, row in rows {
+    name = row.cell(column)
+    if name.is_empty() { fail row.mistake("the {column} has no name") }
+    key = unicode.name_key(name)
+    if positions.get(key) is some(earlier) {
+      fail row.mistake("{column} \"{name}\" is already on line {rows[earlier].line}")
+    }
+
+    positions[key] = position
+  }
+
+  positions
+}
+
+fn read_stall(row: Row, stall_ids: Map<Text, Size>) -> Stall {
+  name = row.cell("stall")
+  if split_list(name) != [name] {
+    fail row.bad_cell("stall", "one name, with no comma or semicolon")
+  }
+
+  neighbors = row.stall_list("neighbors", stall_ids)
+  if neighbors.any(other => stall_ids.get(unicode.name_key(name)) == other) {
+    fail row.mistake("stall \"{name}\" can't be its own neighbor")
+  }
+
+  Stall {
+    name,
+    frontage: row.frontage(),
+    has_power: row.yes_or_no("power"),
+    has_water: row.yes_or_no("water"),
+    neighbors,
+  }
+}
+
+fn read_products(cell: Str) -> List<Text> {
+  Set.of(split_list(cell).map(product => unicode.name_key(product))).keys()
+}
+
+fn read_vendor(row: Row, stall_ids: Map<Text, Size>) -> Vendor {
+  products = read_products(row.cell("sells"))
+  if products.is_empty() { fail row.bad_cell("sells", "at least one product") }
+  Vendor {
+    name: row.cell("vendor"),
+    products,
+    frontage: row.frontage(),
+    needs_power: row.yes_or_no("power"),
+    needs_water: row.yes_or_no("water"),
+    seniority: row.seniority(),
+    choices: row.stall_list("prefers", stall_ids),
+  }
+}
+
+// Each line is a group of products, and there's no heading.
+fn read_competing(text: Str) -> List<List<Text>> {
+  rows = csv.rows(text, ',') catch problem { fail csv_mistake(:competing, problem) }
+  rows.map(cells => read_products(cells.join(",")))
+}
+
+// Fails with the first Mistake that it finds.
+pub fn read_market(stalls_text: Str, vendors_text: Str, competing_text: Str) -> Market {
+  stall_rows = read_rows(:stalls, stalls_text, stall_columns)
+  stall_ids = index_names(stall_rows, "stall")
+  stalls = stall_rows.map(row => read_stall(row, stall_ids))
+
+  vendor_rows = read_rows(:vendors, vendors_text, vendor_columns)
+  _ = index_names(vendor_rows, "vendor")
+  vendors = vendor_rows.map(row => read_vendor(row, stall_ids))
+
+  Market(stalls, vendors, read_competing(competing_text))
+}

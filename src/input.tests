@@ -1,0 +1,73 @@
+const stall_heading = "stall,frontage,power,water,neighbors\n"
+const vendor_heading = "vendor,sells,frontage,power,water,seniority,prefers\n"
+
+fn complaint(stalls: Str, vendors: Str = "", competing: Str = "") -> Text {
+  _ = read_market(stall_heading + stalls, vendor_heading + vendors, competing) catch e {
+    return "{e.source.name} {e.line}: {e.message}"
+  }
+
+  "none"
+}
+
+test "reads a spreadsheet's export, whatever its case, spacing and order of columns" {
+  site = read_market(
+    "\u{feff}Neighbors, Stall ,Notes,Frontage,Power,Water\r\na2,A1,corner,3.5,Yes,\r\n,,,,,\r\n,A2,,2,no,y\r\n",
+    vendor_heading + "\"Bo, Ltd\",\"Tea, CAFÉ; tea\", 2.25 ,n,TRUE,7.5,a2; A1;A2\n",
+    "Tea, café,,\n\njam;honey\n",
+  )
+
+  expect site.stalls == [
+    Stall { name: "A1", frontage: 3.5, has_power: true, has_water: false, neighbors: [1] },
+    Stall { name: "A2", frontage: 2, has_power: false, has_water: true, neighbors: [] },
+  ]
+  expect site.vendors == [
+    Vendor {
+      name: "Bo, Ltd",
+      products: ["tea", "café"],
+      frontage: 2.25,
+      needs_power: false,
+      needs_water: true,
+      seniority: 7.5,
+      choices: [1, 0],
+    },
+  ]
+  expect site.competing.map(group => group.join("+")).join(" ") == "tea+café jam+honey"
+}
+
+test "a market may have no stalls and no vendors" { expect complaint("") == "none" }
+
+test "a missing column is a mistake" {
+  expect read_market(
+    each("", "stall,frontage,power,water,nieghbors\n"),
+    vendor_heading,
+    "",
+  ) fails Mistake { source: :stalls, line: 1, .. }
+}
+
+test "mistakes in the stalls" {
+  expect complaint(",3,,,") == "stalls 2: the stall has no name"
+  expect complaint("A,3,,,\na,3,,,") == `stalls 3: stall "a" is already on line 2`
+  expect complaint("A;B,3,,,")
+    == `stalls 2: stall should be one name, with no comma or semicolon, not "A;B"`
+  expect complaint("A,3,,,B") == `stalls 2: neighbors lists "B", but there's no such stall`
+  expect complaint("A,3,,,a") == `stalls 2: stall "A" can't be its own neighbor`
+  expect complaint("A,0,,,") == `stalls 2: frontage should be above 0, not "0"`
+  expect complaint("A,3,maybe,,") == `stalls 2: power should be yes or no, not "maybe"`
+  expect complaint("A,3,,").starts_with("stalls 2: ")
+}
+
+test "a frontage is never rounded or guessed" {
+  width = each("", "3m", "2.999", "99999999999999999999")
+  expect complaint("A,{width},,,")
+    == "stalls 2: frontage should be a number with at most two decimals, not \"{width}\""
+}
+
+test "mistakes in the vendors and the competing products" {
+  expect complaint("", "Al,jam,3,,,1,\nAL,tea,3,,,1,")
+    == `vendors 3: vendor "AL" is already on line 2`
+  expect complaint("", "Al,;,3,,,1,") == `vendors 2: sells should be at least one product, not ";"`
+  expect complaint("", "Al,jam,3,,,-1,") == `vendors 2: seniority should be 0 or more, not "-1"`
+  expect complaint("", "Al,jam,3,,,1,Z")
+    == `vendors 2: prefers lists "Z", but there's no such stall`
+  expect complaint("", "", "tea\n\"jam") == "competing 2: a quote isn't closed"
+}
