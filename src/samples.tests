@@ -1,0 +1,55 @@
+// Markets for the tests, and a slow, obvious way to tell what fits in one.
+import random
+import ./market { Frontage, Market, Number, Seniority, Stall, StallId, Vendor, VendorId }
+
+fn whole(n: Int) -> Number { Number.units(100 * n) }
+
+// Up to 7 stalls and 8 vendors, with needs, competitors and ties that often collide.
+pub fn small_market(seed: Int) -> Market {
+  var rng = random.new(seed)
+  stall_count = 1 + rng.below(7)
+  stalls = List.filled_by(stall_count, id => Stall {
+    name: "S{id}",
+    frontage: Frontage(whole(if rng.below(3) == 0 { 2 } else { 3 })),
+    has_power: rng.below(2) == 0,
+    has_water: rng.below(2) == 0,
+    neighbors: List.filled_by(id, other => StallId(other)).filter(other => {
+      rng.below(6) < if other + 1 == id { 5 } else { 1 }
+    }),
+  })
+
+  vendors = List.filled_by(1 + rng.below(8), id => Vendor {
+    name: "V{id}",
+    products: List.filled_by(if rng.below(4) == 0 { 2 } else { 1 }, _ => "p{rng.below(7)}"),
+    frontage: Frontage(whole(if rng.below(3) == 0 { 3 } else { 2 })),
+    needs_power: rng.below(3) == 0,
+    needs_water: rng.below(4) == 0,
+    seniority: Seniority(whole(rng.below(5))),
+    choices: Set.of(List.filled_by(rng.below(4), _ => StallId(rng.below(stall_count)))).keys(),
+  })
+
+  Market(stalls, vendors, List.filled_by(rng.below(3), _ => {
+    List.filled_by(2, _ => "p{rng.below(7)}")
+  }))
+}
+
+// A vendor who has to be placed, and the stall that it has to be in, if any.
+pub type Demand = (VendorId, StallId?)
+
+// Tries every arrangement. It relies only on `allows`, which is proved to match the rules.
+pub fn can_fit(market: Market, demands: [Demand]) -> Bool {
+  var layout = List<StallId?>.filled(market.vendors.size, none)
+  can_extend(market, edit layout, demands)
+}
+
+fn can_extend(market: Market, edit layout: List<StallId?>, demands: [Demand]) -> Bool {
+  (vendor, wanted) = demands.first() else return true
+  for stall in 0..market.stalls.size {
+    if wanted is some(only) and only != stall { continue }
+    layout[vendor] = stall
+    if market.allows(layout) and can_extend(market, edit layout, demands[1..]) { return true }
+  }
+
+  layout[vendor] = none
+  false
+}

@@ -1,0 +1,222 @@
+// Answers one question: can this vendor be fitted in, if the others may be rearranged?
+//
+// Without competitors that's a bipartite matching, which a chain of moves solves. If the moves put
+// two competitors side by side, the search branches on which of them has to go. A dead end says
+// which branches caused it, so the search skips those that had nothing to do with it.
+import ./market { StallId, VendorId }
+import ./site { ProductId, Site }
+
+// Where a vendor may be put. Within that, the search is free to move them.
+pub type Promise = anywhere | only(StallId)
+
+// Between searches, every vendor with a promise has a stall that keeps it, and obeys the rules.
+pub type Plan {
+  pub readonly promises: List<Promise?>,
+  pub readonly stall_of: List<StallId?>,
+  pub readonly vendor_at: List<VendorId?>,
+}
+
+pub type Attempt =
+  | fits(Plan)
+  | blocked(List<VendorId>)  // These others, by rank, are enough to leave no room.
+
+pub fn Plan.new(site: Site) -> Plan {
+  Plan {
+    promises: List<Promise?>.filled(site.vendor_count(), none),
+    stall_of: List<StallId?>.filled(site.vendor_count(), none),
+    vendor_at: List<VendorId?>.filled(site.stall_count(), none),
+  }
+}
+
+pub fn Plan.has(self, vendor: VendorId) -> Bool { @promises[vendor] is not none }
+pub fn Plan.is_fixed(self, vendor: VendorId) -> Bool { @promises[vendor] is some(:only(_)) }
+
+fn Plan.unseat(edit self, vendor: VendorId) {
+  if @stall_of[vendor].take() is some(stall) { @vendor_at[stall] = none }
+}
+
+// Whether the stall suits the vendor and keeps their promise, whoever else is around.
+fn Plan.may_use(self, site: Site, vendor: VendorId, stall: StallId) -> Bool {
+  site.suits(vendor, stall) and match @promises[vendor] else panic("only promised vendors move") {
+    :anywhere => true
+    :only(promised) => stall == promised
+  }
+}
+
+// Returns a competitor next to the stall, and one who can't move if there is such a one.
+pub fn Plan.rival_beside(self, site: Site, vendor: VendorId, stall: StallId) -> VendorId? {
+  var found: VendorId? = none
+  for neighbor in site.neighbors[stall] {
+    other = @vendor_at[neighbor] else continue
+    if not site.are_rivals(vendor, other) { continue }
+    if @is_fixed(other) { return other }
+    found = other
+  }
+
+  found
+}
+
+// A stall either has no seller of a product, or has none of that product's rivals beside it. A
+// branch assumes one or the other. Banning by product saves trying each of its sellers in turn.
+type Banned = sellers(ProductId) | rivals(ProductId)
+type Ban { banned: Banned, depth: Size }
+
+fn Banned.covers(self, site: Site, vendor: VendorId) -> Bool {
+  match self {
+    :sellers(product) => site.products[vendor].has(product)
+    :rivals(product) => site.opposes(vendor, product)
+  }
+}
+
+// These vendors can't all be placed under the bans that were made at these depths.
+type DeadEnd { vendors: Set<VendorId> = Set(), depths: Set<Size> = Set() }
+
+type Search {
+  site: read Site,
+  plan: Plan,
+  bans: List<List<Ban>>,       // By stall, with the shallowest first.
+  moved: List<VendorId> = [],  // Only these can have ended up beside a competitor.
+}
+
+// Tries to make the vendor this promise, while keeping the promises to everyone else.
+pub fn Plan.with_promise(self, site: Site, vendor: VendorId, promise: Promise) -> Attempt {
+  var search = Search { site, plan: self, bans: List.filled(site.stall_count(), List<Ban>()) }
+  search.plan.promises[vendor] = promise
+  search.plan.unseat(vendor)
+  match search.solve([vendor], 0) {
+    none => :fits(take search.plan)
+    some(dead_end) => :blocked(dead_end.vendors.keys().filter(other => other != vendor).sorted())
+  }
+}
+
+// Seats these vendors and separates all competitors. Returns none if that worked.
+fn Search.solve(edit self, unseated: [VendorId], depth: Size) -> DeadEnd? {
+  for vendor in unseated {
+    if @seat(vendor) is some(dead_end) { return dead_end }
+  }
+
+  (stall, product) = try @find_clash()
+  plan = copy @plan
+  moved_count = @moved.size
+  beside = copy @site.neighbors[stall]
+
+  var first = try @solve_with_ban(:rivals(product), beside, depth)
+  if not first.depths.has(depth) { return first }
+
+  @plan = plan
+  @moved.truncate(moved_count)
+  second = try @solve_with_ban(:sellers(product), [stall], depth)
+  if not second.depths.has(depth) { return second }
+
+  first.vendors.add_all(second.vendors)
+  first.depths.add_all(second.depths)
+  _ = first.depths.swap_remove(depth)
+  first
+}
+
+fn Search.solve_with_ban(edit self, banned: Banned, stalls: [StallId], depth: Size) -> DeadEnd? {
+  var unseated = List<VendorId>()
+  for stall in stalls {
+    @bans[stall].push(Ban { banned, depth })
+    if @plan.vendor_at[stall] is some(vendor) and banned.covers(@site, vendor) {
+      @plan.unseat(vendor)
+      unseated.push(vendor)
+    }
+  }
+
+  dead_end = @solve(unseated, depth + 1)
+  for stall in stalls { _ = @bans[stall].pop() }
+  dead_end
+}
+
+// Finds a stall that's beside a competitor, and the product that they compete over.
+fn Search.find_clash(self) -> (StallId, ProductId)? {
+  for _, vendor in reverse @moved {
+    stall = @plan.stall_of[vendor] else panic("everyone is seated before clashes are settled")
+    rival = @plan.rival_beside(@site, vendor, stall) else continue
+    return (stall, @site.contested_product(vendor, rival) else panic("rivals share a product"))
+  }
+
+  none
+}
+
+type Access = clear | beside_rival | beside_fixed(VendorId) | banned(depth: Size) | unsuitable
+
+fn Search.access(self, vendor: VendorId, stall: StallId) -> Access {
+  if not @plan.may_use(@site, vendor, stall) { return :unsuitable }
+  rival = @plan.rival_beside(@site, vendor, stall)
+  if rival is some(other) and @plan.is_fixed(other) { return :beside_fixed(other) }
+  if @bans[stall].first_where(ban => ban.banned.covers(@site, vendor)) is some(ban) {
+    return :banned(ban.depth)
+  }
+
+  if rival is none { :clear } else { :beside_rival }
+}
+
+// Seats the vendor by a chain of moves that ends at an empty stall, found breadth first. A move
+// next to a competitor is only considered once the other moves have run out.
+fn Search.seat(edit self, newcomer: VendorId) -> DeadEnd? {
+  var taker = List<VendorId?>.filled(@site.stall_count(), none)
+  var last_resorts = Map<StallId, VendorId>()
+  var unreached = copy @site.plainest_first
+  var movers: List<VendorId> = [newcomer], next = 0
+
+  loop {
+    if movers.get(next) is some(mover) {
+      next += 1
+      for stall in unreached {
+        access = @access(mover, stall)
+        if access is :beside_rival { _ = last_resorts.get_or_insert(stall, mover) }
+        if access is not :clear { continue }
+        taker[stall] = mover
+        occupant = @plan.vendor_at[stall] else {
+          @move_along(taker, stall)
+          return none
+        }
+
+        movers.push(occupant)
+      }
+    } else {
+      last_resorts.retain((stall, _) => taker[stall] is none)
+      stall = last_resorts.keys().min_by(stall => @plan.vendor_at[stall] is not none)
+        else return @explain(movers, unreached)
+      taker[stall] = last_resorts.get(stall)
+      occupant = @plan.vendor_at[stall] else {
+        @move_along(taker, stall)
+        return none
+      }
+
+      movers.push(occupant)
+    }
+
+    unreached.retain(stall => taker[stall] is none)
+  }
+}
+
+// Fills the empty stall with its taker, and then the stall that they left, back to the newcomer.
+fn Search.move_along(edit self, taker: [VendorId?], empty: StallId) {
+  var vacancy: StallId? = empty
+  while vacancy is some(stall) {
+    vendor = taker[stall] else panic("every stall in a chain has a taker")
+    @plan.vendor_at[stall] = vendor
+    @moved.push(vendor)
+    vacancy = replace(edit @plan.stall_of[vendor], stall)
+  }
+}
+
+// The movers outnumber the stalls that they reached. Blames them, and what kept them from the rest.
+fn Search.explain(self, movers: [VendorId], unreached: [StallId]) -> DeadEnd {
+  var dead_end = DeadEnd { vendors: Set.of(movers) }
+  for mover in movers {
+    for stall in unreached {
+      match @access(mover, stall) {
+        :beside_fixed(rival) => _ = dead_end.vendors.add(rival)
+        :banned(depth) => _ = dead_end.depths.add(depth)
+        :unsuitable => {}
+        :clear | :beside_rival => panic("a stall that a mover may take has been reached")
+      }
+    }
+  }
+
+  dead_end
+}
