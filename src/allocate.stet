@@ -1,6 +1,10 @@
 // Decides who gets which stall. Vendors take turns by seniority, and each gets a place and then the
 // best choice that breaks no promise to anyone else.
-import ./market { Market, StallId, VendorId }
+//
+// The exception for power works by guarantees: some vendors are promised a place before the first
+// turn, so that nobody's choice can strand them. If a round of turns shows that one more vendor is
+// owed a guarantee, it starts again with that too. Guarantees are only added, so the rounds end.
+import ./market { Market, StallId, Vendor, VendorId }
 import ./search { Plan, Promise }
 import ./site { Site }
 
@@ -10,6 +14,8 @@ pub type Obstacle =
   | taken(VendorId)          // A senior vendor chose it.
   | beside(VendorId)         // A senior competitor chose the stall next to it.
   | seniors(List<VendorId>)  // One of these would lose their place or their choice.
+  // The seniors leave room, but one of these guaranteed juniors needs it.
+  | reserved(List<VendorId>)
 
 pub type Outcome =
   | placed(stall: StallId, missed: List<Obstacle>)  // An obstacle for each better choice.
@@ -49,12 +55,31 @@ fn ask(site: Site, edit plan: Plan, vendor: VendorId, promise: Promise) -> Obsta
       plan = next
       none
     }
-    :blocked(others) => :seniors(others)
+    :blocked(others) => blame(site, plan, vendor, promise, others)
+  }
+}
+
+// Guaranteed juniors are only blamed if the promise could have been made without them.
+fn blame(
+  site: Site,
+  plan: Plan,
+  vendor: VendorId,
+  promise: Promise,
+  others: [VendorId],
+) -> Obstacle {
+  juniors = others.filter(other => other > vendor)
+  if juniors.is_empty() { return :seniors(others) }
+  match plan.keeping(other => other <= vendor).with_promise(site, vendor, promise) {
+    :fits(_) => :reserved(juniors)
+    :blocked(seniors) => :seniors(seniors)
   }
 }
 
 fn take_turn(site: Site, edit plan: Plan, vendor: VendorId, choices: [StallId]) -> Turn {
-  if ask(site, edit plan, vendor, :anywhere) is some(obstacle) { return :refused(obstacle) }
+  if not plan.has(vendor) and ask(site, edit plan, vendor, :anywhere) is some(obstacle) {
+    return :refused(obstacle)
+  }
+
   var missed = List<Obstacle>()
   for stall in choices {
     missed.push(ask(site, edit plan, vendor, :only(stall)) else break)
@@ -81,10 +106,46 @@ pub fn allocate(market: Market) -> List<Outcome> {
 
 fn propose(market: Market) -> List<Outcome> {
   site = Site(market)
-  var plan = Plan(site), turns = List<Turn>()
-  for vendor, details in market.vendors {
-    turns.push(take_turn(site, edit plan, vendor, details.choices))
+  var guarantees = first_guarantees(market, site)
+  loop {
+    match take run_round(market, site, guarantees) {
+      :finished(outcomes) => return outcomes
+      :start_again(more) => guarantees = more
+    }
+  }
+}
+
+// Guarantees a place to each vendor who needs power, and would get one if nobody had a preference.
+fn first_guarantees(market: Market, site: Site) -> Plan {
+  var plan = Plan(site)
+  for vendor in 0..market.vendors.size {
+    if plan.with_promise(site, vendor, :anywhere) is :fits(next) { plan = next }
   }
 
-  List.filled_by(turns.size, vendor => outcome_of(turns[vendor], plan.stall_of[vendor]))
+  plan.keeping(vendor => market.vendors[vendor].needs_power)
+}
+
+// Whether choices have to give way for a refused vendor, if that would fit them in. That's so for
+// one who needs power. It's also so for one whose place went to a guaranteed junior, since
+// otherwise the exception for power would only have stranded someone more senior instead.
+fn outranks_choices(vendor: Vendor, obstacle: Obstacle) -> Bool {
+  vendor.needs_power or obstacle is :reserved(_)
+}
+
+type Round = finished(List<Outcome>) | start_again(guarantees: Plan)
+
+fn run_round(market: Market, site: Site, guarantees: Plan) -> Round {
+  var plan = guarantees, turns = List<Turn>()
+  for vendor, details in market.vendors {
+    turn = take_turn(site, edit plan, vendor, details.choices)
+    if turn is :refused(obstacle)
+        and outranks_choices(details, obstacle)
+        and plan.loosened().with_promise(site, vendor, :anywhere) is :fits(rearranged) {
+      return :start_again(rearranged.keeping(other => other == vendor or guarantees.has(other)))
+    }
+
+    turns.push(turn)
+  }
+
+  :finished(List.filled_by(turns.size, vendor => outcome_of(turns[vendor], plan.stall_of[vendor])))
 }

@@ -39,12 +39,60 @@ test "competitors take the ends of a row, with someone else between them" {
   ) == "A C - B"
 }
 
+test "a senior vendor gives up a powered stall if both can then be placed" {
+  expect stalls_given(["A,3,yes,,", "B,3,,,"], ["Al,jam,3,,,A", "Bo,pies,3,yes,,"]) == "B A"
+}
+
+test "a senior vendor keeps a powered stall if no arrangement fits both, or nobody needs it" {
+  expect stalls_given(["A,4,yes,,", "B,3,,,"], ["Al,jam,4,,,A", "Bo,pies,3,yes,,"]) == "A -"
+  expect stalls_given(["A,3,yes,,", "B,3,yes,,"], ["Al,jam,3,,,A", "Bo,pies,3,yes,,A"]) == "A B"
+}
+
+test "a senior vendor can't strand a competitor by choosing the stall next to the power" {
+  expect stalls_given(["A,3,yes,,B", "B,3,,,C", "C,3,,,"], ["Al,tea,3,,,B", "Bo,tea,3,yes,,"])
+    == "C A"
+}
+
+test "it's the more junior of two vendors who gives way" {
+  expect stalls_given(
+    ["A,3,yes,,", "B,3,yes,,", "C,3,,,"],
+    ["Al,jam,3,,,A", "Bo,tea,3,,,B", "Cy,pies,3,yes,,"],
+  ) == "A C B"
+}
+
+test "a vendor who gave way for power still gets their next choice ahead of a junior" {
+  expect stalls_given(
+    ["A,3,yes,,", "B,3,,yes,", "C,3,,,"],
+    ["Al,jam,3,,,A;B", "Bo,fish,3,,yes,B", "Cy,pies,3,yes,,"],
+  ) == "B - A"
+}
+
+test "saving a stall for power doesn't strand someone else if all of them can fit" {
+  expect stalls_given(
+    ["A,3,yes,,", "B,3,yes,yes,", "C,3,,,"],
+    ["Al,jam,3,,,A", "Bo,fish,3,,yes,", "Cy,pies,3,yes,,"],
+  ) == "C B A"
+}
+
+test "a stall that's given up for power goes to the vendor who needs power" {
+  expect stalls_given(
+    ["A,3,yes,yes,", "B,3,,,"],
+    ["Al,jam,3,,,A", "Bo,fish,3,,yes,", "Cy,pies,3,yes,,"],
+  ) == "B - A"
+}
+
 // What a placed vendor is owed: their stall if they chose it, and otherwise any stall.
 fn owed(market: Market, layout: [StallId?], vendors: [VendorId]) -> List<Demand> {
   vendors.filter_map(vendor => {
     stall = try layout[vendor]
     (vendor, if market.vendors[vendor].choices.has(stall) { some(stall) } else { none })
   })
+}
+
+fn any_stall_for(vendors: [VendorId]) -> List<Demand> { vendors.map(vendor => (vendor, none)) }
+
+fn placed(layout: [StallId?]) -> List<VendorId> {
+  List.filled_by(layout.size, id => VendorId(id)).filter(vendor => layout[vendor] is not none)
 }
 
 fn check_obstacle(market: Market, layout: [StallId?], wish: Demand, obstacle: Obstacle) {
@@ -61,6 +109,16 @@ fn check_obstacle(market: Market, layout: [StallId?], wish: Demand, obstacle: Ob
     :seniors(others) => {
       expect others.size > 0 and others.all(other => other < vendor and layout[other] is not none)
       expect not can_fit(market, owed(market, layout, others) + [wish])
+    }
+    :reserved(others) => {
+      seniors = owed(market, layout, List.filled_by(vendor, senior => VendorId(senior)))
+      expect others.all(other => other > vendor and layout[other] is not none)
+      expect can_fit(market, seniors + [wish])
+      expect not can_fit(market, seniors + [wish] + any_stall_for(others))
+
+      // Each of them needs power, or outranks a placed vendor who does.
+      last = others.max() else panic("someone is named")
+      expect placed(layout).any(other => other >= last and market.vendors[other].needs_power)
     }
   }
 }
@@ -81,6 +139,30 @@ test "every missed choice and every wait has a reason, which is true of the fina
           }
         }
       }
+    }
+  }
+}
+
+test "nobody who needs power waits if the placed vendors could be rearranged to fit them" {
+  for seed in 0..3000 {
+    market = small_market(seed)
+    layout = layout_of(allocate(market))
+    for vendor, details in market.vendors {
+      if not details.needs_power or layout[vendor] is not none { continue }
+      expect not can_fit(market, any_stall_for([vendor] + placed(layout)))
+    }
+  }
+}
+
+test "whoever needs power, and would be placed if nobody had a preference, is placed" {
+  for seed in 0..3000 {
+    market = small_market(seed)
+    layout = layout_of(allocate(market))
+    var admitted = List<VendorId>()
+    for vendor, details in market.vendors {
+      if not can_fit(market, any_stall_for([vendor] + admitted)) { continue }
+      admitted.push(vendor)
+      expect layout[vendor] is not none or not details.needs_power
     }
   }
 }

@@ -60,6 +60,24 @@ test "prints the assignment, the missed choices and the waiting list" with scena
   })
 }
 
+test "says who a stall was saved for" with scenarios {
+  with_tool(() => {
+    write_file("s", "stall,frontage,power,water,neighbors\nA,3,y,,\nB,3,y,y,\nC,3,,,\n")
+    write_file(
+      "v",
+      """
+        vendor,sells,frontage,power,water,seniority,prefers
+        Al,jam,3,,,3,A
+        Bo,fish,3,,y,2,
+        Cy,pies,3,y,,1,
+        """,
+    )
+    expect run_command("s v c").stdout.contains(
+      "Choice 1: A would strand Cy (needs power) or Bo (outranks a vendor who needs power).\n"
+    )
+  })
+}
+
 test "a mistake names its file and line, and prints no layout" with scenarios {
   with_tool(() => {
     write_file("v", "{vendors_file}\nGus,pies,3,no,no,1,Z\n")

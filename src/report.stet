@@ -36,6 +36,20 @@ fn ranked_ahead(market: Market, vendor: VendorId, others: [VendorId]) -> Text {
   "{shortlisted(others.map(other => market.vendors[other].name), "or")} ({why})"
 }
 
+// Names vendors with guaranteed places, and says why they have them.
+fn guaranteed(market: Market, vendors: [VendorId]) -> Text {
+  var groups = List<Text>()
+  for needs_power in [true, false] {
+    names = vendors
+      .filter(vendor => market.vendors[vendor].needs_power == needs_power)
+      .map(vendor => market.vendors[vendor].name)
+    why = if needs_power { "needs power" } else { "outranks a vendor who needs power" }
+    if not names.is_empty() { groups.push("{shortlisted(names, "or")} ({why})") }
+  }
+
+  listed(groups, "or")
+}
+
 fn needs(market: Market, vendor: VendorId) -> Text {
   details = market.vendors[vendor]
   var items: List<Text> = ["a frontage of {width(details.frontage)}"]
@@ -52,6 +66,7 @@ fn consequence(market: Market, vendor: VendorId, obstacle: Obstacle) -> Text {
     :taken(holder) => "went to {ranked_ahead(market, vendor, [holder])}"
     :beside(rival) => "is next to a competitor, {ranked_ahead(market, vendor, [rival])}"
     :seniors(others) => "would cost {ranked_ahead(market, vendor, others)} a place or a choice"
+    :reserved(others) => "would strand {guaranteed(market, others)}"
   }
 }
 

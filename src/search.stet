@@ -35,6 +35,23 @@ fn Plan.unseat(edit self, vendor: VendorId) {
   if @stall_of[vendor].take() is some(stall) { @vendor_at[stall] = none }
 }
 
+// The same plan, with only some of its vendors.
+pub fn Plan.keeping(self, should_keep: fn(VendorId) -> Bool) -> Plan {
+  var plan = self
+  for vendor in 0..@promises.size {
+    if should_keep(vendor) { continue }
+    plan.unseat(vendor)
+    plan.promises[vendor] = none
+  }
+
+  plan
+}
+
+// The same plan, with everyone free to move.
+pub fn Plan.loosened(self) -> Plan {
+  Plan { ..self, promises: @promises.map(promise => promise.map(_ => Promise.anywhere)) }
+}
+
 // Whether the stall suits the vendor and keeps their promise, whoever else is around.
 fn Plan.may_use(self, site: Site, vendor: VendorId, stall: StallId) -> Bool {
   site.suits(vendor, stall) and match @promises[vendor] else panic("only promised vendors move") {
