@@ -147,5 +147,15 @@ fn run_round(market: Market, site: Site, guarantees: Plan) -> Round {
     turns.push(turn)
   }
 
+  vacate_powered_stalls(market, site, edit plan)
   :finished(List.filled_by(turns.size, vendor => outcome_of(turns[vendor], plan.stall_of[vendor])))
+}
+
+// Keeps vendors out of powered stalls that they neither need nor chose, wherever that costs nobody
+// anything. It leaves those stalls free for late arrivals.
+fn vacate_powered_stalls(market: Market, site: Site, edit plan: Plan) {
+  for vendor, details in market.vendors {
+    if details.needs_power or plan.promises[vendor] is not some(:anywhere) { continue }
+    if plan.with_promise(site, vendor, :unpowered) is :fits(next) { plan = next }
+  }
 }

@@ -81,6 +81,11 @@ test "a stall that's given up for power goes to the vendor who needs power" {
   ) == "B - A"
 }
 
+test "vendors shuffle along to leave a powered stall free" {
+  expect stalls_given(["A,4,yes,,", "B,4,,,", "C,3,,yes,"], ["Al,jam,3,,,", "Bo,rugs,4,,,"])
+    == "C B"
+}
+
 // What a placed vendor is owed: their stall if they chose it, and otherwise any stall.
 fn owed(market: Market, layout: [StallId?], vendors: [VendorId]) -> List<Demand> {
   vendors.filter_map(vendor => {
@@ -163,6 +168,24 @@ test "whoever needs power, and would be placed if nobody had a preference, is pl
       if not can_fit(market, any_stall_for([vendor] + admitted)) { continue }
       admitted.push(vendor)
       expect layout[vendor] is not none or not details.needs_power
+    }
+  }
+}
+
+test "nobody has a powered stall that they didn't need or choose, while a plain one would do" {
+  for seed in 0..3000 {
+    market = small_market(seed)
+    layout = layout_of(allocate(market))
+    for vendor, details in market.vendors {
+      stall = layout[vendor] else continue
+      if details.needs_power or details.choices.has(stall) { continue }
+      for other, candidate in market.stalls {
+        var moved = copy layout
+        moved[vendor] = other
+        expect not (market.stalls[stall].has_power
+          and not candidate.has_power
+          and market.allows(moved))
+      }
     }
   }
 }

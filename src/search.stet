@@ -7,7 +7,7 @@ import ./market { StallId, VendorId }
 import ./site { ProductId, Site }
 
 // Where a vendor may be put. Within that, the search is free to move them.
-pub type Promise = anywhere | only(StallId)
+pub type Promise = anywhere | unpowered | only(StallId)
 
 // Between searches, every vendor with a promise has a stall that keeps it, and obeys the rules.
 pub type Plan {
@@ -56,6 +56,7 @@ pub fn Plan.loosened(self) -> Plan {
 fn Plan.may_use(self, site: Site, vendor: VendorId, stall: StallId) -> Bool {
   site.suits(vendor, stall) and match @promises[vendor] else panic("only promised vendors move") {
     :anywhere => true
+    :unpowered => not site.has_power[stall]
     :only(promised) => stall == promised
   }
 }
