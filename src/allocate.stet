@@ -5,8 +5,12 @@
 // turn, so that nobody's choice can strand them. If a round of turns shows that one more vendor is
 // owed a guarantee, it starts again with that too. Guarantees are only added, so the rounds end.
 import ./market { Market, StallId, Vendor, VendorId }
-import ./search { Plan, Promise }
+import ./search { Attempt, Plan, Promise }
 import ./site { Site }
+
+// How far one search may go. Those that succeed seldom need more than a few branches.
+const default_max_branches = 2000
+const min_branches = 25
 
 // Why a vendor couldn't have a choice, or any stall at all.
 pub type Obstacle =
@@ -16,6 +20,7 @@ pub type Obstacle =
   | seniors(List<VendorId>)  // One of these would lose their place or their choice.
   // The seniors leave room, but one of these guaranteed juniors needs it.
   | reserved(List<VendorId>)
+  | undecided  // The search reached its limit.
 
 pub type Outcome =
   | placed(stall: StallId, missed: List<Obstacle>)  // An obstacle for each better choice.
@@ -25,17 +30,121 @@ pub fn layout_of(outcomes: [Outcome]) -> List<StallId?> {
   outcomes.map(outcome => if outcome is :placed(stall, _) { some(stall) } else { none })
 }
 
+// Returns an outcome for each of the market's vendors.
+pub fn allocate(market: Market, max_branches: Size = default_max_branches) -> List<Outcome> {
+  claim market.allows(layout_of(result))
+
+  var allocator = Allocator {
+    vendors: market.vendors,
+    site: Site(market),
+    max_branches: List.filled(market.vendors.size, max_branches),
+  }
+
+  outcomes = allocator.run()
+  if not market.allows(layout_of(outcomes)) { panic("the search broke one of the market's rules") }
+  outcomes
+}
+
+type Allocator {
+  vendors: [Vendor],
+  site: Site,
+  max_branches: List<Size>,  // By vendor.
+}
+
 // What a vendor was told at their turn. Their stall isn't settled until everyone has had one.
 type Turn = admitted(missed: List<Obstacle>) | refused(Obstacle)
+
+type Round = finished(Plan, List<Turn>) | start_again(guarantees: Plan)
+
+fn Allocator.run(edit self) -> List<Outcome> {
+  var guarantees = @first_guarantees()
+  loop {
+    match take @run_round(guarantees) {
+      :finished(plan, turns) => return @settle(plan, turns)
+      :start_again(more) => guarantees = more
+    }
+  }
+}
+
+// A vendor's limit halves whenever a search for them reaches it, since each round asks much the
+// same questions again.
+fn Allocator.attempt(edit self, plan: Plan, vendor: VendorId, promise: Promise) -> Attempt {
+  attempt = plan.with_promise(@site, vendor, promise, @max_branches[vendor])
+  if attempt is :undecided and @max_branches[vendor] >= 2 * min_branches {
+    @max_branches[vendor] /= 2
+  }
+
+  attempt
+}
+
+// Guarantees a place to each vendor who needs power, and would get one if nobody had a preference.
+fn Allocator.first_guarantees(edit self) -> Plan {
+  var plan = Plan(@site)
+  for vendor in 0..@vendors.size {
+    if @attempt(plan, vendor, :anywhere) is :fits(next) { plan = next }
+  }
+
+  plan.keeping(vendor => @vendors[vendor].needs_power)
+}
+
+// Whether choices have to give way for a refused vendor, if that would fit them in. That's so for
+// one who needs power. It's also so for one whose place went to a guaranteed junior, since
+// otherwise the exception for power would only have stranded someone more senior instead.
+fn outranks_choices(vendor: Vendor, obstacle: Obstacle) -> Bool {
+  vendor.needs_power or obstacle is :reserved(_)
+}
+
+fn Allocator.run_round(edit self, guarantees: Plan) -> Round {
+  var plan = guarantees, turns = List<Turn>()
+  for vendor in 0..@vendors.size {
+    var turn = @take_turn(edit plan, vendor)
+    if turn is :refused(obstacle) and outranks_choices(@vendors[vendor], obstacle) {
+      match @attempt(plan.loosened(), vendor, :anywhere) {
+        :fits(rearranged) => {
+          return :start_again(rearranged.keeping(other => other == vendor or guarantees.has(other)))
+        }
+        :undecided => turn = :refused(:undecided)
+        :blocked(_) => {}
+      }
+    }
+
+    turns.push(turn)
+  }
+
+  :finished(plan, turns)
+}
+
+fn Allocator.take_turn(edit self, edit plan: Plan, vendor: VendorId) -> Turn {
+  if not plan.has(vendor) and @ask(edit plan, vendor, :anywhere) is some(obstacle) {
+    return :refused(obstacle)
+  }
+
+  var missed = List<Obstacle>()
+  for stall in copy @vendors[vendor].choices {
+    missed.push(@ask(edit plan, vendor, :only(stall)) else break)
+  }
+
+  :admitted(missed)
+}
+
+// Adds the promise to the plan, or else returns what's in the way.
+fn Allocator.ask(edit self, edit plan: Plan, vendor: VendorId, promise: Promise) -> Obstacle? {
+  if plain_obstacle(@site, plan, vendor, promise) is some(obstacle) { return obstacle }
+  match take @attempt(plan, vendor, promise) {
+    :fits(next) => {
+      plan = next
+      none
+    }
+    :blocked(others) => @blame(plan, vendor, promise, others)
+    :undecided => :undecided
+  }
+}
 
 // The obstacles that no rearranging could get around.
 fn plain_obstacle(site: Site, plan: Plan, vendor: VendorId, promise: Promise) -> Obstacle? {
   :only(stall) = promise else {
-    return if site.plainest_first.any(stall => site.suits(vendor, stall)) {
-      none
-    } else {
-      :unsuitable
-    }
+    if site.plainest_first.any(stall => site.suits(vendor, stall)) { return none }
+    return :unsuitable
   }
 
   if not site.suits(vendor, stall) { return :unsuitable }
@@ -47,21 +156,9 @@ fn plain_obstacle(site: Site, plan: Plan, vendor: VendorId, promise: Promise) ->
   none
 }
 
-// Adds the promise to the plan, or else returns what's in the way.
-fn ask(site: Site, edit plan: Plan, vendor: VendorId, promise: Promise) -> Obstacle? {
-  if plain_obstacle(site, plan, vendor, promise) is some(obstacle) { return obstacle }
-  match take plan.with_promise(site, vendor, promise) {
-    :fits(next) => {
-      plan = next
-      none
-    }
-    :blocked(others) => blame(site, plan, vendor, promise, others)
-  }
-}
-
-// Guaranteed juniors are only blamed if the promise could have been made without them.
-fn blame(
-  site: Site,
+// Guaranteed juniors aren't blamed if the seniors alone are found to leave no room.
+fn Allocator.blame(
+  edit self,
   plan: Plan,
   vendor: VendorId,
   promise: Promise,
@@ -69,93 +166,44 @@ fn blame(
 ) -> Obstacle {
   juniors = others.filter(other => other > vendor)
   if juniors.is_empty() { return :seniors(others) }
-  match plan.keeping(other => other <= vendor).with_promise(site, vendor, promise) {
-    :fits(_) => :reserved(juniors)
+  match @attempt(plan.keeping(other => other <= vendor), vendor, promise) {
+    :fits(_) | :undecided => :reserved(juniors)
     :blocked(seniors) => :seniors(seniors)
   }
 }
 
-fn take_turn(site: Site, edit plan: Plan, vendor: VendorId, choices: [StallId]) -> Turn {
-  if not plan.has(vendor) and ask(site, edit plan, vendor, :anywhere) is some(obstacle) {
-    return :refused(obstacle)
+// Picks the final stalls of those who didn't get a choice.
+fn Allocator.settle(edit self, take plan: Plan, take turns: List<Turn>) -> List<Outcome> {
+  @vacate_powered_stalls(edit plan)
+
+  // Later moves may have stumbled on room that an undecided search didn't find.
+  for vendor, details in @vendors {
+    if turns[vendor] is not :refused(:undecided) or not plan.has_opening(@site, vendor) { continue }
+    :fits(next) = plan.with_promise(@site, vendor, :anywhere, 0) else panic("an opening fits")
+    plan = next
+    turns[vendor] = :admitted(details.choices.map(_ => Obstacle.undecided))
   }
 
-  var missed = List<Obstacle>()
-  for stall in choices {
-    missed.push(ask(site, edit plan, vendor, :only(stall)) else break)
-  }
-
-  :admitted(missed)
+  List.filled_by(turns.size, id => outcome_of(@vendors[id], turns[id], plan.stall_of[id]))
 }
 
-fn outcome_of(turn: Turn, stall: StallId?) -> Outcome {
+fn outcome_of(vendor: Vendor, turn: Turn, place: StallId?) -> Outcome {
   match turn {
-    :admitted(missed) => :placed(stall else panic("an admitted vendor has a stall"), missed)
     :refused(obstacle) => :waiting(obstacle)
-  }
-}
+    :admitted(missed) => {
+      stall = place else panic("an admitted vendor has a stall")
 
-// Returns an outcome for each of the market's vendors.
-pub fn allocate(market: Market) -> List<Outcome> {
-  claim market.allows(layout_of(result))
-
-  outcomes = propose(market)
-  if not market.allows(layout_of(outcomes)) { panic("the search broke one of the market's rules") }
-  outcomes
-}
-
-fn propose(market: Market) -> List<Outcome> {
-  site = Site(market)
-  var guarantees = first_guarantees(market, site)
-  loop {
-    match take run_round(market, site, guarantees) {
-      :finished(outcomes) => return outcomes
-      :start_again(more) => guarantees = more
+      // They may have ended up in a choice that was undecided at their turn.
+      :placed(stall, missed[..vendor.choices.find(stall) else vendor.choices.size])
     }
   }
-}
-
-// Guarantees a place to each vendor who needs power, and would get one if nobody had a preference.
-fn first_guarantees(market: Market, site: Site) -> Plan {
-  var plan = Plan(site)
-  for vendor in 0..market.vendors.size {
-    if plan.with_promise(site, vendor, :anywhere) is :fits(next) { plan = next }
-  }
-
-  plan.keeping(vendor => market.vendors[vendor].needs_power)
-}
-
-// Whether choices have to give way for a refused vendor, if that would fit them in. That's so for
-// one who needs power. It's also so for one whose place went to a guaranteed junior, since
-// otherwise the exception for power would only have stranded someone more senior instead.
-fn outranks_choices(vendor: Vendor, obstacle: Obstacle) -> Bool {
-  vendor.needs_power or obstacle is :reserved(_)
-}
-
-type Round = finished(List<Outcome>) | start_again(guarantees: Plan)
-
-fn run_round(market: Market, site: Site, guarantees: Plan) -> Round {
-  var plan = guarantees, turns = List<Turn>()
-  for vendor, details in market.vendors {
-    turn = take_turn(site, edit plan, vendor, details.choices)
-    if turn is :refused(obstacle)
-        and outranks_choices(details, obstacle)
-        and plan.loosened().with_promise(site, vendor, :anywhere) is :fits(rearranged) {
-      return :start_again(rearranged.keeping(other => other == vendor or guarantees.has(other)))
-    }
-
-    turns.push(turn)
-  }
-
-  vacate_powered_stalls(market, site, edit plan)
-  :finished(List.filled_by(turns.size, vendor => outcome_of(turns[vendor], plan.stall_of[vendor])))
 }
 
 // Keeps vendors out of powered stalls that they neither need nor chose, wherever that costs nobody
 // anything. It leaves those stalls free for late arrivals.
-fn vacate_powered_stalls(market: Market, site: Site, edit plan: Plan) {
-  for vendor, details in market.vendors {
-    if details.needs_power or plan.promises[vendor] is not some(:anywhere) { continue }
-    if plan.with_promise(site, vendor, :unpowered) is :fits(next) { plan = next }
+fn Allocator.vacate_powered_stalls(edit self, edit plan: Plan) {
+  for vendor in 0..@vendors.size {
+    if @vendors[vendor].needs_power or plan.promises[vendor] is not some(:anywhere) { continue }
+    if @attempt(plan, vendor, :unpowered) is :fits(next) { plan = next }
   }
 }

@@ -103,6 +103,7 @@ fn placed(layout: [StallId?]) -> List<VendorId> {
 fn check_obstacle(market: Market, layout: [StallId?], wish: Demand, obstacle: Obstacle) {
   (vendor, wanted) = wish
   match obstacle {
+    :undecided => panic("a small market never reaches the search limit")
     :unsuitable => expect not can_fit(market, [wish])
     :taken(holder) =>
       expect holder < vendor and owed(market, layout, [holder]) == [(holder, wanted)]
@@ -188,4 +189,29 @@ test "nobody has a powered stall that they didn't need or choose, while a plain 
       }
     }
   }
+}
+
+test "a search that gives up says so, and leaves no stall empty that a waiting vendor could use" {
+  var undecided = 0
+  for seed in 0..20_000 {
+    market = small_market(seed)
+    outcomes = allocate(market, max_branches: 0)
+    layout = layout_of(outcomes)
+    for vendor, outcome in outcomes {
+      choices = market.vendors[vendor].choices
+      match outcome {
+        :placed(stall, missed) => expect missed.size == (choices.find(stall) else choices.size)
+        :waiting(obstacle) => {
+          if obstacle is :undecided { undecided += 1 }
+          for stall in 0..market.stalls.size {
+            var with_them = copy layout
+            with_them[vendor] = stall
+            expect not market.allows(with_them)
+          }
+        }
+      }
+    }
+  }
+
+  expect undecided > 0
 }

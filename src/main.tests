@@ -78,6 +78,13 @@ test "says who a stall was saved for" with scenarios {
   })
 }
 
+test "admits it when the search gave up" {
+  market = input.read_market(stalls_file, vendors_file.replace("E;A", ""), "coffee,tea")
+  expect report.render(market, allocate.allocate(market, max_branches: 0)).contains(
+    "Choice 2: B might be possible, but the search reached its limit without finding a way."
+  )
+}
+
 test "a mistake names its file and line, and prints no layout" with scenarios {
   with_tool(() => {
     write_file("v", "{vendors_file}\nGus,pies,3,no,no,1,Z\n")

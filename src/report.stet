@@ -67,6 +67,7 @@ fn consequence(market: Market, vendor: VendorId, obstacle: Obstacle) -> Text {
     :beside(rival) => "is next to a competitor, {ranked_ahead(market, vendor, [rival])}"
     :seniors(others) => "would cost {ranked_ahead(market, vendor, others)} a place or a choice"
     :reserved(others) => "would strand {guaranteed(market, others)}"
+    :undecided => "might be possible, but the search reached its limit without finding a way"
   }
 }
 

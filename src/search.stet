@@ -19,6 +19,7 @@ pub type Plan {
 pub type Attempt =
   | fits(Plan)
   | blocked(List<VendorId>)  // These others, by rank, are enough to leave no room.
+  | undecided                // The search ran out of branches.
 
 pub fn Plan.new(site: Site) -> Plan {
   Plan {
@@ -74,6 +75,15 @@ pub fn Plan.rival_beside(self, site: Site, vendor: VendorId, stall: StallId) -> 
   found
 }
 
+// Whether the vendor could be placed without anyone else having to move.
+pub fn Plan.has_opening(self, site: Site, vendor: VendorId) -> Bool {
+  site.plainest_first.any(stall => {
+    @vendor_at[stall] is none
+      and site.suits(vendor, stall)
+      and @rival_beside(site, vendor, stall) is none
+  })
+}
+
 // A stall either has no seller of a product, or has none of that product's rivals beside it. A
 // branch assumes one or the other. Banning by product saves trying each of its sellers in turn.
 type Banned = sellers(ProductId) | rivals(ProductId)
@@ -89,22 +99,33 @@ fn Banned.covers(self, site: Site, vendor: VendorId) -> Bool {
 // These vendors can't all be placed under the bans that were made at these depths.
 type DeadEnd { vendors: Set<VendorId> = Set(), depths: Set<Size> = Set() }
 
+type OutOfBranches {}
+
 type Search {
   site: read Site,
   plan: Plan,
-  bans: List<List<Ban>>,       // By stall, with the shallowest first.
+  bans: List<List<Ban>>,  // By stall, with the shallowest first.
+  branches_left: Size,
   moved: List<VendorId> = [],  // Only these can have ended up beside a competitor.
 }
 
-// Tries to make the vendor this promise, while keeping the promises to everyone else.
-pub fn Plan.with_promise(self, site: Site, vendor: VendorId, promise: Promise) -> Attempt {
-  var search = Search { site, plan: self, bans: List.filled(site.stall_count(), List<Ban>()) }
+// Tries to make the vendor this promise, while keeping the promises to everyone else. The problem
+// is NP-hard, so the work is limited, by a count and not a clock so that every run gives the same
+// answer.
+pub fn Plan.with_promise(
+  self,
+  site: Site,
+  vendor: VendorId,
+  promise: Promise,
+  max_branches: Size,
+) -> Attempt {
+  bans = List.filled(site.stall_count(), List<Ban>())
+  var search = Search { site, plan: self, bans, branches_left: max_branches }
   search.plan.promises[vendor] = promise
   search.plan.unseat(vendor)
-  match search.solve([vendor], 0) {
-    none => :fits(take search.plan)
-    some(dead_end) => :blocked(dead_end.vendors.keys().filter(other => other != vendor).sorted())
-  }
+  dead_end = (search.solve([vendor], 0) catch OutOfBranches(_) { return :undecided })
+    else return :fits(take search.plan)
+  :blocked(dead_end.vendors.keys().filter(other => other != vendor).sorted())
 }
 
 // Seats these vendors and separates all competitors. Returns none if that worked.
@@ -114,6 +135,9 @@ fn Search.solve(edit self, unseated: [VendorId], depth: Size) -> DeadEnd? {
   }
 
   (stall, product) = try @find_clash()
+  if @branches_left == 0 { fail OutOfBranches {} }
+  @branches_left -= 1
+
   plan = copy @plan
   moved_count = @moved.size
   beside = copy @site.neighbors[stall]

@@ -13,7 +13,8 @@ fn check_against_every_arrangement(seed: Int) {
     for promise in [Promise.anywhere] + details.choices.map(stall => Promise.only(stall)) {
       others = demands.filter(((other, _)) => other != vendor)
       asked = others + [demand(vendor, promise)]
-      match plan.with_promise(site, vendor, promise) {
+      match plan.with_promise(site, vendor, promise, 1000) {
+        :undecided => panic("a small market never needs that many branches")
         :fits(next) => {
           expect market.allows(next.stall_of)
           expect next.stall_of.count(stall => stall is not none) == asked.size
