@@ -10,7 +10,6 @@ import ./site { Site }
 
 // How far one search may go. Those that succeed seldom need more than a few branches.
 const default_max_branches = 2000
-const min_branches = 25
 
 // Why a vendor couldn't have a choice, or any stall at all.
 pub type Obstacle =
@@ -70,7 +69,7 @@ fn Allocator.run(edit self) -> List<Outcome> {
 // same questions again.
 fn Allocator.attempt(edit self, plan: Plan, vendor: VendorId, promise: Promise) -> Attempt {
   attempt = plan.with_promise(@site, vendor, promise, @max_branches[vendor])
-  if attempt is :undecided and @max_branches[vendor] >= 2 * min_branches {
+  if attempt is :undecided and @max_branches[vendor] >= 2 * search.quick_branches {
     @max_branches[vendor] /= 2
   }
 
@@ -148,12 +147,8 @@ fn plain_obstacle(site: Site, plan: Plan, vendor: VendorId, promise: Promise) ->
   }
 
   if not site.suits(vendor, stall) { return :unsuitable }
-  if plan.vendor_at[stall] is some(holder) and plan.is_fixed(holder) { return :taken(holder) }
-  if plan.rival_beside(site, vendor, stall) is some(rival) and plan.is_fixed(rival) {
-    return :beside(rival)
-  }
-
-  none
+  other = try plan.fixed_obstacle(site, vendor, stall)
+  if plan.stall_of[other] == stall { :taken(other) } else { :beside(other) }
 }
 
 // Guaranteed juniors aren't blamed if the seniors alone are found to leave no room.

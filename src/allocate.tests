@@ -86,6 +86,17 @@ test "vendors shuffle along to leave a powered stall free" {
     == "C B"
 }
 
+test "a long row takes a competitor in every other stall, and the rest get a firm reason" {
+  var stalls = "stall,frontage,power,water,neighbors\nS0,3,,,\n"
+  for id in 1..61 { stalls.add("S{id},3,,,S{id - 1}\n") }
+  var vendors = "vendor,sells,frontage,power,water,seniority,prefers\n"
+  for id in 0..40 { vendors.add("V{id},tea,3,,,1,\n") }
+
+  outcomes = allocate(input.read_market(stalls, vendors, ""))
+  expect outcomes[..31].all(outcome => outcome is :placed(_, _))
+  expect outcomes[31..].all(outcome => outcome is :waiting(:seniors(_)))
+}
+
 // What a placed vendor is owed: their stall if they chose it, and otherwise any stall.
 fn owed(market: Market, layout: [StallId?], vendors: [VendorId]) -> List<Demand> {
   vendors.filter_map(vendor => {

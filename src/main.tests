@@ -79,9 +79,14 @@ test "says who a stall was saved for" with scenarios {
 }
 
 test "admits it when the search gave up" {
-  market = input.read_market(stalls_file, vendors_file.replace("E;A", ""), "coffee,tea")
+  market = input.read_market(
+    "stall,frontage,power,water,neighbors\nA,3,,,B\nB,3,,,C\nC,3,,,D\nD,3,,,\n",
+    "vendor,sells,frontage,power,water,seniority,prefers\nAl,tea,3,,,2,\nBo,tea,3,,,1,B\n",
+    "",
+  )
+
   expect report.render(market, allocate.allocate(market, max_branches: 0)).contains(
-    "Choice 2: B might be possible, but the search reached its limit without finding a way."
+    "Choice 1: B might be possible, but the search reached its limit without finding a way."
   )
 }
 

@@ -3,8 +3,12 @@
 // Without competitors that's a bipartite matching, which a chain of moves solves. If the moves put
 // two competitors side by side, the search branches on which of them has to go. A dead end says
 // which branches caused it, so the search skips those that had nothing to do with it.
+import ./crowding
 import ./market { StallId, VendorId }
 import ./site { ProductId, Site }
+
+// Most questions are settled within this many branches, which costs less than counting crowds.
+pub const quick_branches = 25
 
 // Where a vendor may be put. Within that, the search is free to move them.
 pub type Promise = anywhere | unpowered | only(StallId)
@@ -63,7 +67,7 @@ fn Plan.may_use(self, site: Site, vendor: VendorId, stall: StallId) -> Bool {
 }
 
 // Returns a competitor next to the stall, and one who can't move if there is such a one.
-pub fn Plan.rival_beside(self, site: Site, vendor: VendorId, stall: StallId) -> VendorId? {
+fn Plan.rival_beside(self, site: Site, vendor: VendorId, stall: StallId) -> VendorId? {
   var found: VendorId? = none
   for neighbor in site.neighbors[stall] {
     other = @vendor_at[neighbor] else continue
@@ -73,6 +77,13 @@ pub fn Plan.rival_beside(self, site: Site, vendor: VendorId, stall: StallId) -> 
   }
 
   found
+}
+
+// Returns a vendor who can't move, and who either has the stall or competes from next to it.
+pub fn Plan.fixed_obstacle(self, site: Site, vendor: VendorId, stall: StallId) -> VendorId? {
+  if @vendor_at[stall] is some(holder) and @is_fixed(holder) { return holder }
+  rival = try @rival_beside(site, vendor, stall)
+  if @is_fixed(rival) { rival } else { none }
 }
 
 // Whether the vendor could be placed without anyone else having to move.
@@ -119,13 +130,54 @@ pub fn Plan.with_promise(
   promise: Promise,
   max_branches: Size,
 ) -> Attempt {
+  var plan = self
+  plan.promises[vendor] = promise
+  plan.unseat(vendor)
+
+  quick = plan.search(site, vendor, min(max_branches, quick_branches))
+  if quick is not :undecided { return quick }
+  if plan.find_crowd(site, vendor) is some(crowd) { return blocked_by(crowd, vendor) }
+  if max_branches <= quick_branches { :undecided } else { plan.search(site, vendor, max_branches) }
+}
+
+fn blocked_by(vendors: Set<VendorId>, newcomer: VendorId) -> Attempt {
+  :blocked(vendors.keys().filter(other => other != newcomer).sorted())
+}
+
+// Returns competitors who have too little room, along with the fixed vendors who hem them in.
+fn Plan.find_crowd(self, site: Site, newcomer: VendorId) -> Set<VendorId>? {
+  var plan = copy self
+  if @promises[newcomer] is some(:only(stall)) { plan.vendor_at[stall] = newcomer }
+
+  for family in site.families {
+    members = family
+      .filter(vendor => plan.has(vendor) and not plan.is_fixed(vendor))
+      .map(vendor => crowding.Member {
+        vendor,
+        usable: List.filled_by(site.stall_count(), stall => {
+          plan.may_use(site, vendor, stall) and plan.fixed_obstacle(site, vendor, stall) is none
+        }),
+      })
+
+    crowd = crowding.find_crowd(site, members) else continue
+    return Set.of(
+      crowd + crowd.flat_map(vendor => {
+        site.plainest_first
+          .filter(stall => plan.may_use(site, vendor, stall))
+          .filter_map(stall => plan.fixed_obstacle(site, vendor, stall))
+      })
+    )
+  }
+
+  none
+}
+
+fn Plan.search(self, site: Site, newcomer: VendorId, max_branches: Size) -> Attempt {
   bans = List.filled(site.stall_count(), List<Ban>())
   var search = Search { site, plan: self, bans, branches_left: max_branches }
-  search.plan.promises[vendor] = promise
-  search.plan.unseat(vendor)
-  dead_end = (search.solve([vendor], 0) catch OutOfBranches(_) { return :undecided })
+  dead_end = (search.solve([newcomer], 0) catch OutOfBranches(_) { return :undecided })
     else return :fits(take search.plan)
-  :blocked(dead_end.vendors.keys().filter(other => other != vendor).sorted())
+  blocked_by(dead_end.vendors, newcomer)
 }
 
 // Seats these vendors and separates all competitors. Returns none if that worked.

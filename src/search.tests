@@ -5,7 +5,7 @@ fn demand(vendor: VendorId, promise: Promise) -> Demand {
 }
 
 // Each vendor asks for any stall, and then for each of their choices.
-fn check_against_every_arrangement(seed: Int) {
+fn check_against_every_arrangement(seed: Int, max_branches: Size) {
   market = small_market(seed)
   site = Site(market)
   var plan = Plan(site), demands = List<Demand>()
@@ -13,8 +13,8 @@ fn check_against_every_arrangement(seed: Int) {
     for promise in [Promise.anywhere] + details.choices.map(stall => Promise.only(stall)) {
       others = demands.filter(((other, _)) => other != vendor)
       asked = others + [demand(vendor, promise)]
-      match plan.with_promise(site, vendor, promise, 1000) {
-        :undecided => panic("a small market never needs that many branches")
+      match plan.with_promise(site, vendor, promise, max_branches) {
+        :undecided => expect max_branches == 0
         :fits(next) => {
           expect market.allows(next.stall_of)
           expect next.stall_of.count(stall => stall is not none) == asked.size
@@ -34,5 +34,9 @@ fn check_against_every_arrangement(seed: Int) {
 }
 
 test "a plan obeys the rules, and the vendors who are blamed really leave no room" {
-  for seed in 0..3000 { check_against_every_arrangement(seed) }
+  for seed in 0..3000 { check_against_every_arrangement(seed, 1000) }
+}
+
+test "the same holds when counting has to do the work of branching" {
+  for seed in 0..3000 { check_against_every_arrangement(seed, 0) }
 }

@@ -9,6 +9,7 @@ pub type Site {
   pub readonly has_power: List<Bool>,
   pub readonly neighbors: List<List<StallId>>,   // In both directions.
   pub readonly products: List<List<ProductId>>,  // By vendor.
+  pub readonly families: List<List<VendorId>>,   // The vendors in a family all compete.
   suitable: List<List<Bool>>,                    // By vendor and stall.
   opposed: List<List<Bool>>,                     // By vendor and product.
 }
@@ -33,9 +34,23 @@ pub fn Site.new(market: Market) -> Site {
     has_power: stalls.map(stall => stall.has_power),
     neighbors,
     products,
+    families: families_of(market, names),
     suitable: market.vendors.map(vendor => stalls.map(stall => stall.suits(vendor))),
     opposed: products.map(sold => compete.map(rivals => sold.any(product => rivals[product]))),
   }
+}
+
+// The sellers of each group of competing products, and of each product that's in no group.
+fn families_of(market: Market, products: [Text]) -> List<List<VendorId>> {
+  var groups = copy market.competing
+  for product in products {
+    if not market.competing.any(group => group.has(product)) { groups.push([product]) }
+  }
+
+  vendors = List.filled_by(market.vendors.size, id => VendorId(id))
+  groups
+    .map(group => vendors.filter(id => market.vendors[id].products.any(sold => group.has(sold))))
+    .filter(family => family.size > 1)
 }
 
 pub fn Site.stall_count(self) -> Size { @neighbors.size }
