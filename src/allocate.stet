@@ -8,9 +8,6 @@ import ./market { Market, StallId, Vendor, VendorId }
 import ./search { Attempt, Plan, Promise }
 import ./site { Site }
 
-// How far one search may go. Those that succeed seldom need more than a few branches.
-const default_max_branches = 2000
-
 // Why a vendor couldn't have a choice, or any stall at all.
 pub type Obstacle =
   | unsuitable               // Too narrow, or without a utility.
@@ -30,18 +27,25 @@ pub fn layout_of(outcomes: [Outcome]) -> List<StallId?> {
 }
 
 // Returns an outcome for each of the market's vendors.
-pub fn allocate(market: Market, max_branches: Size = default_max_branches) -> List<Outcome> {
+pub fn allocate(market: Market, max_branches: Size? = none) -> List<Outcome> {
   claim market.allows(layout_of(result))
 
   var allocator = Allocator {
     vendors: market.vendors,
     site: Site(market),
-    max_branches: List.filled(market.vendors.size, max_branches),
+    max_branches: List.filled(market.vendors.size, max_branches else branch_limit(market)),
   }
 
   outcomes = allocator.run()
   if not market.allows(layout_of(outcomes)) { panic("the search broke one of the market's rules") }
   outcomes
+}
+
+// How far one search may go. Those that succeed seldom need more than a few branches. A branch may
+// compare every vendor with every stall, so a larger market gets fewer.
+fn branch_limit(market: Market) -> Size {
+  cost = max(1, market.vendors.size * market.stalls.size)
+  (10_000_000 / cost).clamp(search.quick_branches, 5000)
 }
 
 type Allocator {

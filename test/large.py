@@ -1,0 +1,65 @@
+#!/usr/bin/env python3
+"""Runs the built program on large, crowded markets, and checks what it prints against the files."""
+import os
+import random
+import re
+import subprocess
+
+ROW_LENGTH = 20
+
+
+def write(name, rows):
+    with open(name, "w") as file:
+        file.writelines(",".join(map(str, row)) + "\n" for row in rows)
+
+
+def check(stall_count, vendor_count, product_count):
+    rng = random.Random(1)
+
+    def flag(chance):
+        return int(rng.random() < chance)
+
+    # Each is (frontage, power, water). The powered stalls are together, at one end of each row.
+    has = [(rng.choice([3, 3, 4, 6]), int(s % ROW_LENGTH < 6), flag(0.3)) for s in range(stall_count)]
+    needs = [(rng.choice([2, 3, 3, 4, 6]), flag(0.3), flag(0.15)) for _ in range(vendor_count)]
+    sells = [int(product_count * rng.random() ** 2) for _ in needs]
+    prefers = [rng.sample(range(stall_count), rng.randrange(4)) for _ in needs]
+
+    write("stalls", [("stall", "frontage", "power", "water", "neighbors")] + [
+        (f"S{s}", *has[s], f"S{s - 1}" if s % ROW_LENGTH else "") for s in range(stall_count)
+    ])
+    write("vendors", [("vendor", "sells", "frontage", "power", "water", "seniority", "prefers")] + [
+        (f"V{v}", f"p{sells[v]}", *needs[v], rng.randrange(30), ";".join(f"S{s}" for s in prefers[v]))
+        for v in range(vendor_count)
+    ])
+    write("competing", [(f"p{p}", f"p{p + 1}") for p in range(0, product_count, 2)])
+
+    command = [os.environ["PROGRAM"], "stalls", "vendors", "competing"]
+    report = subprocess.check_output(command, text=True)
+    assert report == subprocess.check_output(command, text=True), "two runs differ"
+
+    assignment, missed, waiting = report.split("\n\n")
+    placed = [(int(s), int(v)) for s, v in re.findall(r"^S(\d+) +V(\d+)", assignment, re.M)]
+    vendor_at = dict(placed)
+    assert len(vendor_at) == len(placed), "a stall is shared"
+
+    def allows(stall, vendor):
+        beside = [s for s in (stall - 1, stall + 1) if s // ROW_LENGTH == stall // ROW_LENGTH]
+        return all(a >= b for a, b in zip(has[stall], needs[vendor])) and all(
+            sells[vendor_at[s]] // 2 != sells[vendor] // 2 for s in beside if s in vendor_at
+        )
+
+    assert all(allows(s, v) for s, v in placed), "a placement breaks a rule"
+
+    waiters = [int(v) for v in re.findall(r"^\d+\. V(\d+)\n  \w", waiting, re.M)]
+    assert sorted(waiters + [v for _, v in placed]) == list(range(vendor_count)), "a vendor is lost"
+    empty = [s for s in range(stall_count) if s not in vendor_at]
+    assert not any(allows(s, v) for s in empty for v in waiters), "a usable stall is empty"
+
+    explained = {int(v) for v in re.findall(r"^V(\d+) has .*\n  Choice 1: \w", missed, re.M)}
+    assert explained == {v for s, v in placed if prefers[v] and prefers[v][0] != s}
+
+
+check(100, 120, 6)
+check(200, 250, 30)
+check(500, 500, 200)
