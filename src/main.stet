@@ -28,9 +28,12 @@ fn Options.file_name(self, source: input.Source) -> Str {
   }
 }
 
-// Prints the message on standard error, with any control characters escaped, and returns the code.
+// Prints on standard error, with any control characters escaped.
+fn print_message(message: Str) { Log.line("stalls: {system.unquoted_line(message)}") }
+
 fn report_error(exit_code: u8, message: Str) -> u8 {
-  io.report(exit_code, "stalls: {system.unquoted_line(message)}")
+  print_message(message)
+  exit_code
 }
 
 fn main() -> u8 {
@@ -46,6 +49,11 @@ fn main() -> u8 {
       }
       io.Error(problem) => report_error(2, "{problem}")
     }
+  }
+
+  // Its seller may only be away today, but a misspelling would put competitors side by side.
+  for product in market.unsold_products() {
+    print_message("{options.competing.text()}: warning: no vendor sells \"{product}\"")
   }
 
   text = report.render(market, allocate.allocate(market))

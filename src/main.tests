@@ -100,6 +100,15 @@ test "a mistake names its file and line, and prints no layout" with scenarios {
   })
 }
 
+test "warns of a competing product that nobody sells, and carries on" with scenarios {
+  with_tool(() => {
+    write_file("c", "Cofee,tea\ncofee,jam\n")
+    run = run_command("s v c")
+    expect run.stderr == "stalls: c: warning: no vendor sells \"cofee\"\n"
+    expect run.exit_code == 0 and run.stdout.starts_with("STALL ASSIGNMENT")
+  })
+}
+
 test "a missing file or operand exits with 2" with scenarios {
   with_tool(() => {
     expect run_command("s v x")

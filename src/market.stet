@@ -79,6 +79,12 @@ pub fn Market.are_competitors(self, a: VendorId, b: VendorId) -> Bool {
   })
 }
 
+// The products that are said to compete, but that no vendor sells.
+pub fn Market.unsold_products(self) -> List<Text> {
+  sold = Set.of(@vendors.flat_map(vendor => vendor.products))
+  Set.of(@competing.flat_map(group => group)).keys().filter(product => not sold.has(product))
+}
+
 // The three spec functions below are the rules in the spec's words. They share no code with the
 // functions above, so that a slip in one of those fails the proof.
 
