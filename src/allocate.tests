@@ -171,6 +171,17 @@ test "nobody who needs power waits if the placed vendors could be rearranged to 
   }
 }
 
+test "nobody waits for a junior's sake if the placed vendors could be rearranged to fit them too" {
+  for seed in 0..10_000 {
+    market = small_market(seed)
+    outcomes = allocate(market)
+    for vendor, outcome in outcomes {
+      if outcome is not :waiting(:reserved(_)) { continue }
+      expect not can_fit(market, any_stall_for([vendor] + placed(layout_of(outcomes))))
+    }
+  }
+}
+
 test "whoever needs power, and would be placed if nobody had a preference, is placed" {
   for seed in 0..3000 {
     market = small_market(seed)
