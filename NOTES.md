@@ -7,6 +7,10 @@
   seniority too, so needing power doesn't by itself put a vendor ahead in the queue.
 - **Does a senior vendor give up a preference for a vendor who needs water or a wide stall?** The
   spec makes an exception only for power, so they don't, even if that leaves a stall empty.
+- **What if the exception for power and seniority contradict each other?** Say that Al prefers the
+  only stall with power and water, Bo needs its water and Cy, the most junior, needs its power. Al
+  would strand Cy, so Al takes a plain stall. We give the stall to Cy, for whom it was given up, and
+  Bo waits, as Bo would have if Al had kept it.
 
 ## Rules that must always hold
 1. My stall is mine alone, is wide enough, and has the power and water that I need.
@@ -16,3 +20,21 @@
 4. If I need power, I'm never left waiting when the placed vendors could be rearranged to fit me in.
 5. If I'm left out or miss my first choice, I'm told why, and the reason is true.
 6. The same files always give the same layout.
+
+Rules 3 and 4 hold as far as the search limit allows. README.md describes that, and the one further
+way in which a preference gives way for power.
+
+## Other rules that a user would notice
+- Names of stalls, vendors, products and columns are compared without regard to case or to spaces at
+  either end. Products are printed in lower case.
+- Every column has to be there, in any order. Other columns and blank rows are ignored.
+- A list in a cell may be separated by semicolons, commas or line breaks, so a stall's name can't
+  contain one. An item that's repeated counts once.
+- `y`, `true` and `1` also mean yes, and `n`, `false` and `0` mean no.
+- A repeated stall or vendor, a stall that's its own neighbor, and a neighbor or preference that
+  names no stall are mistakes. Only the first mistake is reported, and no layout is printed.
+- A competing product that nobody sells gets a warning on standard error, in case it's misspelled.
+- Competing isn't transitive: `coffee,tea` and `tea,juice` let coffee stand next to juice.
+- The assignment is in the stall file's order. The missed choices and the waiting list are by rank.
+- A placed vendor gets a reason for each choice above the one that they got. A waiting vendor gets
+  one reason, for having no stall at all.

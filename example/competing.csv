@@ -1,0 +1,2 @@
+coffee,tea
+bread,cakes
