@@ -17,7 +17,8 @@
 2. I'm never next to a competitor.
 3. I get my preferences ahead of vendors who are junior to me, unless that would strand a vendor who
    needs power.
-4. If I need power, I'm never left waiting when the placed vendors could be rearranged to fit me in.
+4. If I need power, I'm never left waiting when the placed vendors who are senior to me could be
+   rearranged to fit me in. So I never wait for a junior's sake, even one who needs power too.
 5. If I'm left out or miss my first choice, I'm told why, and the reason is true.
 6. The same files always give the same layout.
 

@@ -3,7 +3,8 @@
 //
 // The exception for power works by guarantees: some vendors are promised a place before the first
 // turn, so that nobody's choice can strand them. If a round of turns shows that one more vendor is
-// owed a guarantee, it starts again with that too. Guarantees are only added, so the rounds end.
+// owed a guarantee, it starts again with that too. A guarantee is only withdrawn to make room for a
+// new one for power, which outranks every one for power that's withdrawn, so the rounds end.
 import ./market { Market, StallId, Vendor, VendorId }
 import ./search { Attempt, Plan, Promise }
 import ./site { Site }
@@ -60,7 +61,7 @@ type Turn = admitted(missed: List<Obstacle>) | refused(Obstacle)
 type Round = finished(Plan, List<Turn>) | start_again(guarantees: Plan)
 
 fn Allocator.run(edit self) -> List<Outcome> {
-  var guarantees = @first_guarantees()
+  var guarantees = @guarantee_power(Plan(@site), from: 0)
   loop {
     match take @run_round(guarantees) {
       :finished(plan, turns) => return @settle(plan, turns)
@@ -80,10 +81,10 @@ fn Allocator.attempt(edit self, plan: Plan, vendor: VendorId, promise: Promise) 
   attempt
 }
 
-// Guarantees a place to each vendor who needs power, and would get one if nobody had a preference.
-fn Allocator.first_guarantees(edit self) -> Plan {
-  var plan = Plan(@site)
-  for vendor in 0..@vendors.size {
+// Adds the vendors from this rank on to the plan, as if nobody had a preference. Returns the places
+// of those in it who need power.
+fn Allocator.guarantee_power(edit self, take plan: Plan, from: VendorId) -> Plan {
+  for vendor in from..@vendors.size {
     if @attempt(plan, vendor, :anywhere) is :fits(next) { plan = next }
   }
 
@@ -102,10 +103,8 @@ fn Allocator.run_round(edit self, guarantees: Plan) -> Round {
   for vendor in 0..@vendors.size {
     var turn = @take_turn(edit plan, vendor)
     if turn is :refused(obstacle) and outranks_choices(@vendors[vendor], obstacle) {
-      match @attempt(plan.loosened(), vendor, :anywhere) {
-        :fits(rearranged) => {
-          return :start_again(rearranged.keeping(other => other == vendor or guarantees.has(other)))
-        }
+      match take @add_guarantee(guarantees, plan.loosened(), vendor) {
+        :fits(more) => return :start_again(more)
         :undecided => turn = :refused(:undecided)
         :blocked(_) => {}
       }
@@ -115,6 +114,26 @@ fn Allocator.run_round(edit self, guarantees: Plan) -> Round {
   }
 
   :finished(plan, turns)
+}
+
+// Returns the guarantees with one for this vendor, if they can be fitted in among the places that
+// have been given so far. Only seniors can keep out a vendor who needs power.
+fn Allocator.add_guarantee(edit self, guarantees: Plan, places: Plan, vendor: VendorId) -> Attempt {
+  is_guaranteed = List.filled_by(@vendors.size, other => other == vendor or guarantees.has(other))
+  attempt = @attempt(places, vendor, :anywhere)
+  if attempt is :fits(rearranged) {
+    return :fits(rearranged.keeping(other => is_guaranteed[other]))
+  }
+
+  is_blocked_by_junior = attempt is :blocked(others) and others.any(other => other > vendor)
+  if not (is_blocked_by_junior and @vendors[vendor].needs_power) { return attempt }
+
+  // The juniors' guarantees are worked out afresh. Those of vendors who don't need power were made
+  // for their sake, so they lapse, and a later round gives back any that are still owed.
+  among_seniors = @attempt(places.keeping(other => other < vendor), vendor, :anywhere)
+  :fits(seniors) = among_seniors else return among_seniors
+  powered = @guarantee_power(seniors, from: vendor + 1)
+  :fits(powered.keeping(other => other > vendor or is_guaranteed[other]))
 }
 
 fn Allocator.take_turn(edit self, edit plan: Plan, vendor: VendorId) -> Turn {

@@ -1,5 +1,5 @@
 import ./input
-import ./samples { Demand, can_fit, small_market }
+import ./samples { Demand, can_fit, sample_markets, small_market }
 
 // Stalls are "name,frontage,power,water,neighbors", and vendors, with the most senior first, are
 // "name,sells,frontage,power,water,prefers". Returns each vendor's stall, or "-" if they wait.
@@ -81,6 +81,20 @@ test "a stall that's given up for power goes to the vendor who needs power" {
   ) == "B - A"
 }
 
+test "a place isn't held for a junior who needs power, against a senior who needs it too" {
+  expect stalls_given(
+    ["A,4,yes,,B;C", "B,3,,,", "C,3,yes,,", "D,3,,,"],
+    ["Al,jam,3,,,B", "Bo,jam,4,,,", "Cy,pies,4,yes,,", "Di,pies,3,yes,,"],
+  ) == "B - A -"
+}
+
+test "a choice gives way for a vendor who needs power, though a junior then has to wait" {
+  expect stalls_given(
+    ["A,3,yes,,B;C", "B,3,,,", "C,3,,,B;D", "D,3,,,"],
+    ["Al,jam,3,,,C", "Bo,jam,3,,,", "Cy,jam,3,yes,,", "Di,pies,3,yes,,"],
+  ) == "D - A -"
+}
+
 test "vendors shuffle along to leave a powered stall free" {
   expect stalls_given(["A,4,yes,,", "B,4,,,", "C,3,,yes,"], ["Al,jam,3,,,", "Bo,rugs,4,,,"])
     == "C B"
@@ -141,8 +155,7 @@ fn check_obstacle(market: Market, layout: [StallId?], wish: Demand, obstacle: Ob
 }
 
 test "every missed choice and every wait has a reason, which is true of the final layout" {
-  for seed in 0..3000 {
-    market = small_market(seed)
+  for market in sample_markets() {
     outcomes = allocate(market)
     layout = layout_of(outcomes)
     for vendor, outcome in outcomes {
@@ -160,20 +173,18 @@ test "every missed choice and every wait has a reason, which is true of the fina
   }
 }
 
-test "nobody who needs power waits if the placed vendors could be rearranged to fit them" {
-  for seed in 0..3000 {
-    market = small_market(seed)
+test "nobody who needs power waits if their placed seniors could be rearranged to fit them" {
+  for market in sample_markets() {
     layout = layout_of(allocate(market))
     for vendor, details in market.vendors {
       if not details.needs_power or layout[vendor] is not none { continue }
-      expect not can_fit(market, any_stall_for([vendor] + placed(layout)))
+      expect not can_fit(market, any_stall_for([vendor] + placed(layout[..vendor])))
     }
   }
 }
 
 test "nobody waits for a junior's sake if the placed vendors could be rearranged to fit them too" {
-  for seed in 0..10_000 {
-    market = small_market(seed)
+  for market in sample_markets() {
     outcomes = allocate(market)
     for vendor, outcome in outcomes {
       if outcome is not :waiting(:reserved(_)) { continue }
@@ -182,22 +193,25 @@ test "nobody waits for a junior's sake if the placed vendors could be rearranged
   }
 }
 
+// The one exception is that a senior who needs power, and who would have waited, got in instead.
 test "whoever needs power, and would be placed if nobody had a preference, is placed" {
-  for seed in 0..3000 {
-    market = small_market(seed)
+  for market in sample_markets() {
     layout = layout_of(allocate(market))
-    var admitted = List<VendorId>()
+    var admitted = List<VendorId>(), newcomers = List<VendorId>()
     for vendor, details in market.vendors {
-      if not can_fit(market, any_stall_for([vendor] + admitted)) { continue }
+      if not can_fit(market, any_stall_for([vendor] + admitted)) {
+        if details.needs_power and layout[vendor] is not none { newcomers.push(vendor) }
+        continue
+      }
+
       admitted.push(vendor)
-      expect layout[vendor] is not none or not details.needs_power
+      expect layout[vendor] is not none or not details.needs_power or newcomers.size > 0
     }
   }
 }
 
 test "nobody has a powered stall that they didn't need or choose, while a plain one would do" {
-  for seed in 0..3000 {
-    market = small_market(seed)
+  for market in sample_markets() {
     layout = layout_of(allocate(market))
     for vendor, details in market.vendors {
       stall = layout[vendor] else continue

@@ -33,6 +33,39 @@ pub fn small_market(seed: Int) -> Market {
   }))
 }
 
+// Four or five stalls, for more vendors than that. The seniors have the preferences and the juniors
+// need the power, so that the exception for power comes up far more often than in `small_market`.
+pub fn tight_market(seed: Int) -> Market {
+  var rng = random.new(seed)
+  stall_count = 4 + rng.below(2)
+  stalls = List.filled_by(stall_count, id => Stall {
+    name: "S{id}",
+    frontage: Frontage(whole(2 + rng.below(2))),
+    has_power: rng.below(2) == 0,
+    has_water: rng.below(2) == 0,
+    neighbors: List.filled_by(id, other => StallId(other)).filter(_ => rng.below(5) < 2),
+  })
+
+  vendors = List.filled_by(stall_count + 1 + rng.below(2), id => Vendor {
+    name: "V{id}",
+    products: ["p{rng.below(if id < 3 { 2 } else { 4 })}"],
+    frontage: Frontage(whole(if rng.below(4) == 0 { 3 } else { 2 })),
+    needs_power: id >= 2 and rng.below(3) > 0,
+    needs_water: rng.below(4) == 0,
+    seniority: 1,
+    choices: Set.of(List.filled_by(if id < 2 { 2 } else { rng.below(2) }, _ => {
+      StallId(rng.below(stall_count))
+    })).keys(),
+  })
+
+  Market(stalls, vendors, [])
+}
+
+pub fn sample_markets(count_of_each: Size = 10_000) -> List<Market> {
+  List.filled_by(count_of_each, seed => small_market(seed))
+    + List.filled_by(count_of_each, seed => tight_market(seed))
+}
+
 // A vendor who has to be placed, and the stall that it has to be in, if any.
 pub type Demand = (VendorId, StallId?)
 
