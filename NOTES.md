@@ -6,24 +6,29 @@
 - **Who gets a place when there aren't enough?** The spec only ranks preferences. We give places by
   seniority too, so needing power doesn't by itself put a vendor ahead in the queue.
 - **Does a senior vendor give up a preference for a vendor who needs water or a wide stall?** The
-  spec makes an exception only for power, so they don't, even if that leaves a stall empty.
+  spec makes an exception only for power, so they don't, even if that leaves a stall empty. Rule 3
+  has the one case in which saving room for power protects such a vendor too.
 - **What if the exception for power and seniority contradict each other?** Say that Al prefers the
   only stall with power and water, Bo needs its water and Cy, the most junior, needs its power. Al
   would strand Cy, so Al takes a plain stall. We give the stall to Cy, for whom it was given up, and
-  Bo waits, as Bo would have if Al had kept it.
+  Bo waits, as Bo would have if Al had kept it. Likewise, a vendor who needs power and would be
+  placed if nobody had a preference keeps that place against a senior who doesn't need power, if
+  there's no room for both.
 
 ## Rules that must always hold
 1. My stall is mine alone, is wide enough, and has the power and water that I need.
 2. I'm never next to a competitor.
-3. I get my preferences ahead of vendors who are junior to me, unless that would strand a vendor who
-   needs power.
+3. I get my preferences ahead of vendors who are junior to me, unless that would leave no room for
+   those who are guaranteed a place. They need power, or else they'd have lost their place to a
+   junior's guarantee when there was room for all. A guarantee holds against each of my choices, so
+   that a lower one can't undo what a higher one was given up for. I give way at no other time.
 4. If I need power, I'm never left waiting when the placed vendors who are senior to me could be
    rearranged to fit me in. So I never wait for a junior's sake, even one who needs power too.
 5. If I'm left out or miss my first choice, I'm told why, and the reason is true.
 6. The same files always give the same layout.
 
-Rules 3 and 4 hold as far as the search limit allows. README.md describes that, and the one further
-way in which a preference gives way for power.
+Rules 3 and 4 hold as far as the search limit allows. README.md describes that, and says exactly who
+is guaranteed a place.
 
 ## Other rules that a user would notice
 - Names of stalls, vendors, products and columns are compared without regard to case or to spaces at

@@ -61,9 +61,25 @@ heading, and may be empty. Two vendors of the same product always compete.
 - Vendors take turns by seniority, and a tie goes to whoever is listed first. Each gets a place if
   there's any way to fit them in, and then their best choice that costs no senior vendor a place or
   a choice. Those who didn't get a choice are moved around to make room.
-- A choice is refused if it would strand a vendor who needs power. It's also refused if that vendor
-  could then only be placed by stranding someone who outranks them, when there's room for all.
+- A choice gives way to juniors exactly when it would leave no room for all those who are guaranteed
+  a place. A place without a guarantee gives way in the same way.
 - Nobody gets a powered stall that they didn't need or choose, if a plain one would do.
+
+A vendor is guaranteed a place in three cases. The first is settled before anyone's turn. The others
+come up at the vendor's own turn, and then the turns start again.
+1. They need power, and would get a place if nobody had a preference.
+2. They need power and would have to wait, but would fit if their placed seniors gave up their
+   choices. If that leaves no room for the juniors who have guarantees, the senior vendor wins. The
+   juniors' guarantees are then worked out again as in case 1, with this vendor and those seniors
+   already in, and all guarantees of case 3 lapse until they come up again.
+3. They don't need power and would have to wait only because of juniors' guarantees, but there's room
+   for them, their placed seniors and those juniors if choices are given up.
+
+A guarantee holds against every choice, and not only the one that led to it. Say that A has power,
+B has power and water, and C has neither. Al prefers A and then B, Bo needs water, and Cy, the most
+junior, needs power. With Al in A, Cy would take B from Bo, so Bo is guaranteed a place and Al gives
+up A. Taking B would undo that, so Al gets C, and all three fit. If Al lists B first or alone, Al
+gets it and Bo waits, since then Bo loses to a senior's choice and not to a guarantee.
 
 Keeping competitors apart can take an enormous search, so each search has a fixed limit. A market of
 100 stalls or more, or one in which most vendors compete, may reach it. A vendor can then miss a

@@ -1,5 +1,6 @@
 import ./input
-import ./samples { Demand, can_fit, sample_markets, small_market }
+import ./model
+import ./samples { Demand, any_stall_for, can_fit, sample_markets, small_market }
 
 // Stalls are "name,frontage,power,water,neighbors", and vendors, with the most senior first, are
 // "name,sells,frontage,power,water,prefers". Returns each vendor's stall, or "-" if they wait.
@@ -74,6 +75,15 @@ test "saving a stall for power doesn't strand someone else if all of them can fi
   ) == "C B A"
 }
 
+test "a lower choice can't undo what a higher one was given up for" {
+  stalls = ["A,3,yes,,", "B,3,yes,yes,", "C,3,,,"]
+  juniors: List<Str> = ["Bo,fish,3,,yes,", "Cy,pies,3,yes,,"]
+  expect stalls_given(stalls, ["Al,jam,3,,,A;B"] + juniors) == "C B A"
+
+  // With nothing given up, Bo has no guarantee.
+  expect stalls_given(stalls, ["Al,jam,3,,,{each("B", "B;A")}"] + juniors) == "B - A"
+}
+
 test "a stall that's given up for power goes to the vendor who needs power" {
   expect stalls_given(
     ["A,3,yes,yes,", "B,3,,,"],
@@ -119,10 +129,14 @@ fn owed(market: Market, layout: [StallId?], vendors: [VendorId]) -> List<Demand>
   })
 }
 
-fn any_stall_for(vendors: [VendorId]) -> List<Demand> { vendors.map(vendor => (vendor, none)) }
-
 fn placed(layout: [StallId?]) -> List<VendorId> {
   List.filled_by(layout.size, id => VendorId(id)).filter(vendor => layout[vendor] is not none)
+}
+
+// Whether those of the vendors who have no demand yet could be placed as well.
+fn leaves_room(market: Market, demands: [Demand], vendors: [VendorId]) -> Bool {
+  others = Set.of(vendors).keys().filter(vendor => demands.all(((other, _)) => other != vendor))
+  can_fit(market, demands + any_stall_for(others))
 }
 
 fn check_obstacle(market: Market, layout: [StallId?], wish: Demand, obstacle: Obstacle) {
@@ -171,6 +185,47 @@ test "every missed choice and every wait has a reason, which is true of the fina
       }
     }
   }
+}
+
+test "who is placed, and which choice they get, is exactly what the README says" {
+  for market in sample_markets() {
+    layout = layout_of(allocate(market))
+    expect owed(market, layout, placed(layout)) == model.expected_grants(market)
+  }
+}
+
+// This judges the final layout alone, so it doesn't share a mistake in how guarantees are made.
+test "a choice only gives way for power, or for someone whom a lost choice would have squeezed out" {
+  var for_power = 0, for_squeezed = 0
+  for market in sample_markets() {
+    layout = layout_of(allocate(market))
+    everyone = placed(layout)
+    powered = everyone.filter(vendor => market.vendors[vendor].needs_power)
+    var squeezed = List<VendorId>()
+    for vendor in everyone {
+      for choice in market.vendors[vendor].choices {
+        if layout[vendor] == choice { break }
+        wish = owed(market, layout, placed(layout[..vendor])) + [(vendor, some(choice))]
+        if not can_fit(market, wish) { continue }
+        if not leaves_room(market, wish, powered) { for_power += 1 } else { for_squeezed += 1 }
+
+        // The choice leaves room for this junior, but not once those who need power are in too.
+        for _, junior in reverse everyone {
+          if junior > vendor
+              and not powered.has(junior)
+              and powered.any(other => other > junior)
+              and leaves_room(market, wish, [junior])
+              and not leaves_room(market, wish, placed(layout[..junior + 1]) + powered + squeezed) {
+            squeezed.push(junior)
+          }
+        }
+
+        expect not leaves_room(market, wish, powered + squeezed)
+      }
+    }
+  }
+
+  expect for_power > 1000 and for_squeezed > 100
 }
 
 test "nobody who needs power waits if their placed seniors could be rearranged to fit them" {

@@ -69,6 +69,8 @@ pub fn sample_markets(count_of_each: Size = 10_000) -> List<Market> {
 // A vendor who has to be placed, and the stall that it has to be in, if any.
 pub type Demand = (VendorId, StallId?)
 
+pub fn any_stall_for(vendors: [VendorId]) -> List<Demand> { vendors.map(vendor => (vendor, none)) }
+
 // Tries every arrangement. It relies only on `allows`, which is proved to match the rules.
 pub fn can_fit(market: Market, demands: [Demand]) -> Bool {
   var layout = List<StallId?>.filled(market.vendors.size, none)
