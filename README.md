@@ -83,9 +83,12 @@ gets it and Bo waits, since then Bo loses to a senior's choice and not to a guar
 
 Keeping competitors apart can take an enormous search, so each search has a fixed limit. A market of
 100 stalls or more, or one in which most vendors compete, may reach it. A vendor can then miss a
-place or a choice that was possible, and a reason that rests on a search that gave up says so. Needs
-are still met, and competitors are still apart. In trials, 100 stalls took up to 3 seconds, 200 up to
-6, and 500 from a few seconds to over a minute.
+place or a choice that was possible, and a reason that rests on a search that gave up says so. Any
+search for a place or a choice can affect the guarantees, so once one has given up, every reason that
+names a guaranteed vendor says so, as does the reason for any vendor who needs power and waits for
+lack of room. A search for a plain stall in place of a powered one gives up silently, since it costs
+nobody a place or a choice. Needs are still met, and competitors are still apart. In trials, 100
+stalls took up to 3 seconds, 200 up to 6, and 500 from a few seconds to over a minute.
 
 ## What's proved, and what's tested
 - **Checked on every run, by a check that's proved to match the rules:** every vendor is either

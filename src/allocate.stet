@@ -18,6 +18,8 @@ pub type Obstacle =
   // The seniors leave room, but one of these guaranteed juniors needs it.
   | reserved(List<VendorId>)
   | undecided  // The search reached its limit.
+  // This is in the way as things stand, but it rests on another search that reached its limit.
+  | unconfirmed(Obstacle)
 
 pub type Outcome =
   | placed(stall: StallId, missed: List<Obstacle>)  // An obstacle for each better choice.
@@ -52,7 +54,8 @@ fn branch_limit(market: Market) -> Size {
 type Allocator {
   vendors: [Vendor],
   site: Site,
-  max_branches: List<Size>,  // By vendor.
+  max_branches: List<Size>,    // By vendor.
+  has_given_up: Bool = false,  // Whether any search so far has reached its limit.
 }
 
 // What a vendor was told at their turn. Their stall isn't settled until everyone has had one.
@@ -64,9 +67,26 @@ fn Allocator.run(edit self) -> List<Outcome> {
   var guarantees = @guarantee_power(Plan(@site), from: 0)
   loop {
     match take @run_round(guarantees) {
-      :finished(plan, turns) => return @settle(plan, turns)
       :start_again(more) => guarantees = more
+      :finished(plan, turns) => {
+        // Any search so far, even in this round, could have changed who is guaranteed a place.
+        if not @has_given_up { return @settle(plan, turns) }
+        return @settle(plan, List.filled_by(turns.size, id => doubted(@vendors[id], turns[id])))
+      }
     }
+  }
+}
+
+// Marks the reasons that rest on the guarantees. One that was wrongly given is named in a refusal,
+// and one that was wrongly left out can leave a vendor who needs power waiting for a senior.
+fn doubted(vendor: Vendor, turn: Turn) -> Turn {
+  match turn {
+    :admitted(missed) => :admitted(missed.map(obstacle => {
+      if obstacle is :reserved(_) { Obstacle.unconfirmed(obstacle) } else { obstacle }
+    }))
+    :refused(:reserved(juniors)) => :refused(:unconfirmed(:reserved(juniors)))
+    :refused(:seniors(others)) if vendor.needs_power => :refused(:unconfirmed(:seniors(others)))
+    :refused(_) => turn
   }
 }
 
@@ -74,8 +94,9 @@ fn Allocator.run(edit self) -> List<Outcome> {
 // same questions again.
 fn Allocator.attempt(edit self, plan: Plan, vendor: VendorId, promise: Promise) -> Attempt {
   attempt = plan.with_promise(@site, vendor, promise, @max_branches[vendor])
-  if attempt is :undecided and @max_branches[vendor] >= 2 * search.quick_branches {
-    @max_branches[vendor] /= 2
+  if attempt is :undecided {
+    @has_given_up = true
+    if @max_branches[vendor] >= 2 * search.quick_branches { @max_branches[vendor] /= 2 }
   }
 
   attempt
@@ -84,7 +105,9 @@ fn Allocator.attempt(edit self, plan: Plan, vendor: VendorId, promise: Promise) 
 // Adds the vendors from this rank on to the plan, as if nobody had a preference. Returns the places
 // of those in it who need power.
 fn Allocator.guarantee_power(edit self, take plan: Plan, from: VendorId) -> Plan {
-  for vendor in from..@vendors.size {
+  // A search for anyone later can't change the answer, but could put it in doubt by giving up.
+  end = @vendors.find_last_where(vendor => vendor.needs_power).map(last => last + 1) else 0
+  for vendor in from..end {
     if @attempt(plan, vendor, :anywhere) is :fits(next) { plan = next }
   }
 

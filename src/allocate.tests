@@ -142,7 +142,7 @@ fn leaves_room(market: Market, demands: [Demand], vendors: [VendorId]) -> Bool {
 fn check_obstacle(market: Market, layout: [StallId?], wish: Demand, obstacle: Obstacle) {
   (vendor, wanted) = wish
   match obstacle {
-    :undecided => panic("a small market never reaches the search limit")
+    :undecided | :unconfirmed(_) => panic("a small market never reaches the search limit")
     :unsuitable => expect not can_fit(market, [wish])
     :taken(holder) =>
       expect holder < vendor and owed(market, layout, [holder]) == [(holder, wanted)]
@@ -305,4 +305,66 @@ test "a search that gives up says so, and leaves no stall empty that a waiting v
   }
 
   expect undecided > 0
+}
+
+fn obstacles_of(outcome: Outcome) -> List<Obstacle> {
+  match outcome {
+    :placed(_, missed) => missed
+    :waiting(obstacle) => [obstacle]
+  }
+}
+
+fn admits_limit(obstacle: Obstacle) -> Bool { obstacle is :undecided | :unconfirmed(_) }
+
+test "a search that gave up never changes a place or a choice unless some reason says so" {
+  var changed = 0
+  for market in sample_markets() {
+    outcomes = allocate(market, max_branches: 0)
+    layout = layout_of(outcomes)
+    if owed(market, layout, placed(layout)) == model.expected_grants(market) { continue }
+    changed += 1
+    expect outcomes
+      .flat_map(outcome => obstacles_of(outcome))
+      .any(obstacle => admits_limit(obstacle))
+  }
+
+  expect changed > 10
+}
+
+test "a reason that doesn't admit to a limit is true, even if other searches gave up" {
+  for market in sample_markets() {
+    outcomes = allocate(market, max_branches: 0)
+    for vendor, outcome in outcomes {
+      for rank, obstacle in obstacles_of(outcome) {
+        if admits_limit(obstacle) { continue }
+        wanted = if outcome is :waiting(_) {
+          none
+        } else {
+          some(market.vendors[vendor].choices[rank])
+        }
+
+        check_obstacle(market, layout_of(outcomes), (vendor, wanted), obstacle)
+      }
+    }
+  }
+}
+
+test "a reason that doesn't admit to a limit doesn't rest on a guarantee that a limit changed" {
+  var unconfirmed = 0
+  for market in sample_markets() {
+    outcomes = allocate(market, max_branches: 0)
+    guaranteed = model.expected_guarantees(market)
+    for vendor, outcome in outcomes {
+      if outcome is :waiting(obstacle) and market.vendors[vendor].needs_power {
+        expect admits_limit(obstacle) or not guaranteed.has(vendor)
+      }
+
+      for obstacle in obstacles_of(outcome) {
+        if obstacle is :unconfirmed(_) { unconfirmed += 1 }
+        if obstacle is :reserved(juniors) { expect juniors.all(junior => guaranteed.has(junior)) }
+      }
+    }
+  }
+
+  expect unconfirmed > 10
 }

@@ -90,6 +90,27 @@ test "admits it when the search gave up" {
   )
 }
 
+// The only search that gives up is the one for Cy, before the first turn. Had Cy fitted, Di
+// wouldn't.
+test "admits it when a search gave up while the first guarantees were worked out" {
+  market = input.read_market(
+    "stall,frontage,power,water,neighbors\nA,3,y,,B;C\nB,2,y,,C\nC,3,y,,\n",
+    """
+      vendor,sells,frontage,power,water,seniority,prefers
+      Al,jam,2,,,4,C
+      Bo,tea,2,,,3,A;B
+      Cy,tea,2,,,2,
+      Di,pies,3,y,,1,
+      """,
+    "",
+  )
+
+  reason = "Choice 1: A would strand Di (needs power)"
+  expect report.render(market, allocate.allocate(market)).contains("{reason}.\n")
+  expect report.render(market, allocate.allocate(market, max_branches: 0))
+    .contains("{reason}, but that rests on a search that reached its limit.\n")
+}
+
 test "a mistake names its file and line, and prints no layout" with scenarios {
   with_tool(() => {
     write_file("v", "{vendors_file}\nGus,pies,3,no,no,1,Z\n")

@@ -46,13 +46,15 @@ fn take_turns(market: Market, guaranteed: [VendorId]) -> Turns {
   :finished(granted)
 }
 
+pub fn expected_guarantees(market: Market) -> List<VendorId> {
+  var guaranteed = needing_power(market, admitted_by_rank(market, [], 0))
+  while take_turns(market, guaranteed) is :owed(more) { guaranteed = more }
+  guaranteed
+}
+
 // Returns the placed vendors by rank, each with the choice that they get, if any.
 pub fn expected_grants(market: Market) -> List<Demand> {
-  var guaranteed = needing_power(market, admitted_by_rank(market, [], 0))
-  loop {
-    match take take_turns(market, guaranteed) {
-      :finished(granted) => return granted
-      :owed(more) => guaranteed = more
-    }
-  }
+  :finished(granted) =
+    take_turns(market, expected_guarantees(market)) else panic("nobody else is owed a guarantee")
+  granted
 }

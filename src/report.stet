@@ -68,6 +68,9 @@ fn consequence(market: Market, vendor: VendorId, obstacle: Obstacle) -> Text {
     :seniors(others) => "would cost {ranked_ahead(market, vendor, others)} a place or a choice"
     :reserved(others) => "would strand {guaranteed(market, others)}"
     :undecided => "might be possible, but the search reached its limit without finding a way"
+    :unconfirmed(apparent) => {
+      "{consequence(market, vendor, apparent)}, but that rests on a search that reached its limit"
+    }
   }
 }
 
