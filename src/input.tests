@@ -1,3 +1,6 @@
+import ./samples { sample_markets }
+import ./spelling
+
 const stall_heading = "stall,frontage,power,water,neighbors\n"
 const vendor_heading = "vendor,sells,frontage,power,water,seniority,prefers\n"
 
@@ -32,6 +35,33 @@ test "reads a spreadsheet's export, whatever its case, spacing and order of colu
     },
   ]
   expect site.competing.map(group => group.join("+")).join(" ") == "tea+café jam+honey"
+}
+
+// Gives a sample awkward names and fractions, and drops the repeats that reading would drop.
+fn awkward(sample: Market) -> Market {
+  stalls = sample.stalls.map(stall => Stall {
+    ..stall,
+    name: "Allée \"{stall.name}\"",
+    frontage: Frontage(Number.units(stall.frontage.units + 5)),
+  })
+
+  vendors = sample.vendors.map(vendor => Vendor {
+    ..vendor,
+    name: "{vendor.name}; Sons, Ltd",
+    products: Set.of(vendor.products).keys(),
+    frontage: Frontage(Number.units(vendor.frontage.units + 50)),
+    seniority: Seniority(Number.units(vendor.seniority.units / 4)),
+  })
+
+  Market(stalls, vendors, sample.competing.map(group => Set.of(group).keys()))
+}
+
+test "the market that's read is the one that the files describe, however they spell it" {
+  for seed, sample in sample_markets(1500) {
+    described = awkward(sample)
+    files = spelling.files_of(described, seed)
+    expect read_market(files.stalls, files.vendors, files.competing) == described
+  }
 }
 
 test "a market may have no stalls and no vendors" { expect complaint("") == "none" }

@@ -1,0 +1,98 @@
+// Writes a market out as the three files, in any of the ways that the README and the notes allow.
+import random { Rng }
+import ./market { Market, Number, StallId, Vendor }
+
+pub data Files { stalls: Text, vendors: Text, competing: Text }
+
+fn pick(edit rng: Rng, options: [Str]) -> Text { copy options[rng.below(options.size)] }
+
+fn any_case(edit rng: Rng, word: Str) -> Text {
+  pick(edit rng, [word, word.upper_ascii(), word.lower_ascii()])
+}
+
+fn flag(edit rng: Rng, is_set: Bool) -> Text {
+  word = pick(
+    edit rng,
+    if is_set { ["yes", "y", "true", "1", "Yes"] } else { ["no", "n", "false", "0", ""] },
+  )
+  any_case(edit rng, word)
+}
+
+fn number(edit rng: Rng, value: Number) -> Text {
+  pick(edit rng, [value.text(), value.text().without_trailing_zeros()])
+}
+
+// A list in one cell, which may repeat its first item.
+fn list(edit rng: Rng, items: [Text]) -> Text {
+  repeated = items + items.first_items(rng.below(2))
+  words = repeated.map(item => any_case(edit rng, item))
+  words.join(pick(edit rng, [";", "; ", ",", " , ", "\n", "\r\n"]))
+}
+
+fn cell(edit rng: Rng, content: Str) -> Text {
+  padded = pick(edit rng, [content, " {content} "])
+  is_plain = not [",", "\"", "\n"].any(special => content.contains(special))
+  if is_plain and rng.below(2) == 0 { padded } else { "\"{padded.replace("\"", "\"\"")}\"" }
+}
+
+fn file(edit rng: Rng, rows: [List<Text>]) -> Text {
+  line_end = pick(edit rng, ["\n", "\r\n"])
+  lines = rows.map(row => row.map(content => cell(edit rng, content)).join(","))
+  pick(edit rng, ["", "\u{feff}"]) + lines.join(line_end) + line_end.repeat(rng.below(3))
+}
+
+// Adds a column of notes and a blank row, and shuffles the columns.
+fn table_file(edit rng: Rng, heading: [Str], rows: [List<Text>]) -> Text {
+  var body = rows.map(row => row + ["yes"])
+  body.insert(rng.below(rows.size + 1), List.filled(heading.size + 1, ""))
+  cells = [heading.map(column => any_case(edit rng, column)) + ["notes"]] + body
+
+  var order = List.filled_by(heading.size + 1, column => column)
+  rng.shuffle(edit order)
+  file(edit rng, cells.map(row => order.map(column => row[column])))
+}
+
+// Any order in which vendors of equal seniority keep theirs.
+fn out_of_rank(edit rng: Rng, ranked: [Vendor]) -> List<Vendor> {
+  var seniorities = ranked.map(vendor => vendor.seniority), left = copy ranked
+  rng.shuffle(edit seniorities)
+  seniorities.map(seniority => {
+    left.remove(left.find_where(vendor => vendor.seniority == seniority) else panic("one is left"))
+  })
+}
+
+fn stall_names(market: Market, stalls: [StallId]) -> List<Text> {
+  stalls.map(stall => market.stalls[stall].name)
+}
+
+pub fn files_of(market: Market, seed: Int) -> Files {
+  var rng = random.new(seed)
+  stalls: List<List<Text>> = market.stalls.map(stall => [
+    stall.name,
+    number(edit rng, stall.frontage),
+    flag(edit rng, stall.has_power),
+    flag(edit rng, stall.has_water),
+    list(edit rng, stall_names(market, stall.neighbors)),
+  ])
+
+  vendors: List<List<Text>> = out_of_rank(edit rng, market.vendors).map(vendor => [
+    vendor.name,
+    list(edit rng, vendor.products),
+    number(edit rng, vendor.frontage),
+    flag(edit rng, vendor.needs_power),
+    flag(edit rng, vendor.needs_water),
+    number(edit rng, vendor.seniority),
+    list(edit rng, stall_names(market, vendor.choices)),
+  ])
+
+  competing = market.competing.map(group => group.map(product => any_case(edit rng, product)))
+  Files {
+    stalls: table_file(edit rng, ["stall", "frontage", "power", "water", "neighbors"], stalls),
+    vendors: table_file(
+      edit rng,
+      ["vendor", "sells", "frontage", "power", "water", "seniority", "prefers"],
+      vendors,
+    ),
+    competing: file(edit rng, competing),
+  }
+}
