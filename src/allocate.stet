@@ -222,7 +222,10 @@ fn Allocator.settle(edit self, take plan: Plan, take turns: List<Turn>) -> List<
     if turns[vendor] is not :refused(:undecided) or not plan.has_opening(@site, vendor) { continue }
     :fits(next) = plan.with_promise(@site, vendor, :anywhere, 0) else panic("an opening fits")
     plan = next
-    turns[vendor] = :admitted(details.choices.map(_ => Obstacle.undecided))
+    seniors = plan.keeping(other => other < vendor)
+    turns[vendor] = :admitted(details.choices.map(stall => {
+      plain_obstacle(@site, seniors, vendor, :only(stall)) else :undecided
+    }))
   }
 
   List.filled_by(turns.size, id => outcome_of(@vendors[id], turns[id], plan.stall_of[id]))

@@ -1,6 +1,6 @@
 import ./input
 import ./model
-import ./samples { Demand, any_stall_for, can_fit, sample_markets, small_market }
+import ./samples { Demand, any_stall_for, can_fit, owed, placed, sample_markets, small_market }
 
 // Stalls are "name,frontage,power,water,neighbors", and vendors, with the most senior first, are
 // "name,sells,frontage,power,water,prefers". Returns each vendor's stall, or "-" if they wait.
@@ -119,18 +119,6 @@ test "a long row takes a competitor in every other stall, and the rest get a fir
   outcomes = allocate(input.read_market(stalls, vendors, ""))
   expect outcomes[..31].all(outcome => outcome is :placed(_, _))
   expect outcomes[31..].all(outcome => outcome is :waiting(:seniors(_)))
-}
-
-// What a placed vendor is owed: their stall if they chose it, and otherwise any stall.
-fn owed(market: Market, layout: [StallId?], vendors: [VendorId]) -> List<Demand> {
-  vendors.filter_map(vendor => {
-    stall = try layout[vendor]
-    (vendor, if market.vendors[vendor].choices.has(stall) { some(stall) } else { none })
-  })
-}
-
-fn placed(layout: [StallId?]) -> List<VendorId> {
-  List.filled_by(layout.size, id => VendorId(id)).filter(vendor => layout[vendor] is not none)
 }
 
 // Whether those of the vendors who have no demand yet could be placed as well.
@@ -305,6 +293,25 @@ test "a search that gives up says so, and leaves no stall empty that a waiting v
   }
 
   expect undecided > 0
+}
+
+// The search for Bo gives up, and Bo is only placed at the end, in a stall that has come free.
+test "a vendor who is placed late isn't told that an unsuitable choice might be possible" {
+  market = input.read_market(
+    "stall,frontage,power,water,neighbors\nA,2,y,,\nB,2,y,,\nC,2,y,,\nD,2,y,,B\nE,3,y,,A;D\n",
+    """
+      vendor,sells,frontage,power,water,seniority,prefers
+      Al,jam,2,,,1,B
+      Bo,tea,3,,,1,A
+      Cy,tea,3,y,,1,C
+      Di,tea,3,y,,1,
+      Ed,tea,2,y,,1,C
+      Fay,jam,2,y,,1,
+      """,
+    "",
+  )
+
+  expect allocate(market, max_branches: 0)[1] == :placed(4, [:unsuitable])
 }
 
 fn obstacles_of(outcome: Outcome) -> List<Obstacle> {

@@ -1,6 +1,10 @@
 // These tests run the real main on a simulated machine.
 import tasks
 import server/scenarios { CommandResult, run_command, start_command, write_file }
+import ./audit
+import ./model
+import ./samples { owed, placed, sample_markets }
+import ./spelling
 
 const stalls_file = """
   stall,frontage,power,water,neighbors
@@ -58,6 +62,59 @@ test "prints the assignment, the missed choices and the waiting list" with scena
   with_tool(() => {
     expect run_command("s v c") == CommandResult { stdout: "{expected}\n" }
   })
+}
+
+test "the command prints the README's layout of what the files say, with true reasons"
+    with scenarios {
+  with_tool(() => {
+    for seed, market in sample_markets(100) {
+      files = spelling.files_of(market, seed)
+      write_file("s", files.stalls)
+      write_file("v", files.vendors)
+      write_file("c", files.competing)
+      run = run_command("s v c")
+      expect run.exit_code == 0 and not run.stdout.contains("its limit")
+      layout = audit.check_report(market, run.stdout)
+      expect owed(market, layout, placed(layout)) == model.expected_grants(market)
+    }
+  })
+}
+
+// This leaves out the simulated machine, so that it can try many more markets.
+test "every printed sentence is true of the files, whether or not searches give up" {
+  var reports = ""
+  for seed, market in sample_markets(3000) {
+    files = spelling.files_of(market, seed)
+    as_read = input.read_market(files.stalls, files.vendors, files.competing)
+    for max_branches in [none, some(Size(0))] {
+      outcomes = allocate.allocate(as_read, max_branches)
+      text = report.render(as_read, outcomes)
+      expect audit.check_report(market, text) == allocate.layout_of(outcomes)
+      reports.add(text)
+    }
+  }
+
+  // Each way of wording a reason came up.
+  for words in [
+    "is too narrow, has no power and has no water",
+    "went to",
+    "is next to a competitor,",
+    "(more senior)",
+    "but listed earlier",
+    "in a tie",
+    "or one of 2 others",
+    "and 2 others)",
+    "(needs power) or",
+    "(outranks a vendor",
+    "No stall has",
+    ") or next to a competitor",
+    "Making room would cost",
+    "Making room would strand",
+    "might be possible",
+    "but that rests on",
+  ] {
+    expect reports.contains(words)
+  }
 }
 
 test "says who a stall was saved for" with scenarios {
@@ -143,6 +200,10 @@ test "a name can't add a line or control the terminal" with scenarios {
   with_tool(() => {
     write_file("v", "{vendors_file}\n\"G\u{1b}[2J\nus\",pies,9,no,no,0,\n")
     expect run_command("s v c").stdout.contains("\n3. G\u{fffd}[2J\u{fffd}us\n")
+
+    // With a place, the name is in the table instead.
+    write_file("v", "{vendors_file}\n\"G\u{1b}[2J\nus\",pies,2,no,no,0,\n")
+    expect run_command("s v c").stdout.contains("\nB      G\u{fffd}[2J\u{fffd}us  pies")
   })
 }
 

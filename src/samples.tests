@@ -71,6 +71,18 @@ pub type Demand = (VendorId, StallId?)
 
 pub fn any_stall_for(vendors: [VendorId]) -> List<Demand> { vendors.map(vendor => (vendor, none)) }
 
+// What a placed vendor is owed: their stall if they chose it, and otherwise any stall.
+pub fn owed(market: Market, layout: [StallId?], vendors: [VendorId]) -> List<Demand> {
+  vendors.filter_map(vendor => {
+    stall = try layout[vendor]
+    (vendor, if market.vendors[vendor].choices.has(stall) { some(stall) } else { none })
+  })
+}
+
+pub fn placed(layout: [StallId?]) -> List<VendorId> {
+  List.filled_by(layout.size, id => VendorId(id)).filter(vendor => layout[vendor] is not none)
+}
+
 // Tries every arrangement. It relies only on `allows`, which is proved to match the rules.
 pub fn can_fit(market: Market, demands: [Demand]) -> Bool {
   var layout = List<StallId?>.filled(market.vendors.size, none)
