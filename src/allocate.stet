@@ -26,12 +26,32 @@ pub type Outcome =
   | waiting(Obstacle)
 
 pub fn layout_of(outcomes: [Outcome]) -> List<StallId?> {
+  claim result.size == outcomes.size
+  claim every vendor, outcome in outcomes {
+    if outcome is :placed(stall, _) { result[vendor] == stall } else { result[vendor] is none }
+  }
+
   outcomes.map(outcome => if outcome is :placed(stall, _) { some(stall) } else { none })
 }
 
+// A placed vendor has an obstacle for each choice above the stall that they got, and no others.
+pub spec fn explains_each_miss(vendor: Vendor, outcome: Outcome) -> Bool {
+  if outcome is :placed(stall, missed) {
+    missed.size <= vendor.choices.size
+      and not vendor.choices[..missed.size].has(stall)
+      and (missed.size == vendor.choices.size or vendor.choices[missed.size] == stall)
+  }
+}
+
+pub spec fn explains_all_misses(vendors: [Vendor], outcomes: [Outcome]) -> Bool {
+  outcomes.size <= vendors.size
+    and every v in 0..outcomes.size { explains_each_miss(vendors[v], outcomes[v]) }
+}
+
 // Returns an outcome for each of the market's vendors.
-pub fn allocate(market: Market, max_branches: Size? = none) -> List<Outcome> {
+pub fn allocate(market: Market, max_branches: Size? = none) -> List<Outcome> uses nothing {
   claim market.allows(layout_of(result))
+  claim explains_all_misses(market.vendors, result)
 
   var allocator = Allocator {
     vendors: market.vendors,
@@ -64,6 +84,8 @@ type Turn = admitted(missed: List<Obstacle>) | refused(Obstacle)
 type Round = finished(Plan, List<Turn>) | start_again(guarantees: Plan)
 
 fn Allocator.run(edit self) -> List<Outcome> {
+  claim explains_all_misses(old @vendors, result)
+
   var guarantees = @guarantee_power(Plan(@site), from: 0)
   loop {
     match take @run_round(guarantees) {
@@ -215,6 +237,8 @@ fn Allocator.blame(
 
 // Picks the final stalls of those who didn't get a choice.
 fn Allocator.settle(edit self, take plan: Plan, take turns: List<Turn>) -> List<Outcome> {
+  claim explains_all_misses(old @vendors, result)
+
   @vacate_powered_stalls(edit plan)
 
   // Later moves may have stumbled on room that an undecided search didn't find.
@@ -232,6 +256,8 @@ fn Allocator.settle(edit self, take plan: Plan, take turns: List<Turn>) -> List<
 }
 
 fn outcome_of(vendor: Vendor, turn: Turn, place: StallId?) -> Outcome {
+  claim explains_each_miss(vendor, result)
+
   match turn {
     :refused(obstacle) => :waiting(obstacle)
     :admitted(missed) => {

@@ -37,6 +37,29 @@ fn report_error(exit_code: u8, message: Str) -> u8 {
 }
 
 fn main() -> u8 {
+  // The market is read from the three files that the command line names, each in its own role.
+  claim before input.read_market(stalls, vendors, competing) {
+    any cli.read<Options>(_, _, _, _, _) returned named {
+      (any io.read_text(path, _) returned text { path == named.stalls.path() and text == stalls })
+        and (any io.read_text(path, _) returned text {
+          path == named.vendors.path() and text == vendors
+        })
+        and (any io.read_text(path, _) returned text {
+          path == named.competing.path() and text == competing
+        })
+    }
+  }
+
+  // The report is about that market. `render` itself requires a layout that obeys its rules.
+  claim before report.render(reported, _) {
+    any input.read_market(_, _, _) returned as_read { as_read == reported }
+  }
+
+  // A run that reads a market and exits with 0 has printed that report, and nothing else.
+  claim result != 0
+    or input.read_market never called
+    or any report.render(_, _) returned rendered { io.printed() == rendered.bytes }
+
   options = cli.read<Options>("stalls") catch e { return cli.report(e) }
   market = input.read_market(
     io.read_text(options.stalls.path()),

@@ -42,6 +42,7 @@ pub type Market {
 pub fn Market.new(stalls: [Stall], vendors: [Vendor], competing: [List<Text>]) -> Market {
   claim result.stalls == stalls and result.competing == competing
   claim is_permutation(result.vendors, vendors)
+  claim keeps_ties(result.vendors, vendors, (a, b) => a.seniority.units > b.seniority.units)
 
   Market { stalls, vendors: vendors.sorted_by(vendor => -vendor.seniority.units), competing }
 }

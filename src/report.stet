@@ -1,7 +1,7 @@
 // Words the outcomes for the manager: the assignment, the missed choices and the waiting list.
 import printf
 import unicode
-import ./allocate { Obstacle, Outcome, layout_of }
+import ./allocate { Obstacle, Outcome, explains_all_misses, explains_each_miss, layout_of }
 import ./market { Market, Number, Shortfall, StallId, VendorId }
 
 const max_names_listed = 4
@@ -107,6 +107,8 @@ fn waiting_reason(
   vendor: VendorId,
   obstacle: Obstacle,
 ) -> List<Text> {
+  claim result.size > 0
+
   if obstacle is :unsuitable { return ["No stall has {needs(market, vendor)}."] }
   [lack_of_room(market, layout, vendor), "Making room {consequence(market, vendor, obstacle)}."]
 }
@@ -117,23 +119,27 @@ fn choice_label(market: Market, vendor: VendorId, stall: StallId) -> Text {
   if choices.is_empty() { "no preference" } else { "none of their choices" }
 }
 
-fn assignment_table(market: Market, layout: [StallId?]) -> Text {
-  var rows: List<List<Text>> = [["Stall", "Vendor", "Sells", "Got"]]
-  for id, stall in market.stalls {
-    if layout.find(id) is some(vendor) {
-      details = market.vendors[vendor]
-      rows.push([
-        stall.name,
-        details.name,
-        details.products.join(", "),
-        choice_label(market, vendor, id),
-      ])
-    } else {
-      rows.push([stall.name, "(empty)"])
-    }
+fn assignment_row(market: Market, layout: [StallId?], stall: StallId) -> List<Text> {
+  name = market.stalls[stall].name
+  vendor = layout.find(stall) else return [name, "(empty)"]
+  details = market.vendors[vendor]
+  [name, details.name, details.products.join(", "), choice_label(market, vendor, stall)]
+}
+
+fn assignment_rows(market: Market, layout: [StallId?]) -> List<List<Text>> {
+  proved require market.allows(layout)
+
+  // Each stall has a row, which names the vendor who was given it, or else says that it's empty.
+  claim result.size == market.stalls.size
+  claim every s, row in result {
+    row.size >= 2 and row[0] == market.stalls[s].name and (layout.has(s) or row[1] == "(empty)")
   }
 
-  unicode.format_table(rows, [])
+  claim every v, place in layout {
+    if place is some(s) { result[s][1] == market.vendors[v].name }
+  }
+
+  List.filled_by(market.stalls.size, stall => assignment_row(market, layout, stall))
 }
 
 // Names come from the files, so they mustn't be able to add a line or control the terminal.
@@ -142,32 +148,72 @@ fn section(title: Str, lines: [Text]) -> Text {
   "\n{title}\n{if lines.is_empty() { "(nobody)\n" } else { body }}"
 }
 
-pub fn render(market: Market, outcomes: [Outcome]) -> Text {
-  layout = layout_of(outcomes)
-  var missed_lines = List<Text>(), waiting_lines = List<Text>(), waiting = 0
-  for vendor, outcome in outcomes {
-    details = market.vendors[vendor]
-    match outcome {
-      :placed(stall, missed) => {
-        if missed.is_empty() { continue }
-        missed_lines.push("{details.name} has {market.stalls[stall].name}")
-        for rank, obstacle in missed {
-          reason = missed_reason(market, vendor, details.choices[rank], obstacle)
-          missed_lines.push("  Choice {rank + 1}: {reason}")
-        }
-      }
-      :waiting(obstacle) => {
-        waiting += 1
-        waiting_lines.push("{waiting}. {details.name}")
-        for line in waiting_reason(market, layout, vendor, obstacle) {
-          waiting_lines.push("  {line}")
-        }
-      }
-    }
+// The lines about one vendor under "MISSED FIRST CHOICES".
+fn missed_entry(market: Market, vendor: VendorId, outcome: Outcome) -> List<Text> {
+  proved require vendor < market.vendors.size
+  proved require explains_each_miss(market.vendors[vendor], outcome)
+
+  // Whoever is placed but misses their first choice is named, with a line for each better choice.
+  spec choices = market.vendors[vendor].choices
+  claim if outcome is :placed(stall, _) and choices.size > 0 and choices[0] != stall {
+    result.size == 1 + (choices.find(stall) else choices.size)
+      and result[0] == "{market.vendors[vendor].name} has {market.stalls[stall].name}"
+  } else {
+    result.is_empty()
   }
 
-  "STALL ASSIGNMENT ({outcomes.size - waiting} of {outcomes.size} placed)\n"
-    + assignment_table(market, layout)
-    + section("MISSED FIRST CHOICES", missed_lines)
-    + section("WAITING LIST", waiting_lines)
+  :placed(stall, missed) = outcome else return []
+  if missed.is_empty() { return [] }
+  details = market.vendors[vendor]
+  ["{details.name} has {market.stalls[stall].name}"] + List.filled_by(missed.size, rank => {
+    "  Choice {rank + 1}: {missed_reason(market, vendor, details.choices[rank], missed[rank])}"
+  })
+}
+
+// Those of the first `count` vendors who have to wait.
+spec fn waiting_among(outcomes: [Outcome], count: Int) -> [Int] {
+  range_list(0, count).filter(v => outcomes.get(v) is some(:waiting(_)))
+}
+
+// The lines about each waiting vendor.
+fn waiting_entries(market: Market, outcomes: [Outcome]) -> List<List<Text>> {
+  proved require outcomes.size == market.vendors.size
+
+  // Just those who have no stall are listed, by rank, and each has a reason below their name.
+  spec waiting = waiting_among(outcomes, outcomes.size)
+  claim result.size == waiting.size
+  claim every i, entry in result {
+    entry.size >= 2 and entry[0] == "{i + 1}. {market.vendors[waiting[i]].name}"
+  }
+
+  layout = layout_of(outcomes)
+  var entries = List<List<Text>>()
+  for vendor, outcome in outcomes {
+    invariant entries.size == waiting_among(outcomes, vendor).size
+    invariant every i, entry in entries {
+      entry.size >= 2
+        and entry[0] == "{i + 1}. {market.vendors[waiting_among(outcomes, vendor)[i]].name}"
+    }
+
+    :waiting(obstacle) = outcome else continue
+    reason = waiting_reason(market, layout, vendor, obstacle).map(line => "  {line}")
+    entries.push(["{entries.size + 1}. {market.vendors[vendor].name}"] + reason)
+  }
+
+  entries
+}
+
+pub fn render(market: Market, outcomes: [Outcome]) -> Text uses nothing {
+  proved require market.allows(layout_of(outcomes))
+  proved require explains_all_misses(market.vendors, outcomes)
+
+  heading: List<Text> = ["Stall", "Vendor", "Sells", "Got"]
+  rows = assignment_rows(market, layout_of(outcomes))
+  missed = List.filled_by(outcomes.size, vendor => missed_entry(market, vendor, outcomes[vendor]))
+  waiting = waiting_entries(market, outcomes)
+
+  "STALL ASSIGNMENT ({outcomes.size - waiting.size} of {outcomes.size} placed)\n"
+    + unicode.format_table([heading] + rows, [])
+    + section("MISSED FIRST CHOICES", missed.flat_map(entry => entry))
+    + section("WAITING LIST", waiting.flat_map(entry => entry))
 }
