@@ -67,7 +67,19 @@ fn Row.bad_cell(self, column: Str, expected: Str) -> Mistake {
   @mistake("{column} should be {expected}, not \"{@cell(column)}\"")
 }
 
+spec fn says_yes(word: Str) -> Bool {
+  word == "yes" or word == "y" or word == "true" or word == "1"
+}
+
+spec fn says_no(word: Str) -> Bool {
+  word == "no" or word == "n" or word == "false" or word == "0" or word == ""
+}
+
 fn Row.yes_or_no(self, column: Str) -> Bool {
+  // A word that isn't understood is never taken for a no.
+  spec word = @cell(column).lower_ascii()
+  claim if says_yes(word) or says_no(word) { succeeds and result == says_yes(word) } else { fails }
+
   match @cell(column).lower_ascii() {
     "yes" | "y" | "true" | "1" => true
     "no" | "n" | "false" | "0" | "" => false
@@ -87,8 +99,20 @@ fn Row.seniority(self) -> Seniority {
   Seniority.of(@number("seniority")) else fail @bad_cell("seniority", "0 or more")
 }
 
+// No name is dropped, and no stall is made up.
+spec fn names_just(names: [Text], stalls: [StallId], stall_ids: Map<Text, Size>) -> Bool {
+  (every name in names {
+    stall_ids.get(unicode.name_key(name)) is some(s) and stalls.has(s)
+  })
+    and every s in stalls {
+      any name in names { stall_ids.get(unicode.name_key(name)) == s }
+    }
+}
+
 // A stall that's listed again is counted once.
 fn Row.stall_list(self, column: Str, stall_ids: Map<Text, Size>) -> List<StallId> {
+  claim if succeeds { names_just(split_list(@cell(column)), result, stall_ids) }
+
   var stalls = Set<StallId>()
   for name in split_list(@cell(column)) {
     stall = stall_ids.get(unicode.name_key(name))
@@ -101,6 +125,17 @@ fn Row.stall_list(self, column: Str, stall_ids: Map<Text, Size>) -> List<StallId
 
 // Finds each row's position by the key of its name, which has to be present and unique.
 fn index_names(rows: [Row], column: Str) -> Map<Text, Size> {
+  // A name always leads to its own row, and every entry is some row's.
+  claim if succeeds {
+    every position, row in rows { result.get(unicode.name_key(row.cell(column))) == position }
+  }
+
+  claim if succeeds {
+    every key, position in result {
+      position < rows.size and key == unicode.name_key(rows[position].cell(column))
+    }
+  }
+
   var positions = Map<Text, Size>()
   for position, row in rows {
     name = row.cell(column)
@@ -117,6 +152,15 @@ fn index_names(rows: [Row], column: Str) -> Map<Text, Size> {
 }
 
 fn read_stall(row: Row, stall_ids: Map<Text, Size>) -> Stall {
+  // The stall has what its row says, column for column.
+  claim if succeeds {
+    result.name == row.cell("stall")
+      and Number.read(row.cell("frontage")) == result.frontage
+      and result.has_power == says_yes(row.cell("power").lower_ascii())
+      and result.has_water == says_yes(row.cell("water").lower_ascii())
+      and names_just(split_list(row.cell("neighbors")), result.neighbors, stall_ids)
+  }
+
   name = row.cell("stall")
   if split_list(name) != [name] {
     fail row.bad_cell("stall", "one name, with no comma or semicolon")
@@ -137,10 +181,24 @@ fn read_stall(row: Row, stall_ids: Map<Text, Size>) -> Stall {
 }
 
 fn read_products(cell: Str) -> List<Text> {
+  // No product is dropped, since that could put competitors side by side.
+  claim every product in split_list(cell) { result.has(unicode.name_key(product)) }
+
   Set.of(split_list(cell).map(product => unicode.name_key(product))).keys()
 }
 
 fn read_vendor(row: Row, stall_ids: Map<Text, Size>) -> Vendor {
+  // The vendor has what their row says, column for column.
+  claim if succeeds {
+    result.name == row.cell("vendor")
+      and result.products == read_products(row.cell("sells"))
+      and Number.read(row.cell("frontage")) == result.frontage
+      and result.needs_power == says_yes(row.cell("power").lower_ascii())
+      and result.needs_water == says_yes(row.cell("water").lower_ascii())
+      and Number.read(row.cell("seniority")) == result.seniority
+      and names_just(split_list(row.cell("prefers")), result.choices, stall_ids)
+  }
+
   products = read_products(row.cell("sells"))
   if products.is_empty() { fail row.bad_cell("sells", "at least one product") }
   Vendor {
@@ -161,7 +219,8 @@ fn read_competing(text: Str) -> List<List<Text>> {
 }
 
 // Fails with the first Mistake that it finds.
-pub fn read_market(stalls_text: Str, vendors_text: Str, competing_text: Str) -> Market {
+pub fn read_market(stalls_text: Str, vendors_text: Str, competing_text: Str) -> Market
+    uses nothing {
   stall_rows = read_rows(:stalls, stalls_text, stall_columns)
   stall_ids = index_names(stall_rows, "stall")
   stalls = stall_rows.map(row => read_stall(row, stall_ids))
