@@ -105,6 +105,37 @@ test "a choice gives way for a vendor who needs power, though a junior then has 
   ) == "D - A -"
 }
 
+// The next three cases are too rare for the generated markets to be relied on to have them.
+test "when a guarantee is withdrawn, so is one that was made for its sake" {
+  expect stalls_given(
+    ["A,3,,,", "B,4,yes,yes,", "C,4,,,", "D,3,yes,yes,C"],
+    [
+      "Al,jam,3,,,C;D", "Bo,jam,3,,,D;B", "Cy,tea,4,,,", "Di,jam,3,,yes,", "Ed,tea,3,yes,,",
+      "Fay,tea,4,yes,,",
+    ],
+  ) == "C A - - D B"
+}
+
+test "when a guarantee is withdrawn, the other juniors who need power get theirs afresh" {
+  expect stalls_given(
+    ["A,3,yes,yes,", "B,4,yes,yes,A", "C,3,yes,yes,B", "D,3,yes,,A;B"],
+    [
+      "Al,jam,3,,yes,B", "Bo,jam,3,,,C;A", "Cy,tea,4,,,", "Di,pies,4,yes,,", "Ed,tea,3,yes,,",
+      "Fay,pies,3,yes,,", "Gus,fish,3,yes,,",
+    ],
+  ) == "A - - B D - C"
+}
+
+test "when a guarantee is withdrawn, a senior who had none doesn't gain one" {
+  expect stalls_given(
+    ["A,3,yes,,", "B,4,,,", "C,3,yes,,A", "D,4,,yes,A;B;C"],
+    [
+      "Al,jam,3,,,D;A;C", "Bo,jam,3,,,A;C", "Cy,tea,3,,yes,", "Di,tea,3,yes,,",
+      "Ed,jam,3,yes,,A;C", "Fay,pies,3,yes,,B;A",
+    ],
+  ) == "B - D - A C"
+}
+
 test "vendors shuffle along to leave a powered stall free" {
   expect stalls_given(["A,4,yes,,", "B,4,,,", "C,3,,yes,"], ["Al,jam,3,,,", "Bo,rugs,4,,,"])
     == "C B"
