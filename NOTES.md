@@ -14,12 +14,16 @@
   Bo waits, as Bo would have if Al had kept it. Likewise, a vendor who needs power and would be
   placed if nobody had a preference keeps that place against a senior who doesn't need power, if
   there's no room for both.
+- **Should a senior give up a choice so that more vendors fit, if two who need power are after the
+  same room?** Say that Al's choice shuts out Bo, which frees a stall for Cy, who needs power. Cy then
+  leaves no room for Di, a junior competitor who needs power too. Without Al's choice, Bo and Di would
+  be placed, and Cy would wait. We let Al keep it, since Di loses to Cy by seniority.
 
 ## Rules that must always hold
 1. My stall is mine alone, is wide enough, and has the power and water that I need.
 2. I'm never next to a competitor.
-3. I get my preferences ahead of vendors who are junior to me, unless that would leave no room for
-   those who are guaranteed a place. They need power, or else they'd have lost their place to a
+3. I get my preferences ahead of vendors who are junior to me, unless those who are guaranteed a
+   place couldn't then all be fitted in. They need power, or else they'd have lost their place to a
    junior's guarantee when there was room for all. A guarantee holds against each of my choices, so
    that a lower one can't undo what a higher one was given up for. I give way at no other time.
 4. If I need power, I'm never left waiting when the placed vendors who are senior to me could be

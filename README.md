@@ -61,8 +61,8 @@ heading, and may be empty. Two vendors of the same product always compete.
 - Vendors take turns by seniority, and a tie goes to whoever is listed first. Each gets a place if
   there's any way to fit them in, and then their best choice that costs no senior vendor a place or
   a choice. Those who didn't get a choice are moved around to make room.
-- A choice gives way to juniors exactly when it would leave no room for all those who are guaranteed
-  a place. A place without a guarantee gives way in the same way.
+- A choice gives way to juniors exactly when the vendors who are guaranteed a place couldn't all be
+  fitted in with it. So does the place of a vendor who has no guarantee.
 - Nobody gets a powered stall that they didn't need or choose, if a plain one would do.
 
 A vendor is guaranteed a place in three cases. The first is settled before anyone's turn. The others
@@ -91,12 +91,43 @@ nobody a place or a choice. Needs are still met, and competitors are still apart
 stalls took up to 3 seconds, 200 up to 6, and 500 from a few seconds to over a minute.
 
 ## What's proved, and what's tested
-- **Checked on every run, by a check that's proved to match the rules:** every vendor is either
-  placed or waiting, no stall is shared, each placed vendor has the frontage, power and water that
-  they need, and no competitors are neighbors. If the search ever broke one of those rules, the
-  program would stop and print no layout.
-- **Proved:** ranking the vendors loses none, and never puts one ahead of someone more senior.
-- **Only tested,** against every possible arrangement of thousands of small markets: seniors get
-  their preferences first, nobody who needs power is needlessly stranded, and each reason is true.
-- **Only tested,** by examples: reading the files, breaking ties, printing the report, and getting
-  the same layout from the same files, on markets of up to 500 stalls.
+**Checked on every run, by a check that's proved to match the rules:** every vendor is either placed
+or waiting, no stall is shared, each placed vendor has the frontage, power and water that they need,
+and no competitors are neighbors. If the search ever broke one of those rules, the program would stop
+and print no layout.
+
+**Proved,** from the files to the output:
+- The market is read from the three files that the command line names, each in its own role.
+- Each stall and vendor has the name, frontage, hookups or needs, and seniority that its row gives. No
+  neighbor, preference or product in its lists is dropped, and a word that's neither a yes nor a no
+  is refused. These proofs start from a row's cells and the items in them. Splitting a file into
+  those, gathering the rows into a market, the order of preferences and the file of competing
+  products are only tested.
+- Ranking the vendors loses none, never puts one ahead of someone more senior, and keeps ties in
+  their order.
+- The report is made from a layout of that same market which obeys the checked rules. Each stall's row
+  names the vendor who was given it, or says that it's empty. Everyone who waits has an entry with a
+  reason, and everyone who's placed has a reason for each choice above what they got. These proofs
+  stop at the rows and entries. Joining them into text, the Sells and Got columns, and what a reason
+  says are only tested.
+- A run that reads a market and exits with 0 has printed that report on standard output, and nothing
+  else.
+
+The compiler also checks that turning the files' text into a report uses no clock, random numbers or
+other outside input, so that the same files give the same layout.
+
+**Only tested,** on 20,000 small markets, by trying every arrangement:
+- Who is placed, and which choice they get, agrees with a slow model of "How it decides".
+- Judged by the final layout alone, nobody who needs power waits if they'd fit among their placed
+  seniors. A choice only gives way for vendors who need power, or for one whom it or an earlier lost
+  choice would have squeezed out.
+- When searches are made to give up early, no place or choice changes unless a reason says so, and
+  the reasons that don't say so are still true.
+
+**Only tested,** from files to printed text: 3,000 markets read back the same from files that spell
+them in different ways. For 6,000, each printed row and sentence is read back and held against the
+market, and 200 of those go through the whole command.
+
+**Only tested,** by examples: the messages about mistakes, the exit codes, and what happens to other
+guarantees when one is withdrawn. Three markets of 100 to 500 stalls go through the built program.
+That test checks the hard rules and that two runs agree, but not seniority or the truth of the reasons.
