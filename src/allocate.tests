@@ -4,14 +4,19 @@ import ./samples { Demand, any_stall_for, can_fit, owed, placed, sample_markets,
 
 // Stalls are "name,frontage,power,water,neighbors", and vendors, with the most senior first, are
 // "name,sells,frontage,power,water,prefers". Returns each vendor's stall, or "-" if they wait.
-fn stalls_given(stalls: [Str], vendors: [Str], competing: Str = "") -> Text {
+fn stalls_given(
+  stalls: [Str],
+  vendors: [Str],
+  competing: Str = "",
+  max_branches: Size? = none,
+) -> Text {
   market = input.read_market(
     "stall,frontage,power,water,neighbors\n{stalls.join("\n")}",
     "seniority,vendor,sells,frontage,power,water,prefers\n{vendors.map(v => "1,{v}\n").join("")}",
     competing,
   )
 
-  layout_of(allocate(market))
+  layout_of(allocate(market, max_branches))
     .map(place => if place is some(stall) { market.stalls[stall].name } else { "-" })
     .join(" ")
 }
@@ -324,6 +329,22 @@ test "a search that gives up says so, and leaves no stall empty that a waiting v
   }
 
   expect undecided > 0
+}
+
+test "a vendor whose search gave up isn't left waiting while a junior has a stall that suits them" {
+  expect stalls_given(
+    ["A,3,yes,yes,B", "B,3,,,C", "C,3,yes,yes,"],
+    ["Al,tea,3,,,", "Bo,tea,3,yes,yes,", "Cy,jam,3,,,B", "Di,fish,3,,yes,"],
+    max_branches: 0,
+  ) == "A C B -"
+}
+
+test "a choice whose search gave up doesn't go to a junior instead" {
+  expect stalls_given(
+    ["A,3,yes,,", "B,3,yes,yes,", "C,4,yes,yes,B", "D,3,yes,yes,A;C"],
+    ["Al,tea,3,,,D;A", "Bo,jam,3,,,C;A", "Cy,tea,3,yes,,", "Di,jam,3,,,", "Ed,fish,3,,yes,D"],
+    max_branches: 0,
+  ) == "D C B A -"
 }
 
 // The search for Bo gives up, and Bo is only placed at the end, in a stall that has come free.
