@@ -331,6 +331,40 @@ test "a search that gives up says so, and leaves no stall empty that a waiting v
   expect undecided > 0
 }
 
+// The layout with only this vendor's seniors, and any junior whose guarantee could hold against
+// them. None holds against a senior who needs power and has no place.
+fn without_juniors(market: Market, layout: [StallId?], vendor: VendorId) -> List<StallId?> {
+  beats_guarantees = layout[vendor] is none and market.vendors[vendor].needs_power
+  last_powered = placed(layout).last_where(other => market.vendors[other].needs_power)
+  List.filled_by(layout.size, other => {
+    may_be_guaranteed = last_powered is some(last) and other <= last
+    if other < vendor or (may_be_guaranteed and not beats_guarantees) {
+      layout[other]
+    } else {
+      none
+    }
+  })
+}
+
+// This is what a vendor can see for themselves, by walking down the aisle.
+test "even if searches give up, nobody goes without a stall that's empty or only a junior's" {
+  for market in sample_markets() {
+    layout = layout_of(allocate(market, max_branches: 0))
+    for vendor, details in market.vendors {
+      wanted = match layout[vendor] {
+        some(stall) => copy details.choices[..details.choices.find(stall) else details.choices.size]
+        none => List.filled_by(market.stalls.size, stall => StallId(stall))
+      }
+
+      var moved = without_juniors(market, layout, vendor)
+      for stall in wanted {
+        moved[vendor] = stall
+        expect not market.allows(moved)
+      }
+    }
+  }
+}
+
 test "a vendor whose search gave up isn't left waiting while a junior has a stall that suits them" {
   expect stalls_given(
     ["A,3,yes,yes,B", "B,3,,,C", "C,3,yes,yes,"],
