@@ -83,11 +83,14 @@ gets it and Bo waits, since then Bo loses to a senior's choice and not to a guar
 
 Keeping competitors apart can take an enormous search, so each search has a fixed limit. A market of
 100 stalls or more, or one in which most vendors compete, may reach it. A vendor can then miss a
-place or a choice that was possible, and a reason that rests on a search that gave up says so. Any
-search for a place or a choice can affect the guarantees, so once one has given up, every reason that
-names a guaranteed vendor says so, as does the reason for any vendor who needs power and waits for
-lack of room. A search for a plain stall in place of a powered one gives up silently, since it costs
-nobody a place or a choice. Needs are still met, and competitors are still apart. In trials, 100
+place or a choice that was possible, though never a stall that they could simply walk into, because
+it's empty or held by a junior with no guarantee. Needs are still met, and competitors are still
+apart.
+
+A reason that rests on a search that gave up says so. Any search for a place or a choice can affect
+the guarantees, so once one has given up, every reason that names a guaranteed vendor says so, as
+does the reason for any vendor who needs power and waits for lack of room. A search for a plain stall
+in place of a powered one gives up silently, since it costs nobody a place or a choice. In trials, 100
 stalls took up to 3 seconds, 200 up to 6, and 500 from a few seconds to over a minute.
 
 ## What's proved, and what's tested
@@ -122,12 +125,14 @@ other outside input, so that the same files give the same layout.
   seniors. A choice only gives way for vendors who need power, or for one whom it or an earlier lost
   choice would have squeezed out.
 - When searches are made to give up early, no place or choice changes unless a reason says so, and
-  the reasons that don't say so are still true.
+  the reasons that don't say so are still true. Nobody goes without a stall that's empty, or held by
+  a junior who can't have a guarantee against them.
 
 **Only tested,** from files to printed text: 3,000 markets read back the same from files that spell
 them in different ways. For 6,000, each printed row and sentence is read back and held against the
 market, and 200 of those go through the whole command.
 
 **Only tested,** by examples: the messages about mistakes, the exit codes, and what happens to other
-guarantees when one is withdrawn. Three markets of 100 to 500 stalls go through the built program.
-That test checks the hard rules and that two runs agree, but not seniority or the truth of the reasons.
+guarantees when one is withdrawn. Five markets of 100 to 500 stalls go through the built program.
+That test checks the hard rules, that two runs agree, and that nobody goes without a stall that's
+empty or plainly a junior's. It doesn't check the rest of seniority, or the truth of the reasons.

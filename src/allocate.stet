@@ -5,6 +5,9 @@
 // turn, so that nobody's choice can strand them. If a round of turns shows that one more vendor is
 // owed a guarantee, it starts again with that too. A guarantee is only withdrawn to make room for a
 // new one for power, which outranks every one for power that's withdrawn, so the rounds end.
+//
+// A search that gave up gets a second try from the finished layout. If that helps, the juniors take
+// their turns again. Each time, someone gains and no senior of theirs loses, so that ends too.
 import ./market { Market, StallId, Vendor, VendorId }
 import ./search { Attempt, Plan, Promise }
 import ./site { Site }
@@ -81,22 +84,64 @@ type Allocator {
 // What a vendor was told at their turn. Their stall isn't settled until everyone has had one.
 type Turn = admitted(missed: List<Obstacle>) | refused(Obstacle)
 
-type Round = finished(Plan, List<Turn>) | start_again(guarantees: Plan)
+fn Turn.is_undecided(self) -> Bool {
+  match self {
+    :admitted(missed) => missed.any(obstacle => obstacle is :undecided)
+    :refused(obstacle) => obstacle is :undecided
+  }
+}
+
+// Whether it gives a place that the other turn didn't, or a better choice.
+fn Turn.beats(self, other: Turn) -> Bool {
+  :admitted(missed) = self else return false
+  :admitted(missed_before) = other else return true
+  missed.size < missed_before.size
+}
+
+// The plan has the guaranteed vendors, and those who were admitted in the turns so far.
+type Round { guarantees: Plan, plan: Plan, turns: List<Turn> }
+
+fn Round.new(guarantees: Plan) -> Round { Round { guarantees, plan: guarantees, turns: [] } }
+
+// The round as it was just before this vendor's turn, but with everyone where they are now.
+fn Round.rewound(self, vendor: VendorId) -> Round {
+  kept = @plan.keeping(other => other < vendor or @guarantees.has(other))
+  Round {
+    guarantees: copy @guarantees,
+    plan: kept.loosened(other => other >= vendor or not kept.is_fixed(other)),
+    turns: copy @turns[..vendor],
+  }
+}
 
 fn Allocator.run(edit self) -> List<Outcome> {
   claim explains_all_misses(old @vendors, result)
 
-  var guarantees = @guarantee_power(Plan(@site), from: 0)
+  var round = Round(@guarantee_power(Plan(@site), from: 0))
   loop {
-    match take @run_round(guarantees) {
-      :start_again(more) => guarantees = more
-      :finished(plan, turns) => {
-        // Any search so far, even in this round, could have changed who is guaranteed a place.
-        if not @has_given_up { return @settle(plan, turns) }
-        return @settle(plan, List.filled_by(turns.size, id => doubted(@vendors[id], turns[id])))
-      }
-    }
+    while round.turns.size < @vendors.size { @advance(edit round) }
+    @vacate_powered_stalls(edit round.plan)
+    round = @second_try(round) else break
   }
+
+  // Any search so far, even in this round, could have changed who is guaranteed a place.
+  List.filled_by(@vendors.size, id => {
+    turn = if @has_given_up { doubted(@vendors[id], round.turns[id]) } else { round.turns[id] }
+    outcome_of(@vendors[id], turn, round.plan.stall_of[id])
+  })
+}
+
+// Later moves may have stumbled on room that a search didn't find, or even given it to a junior.
+// Returns the round to go on from, if so.
+fn Allocator.second_try(edit self, finished: Round) -> Round? {
+  for vendor, turn in finished.turns {
+    if not turn.is_undecided() { continue }
+    var round = finished.rewound(vendor)
+    @advance(edit round, is_second_try: true)
+    has_started_again = round.turns.is_empty()
+    if has_started_again or round.turns[vendor].beats(turn) { return round }
+  }
+
+  none
 }
 
 // Marks the reasons that rest on the guarantees. One that was wrongly given is named in a refusal,
@@ -143,35 +188,45 @@ fn outranks_choices(vendor: Vendor, obstacle: Obstacle) -> Bool {
   vendor.needs_power or obstacle is :reserved(_)
 }
 
-fn Allocator.run_round(edit self, guarantees: Plan) -> Round {
-  var plan = guarantees, turns = List<Turn>()
-  for vendor in 0..@vendors.size {
-    var turn = @take_turn(edit plan, vendor)
-    if turn is :refused(obstacle) and outranks_choices(@vendors[vendor], obstacle) {
-      match take @add_guarantee(guarantees, plan.loosened(), vendor) {
-        :fits(more) => return :start_again(more)
-        :undecided => turn = :refused(:undecided)
-        :blocked(_) => {}
+// Gives the next vendor their turn, or starts the round again if they're owed a guarantee.
+fn Allocator.advance(edit self, edit round: Round, is_second_try: Bool = false) {
+  vendor = round.turns.size
+  var turn = @take_turn(edit round.plan, vendor)
+  if turn is :refused(obstacle) and outranks_choices(@vendors[vendor], obstacle) {
+    match take @add_guarantee(round, vendor, is_second_try) {
+      :fits(more) => {
+        round = Round(more)
+        return
       }
+      :undecided => turn = :refused(:undecided)
+      :blocked(_) => {}
     }
-
-    turns.push(turn)
   }
 
-  :finished(plan, turns)
+  round.turns.push(turn)
 }
 
 // Returns the guarantees with one for this vendor, if they can be fitted in among the places that
 // have been given so far. Only seniors can keep out a vendor who needs power.
-fn Allocator.add_guarantee(edit self, guarantees: Plan, places: Plan, vendor: VendorId) -> Attempt {
+fn Allocator.add_guarantee(
+  edit self,
+  round: Round,
+  vendor: VendorId,
+  is_second_try: Bool,
+) -> Attempt {
+  guarantees = round.guarantees
+  places = round.plan.loosened(_ => true)
   is_guaranteed = List.filled_by(@vendors.size, other => other == vendor or guarantees.has(other))
   attempt = @attempt(places, vendor, :anywhere)
-  if attempt is :fits(rearranged) {
-    return :fits(rearranged.keeping(other => is_guaranteed[other]))
+  may_wait_for_junior = match attempt {
+    :fits(rearranged) => return :fits(rearranged.keeping(other => is_guaranteed[other]))
+    :blocked(others) => others.any(other => other > vendor)
+
+    // Not sooner, or they could take the room that a senior's second try would have found.
+    :undecided => is_second_try
   }
 
-  is_blocked_by_junior = attempt is :blocked(others) and others.any(other => other > vendor)
-  if not (is_blocked_by_junior and @vendors[vendor].needs_power) { return attempt }
+  if not (may_wait_for_junior and @vendors[vendor].needs_power) { return attempt }
 
   // The juniors' guarantees are worked out afresh. Those of vendors who don't need power were made
   // for their sake, so they lapse, and a later round gives back any that are still owed.
@@ -235,26 +290,6 @@ fn Allocator.blame(
   }
 }
 
-// Picks the final stalls of those who didn't get a choice.
-fn Allocator.settle(edit self, take plan: Plan, take turns: List<Turn>) -> List<Outcome> {
-  claim explains_all_misses(old @vendors, result)
-
-  @vacate_powered_stalls(edit plan)
-
-  // Later moves may have stumbled on room that an undecided search didn't find.
-  for vendor, details in @vendors {
-    if turns[vendor] is not :refused(:undecided) or not plan.has_opening(@site, vendor) { continue }
-    :fits(next) = plan.with_promise(@site, vendor, :anywhere, 0) else panic("an opening fits")
-    plan = next
-    seniors = plan.keeping(other => other < vendor)
-    turns[vendor] = :admitted(details.choices.map(stall => {
-      plain_obstacle(@site, seniors, vendor, :only(stall)) else :undecided
-    }))
-  }
-
-  List.filled_by(turns.size, id => outcome_of(@vendors[id], turns[id], plan.stall_of[id]))
-}
-
 fn outcome_of(vendor: Vendor, turn: Turn, place: StallId?) -> Outcome {
   claim explains_each_miss(vendor, result)
 
@@ -262,18 +297,19 @@ fn outcome_of(vendor: Vendor, turn: Turn, place: StallId?) -> Outcome {
     :refused(obstacle) => :waiting(obstacle)
     :admitted(missed) => {
       stall = place else panic("an admitted vendor has a stall")
-
-      // They may have ended up in a choice that was undecided at their turn.
-      :placed(stall, missed[..vendor.choices.find(stall) else vendor.choices.size])
+      missed_count = vendor.choices.find(stall) else vendor.choices.size
+      if missed.size != missed_count { panic("a vendor only has a choice that they were granted") }
+      :placed(stall, missed)
     }
   }
 }
 
 // Keeps vendors out of powered stalls that they neither need nor chose, wherever that costs nobody
-// anything. It leaves those stalls free for late arrivals.
-fn Allocator.vacate_powered_stalls(edit self, edit plan: Plan) {
+// anything. It leaves those stalls free for late arrivals. Giving up here puts no reason in doubt.
+fn Allocator.vacate_powered_stalls(self, edit plan: Plan) {
   for vendor in 0..@vendors.size {
     if @vendors[vendor].needs_power or plan.promises[vendor] is not some(:anywhere) { continue }
-    if @attempt(plan, vendor, :unpowered) is :fits(next) { plan = next }
+    attempt = plan.with_promise(@site, vendor, :unpowered, @max_branches[vendor])
+    if attempt is :fits(next) { plan = next }
   }
 }

@@ -42,7 +42,7 @@ fn Plan.unseat(edit self, vendor: VendorId) {
 
 // The same plan, with only some of its vendors.
 pub fn Plan.keeping(self, should_keep: fn(VendorId) -> Bool) -> Plan {
-  var plan = self
+  var plan = copy self
   for vendor in 0..@promises.size {
     if should_keep(vendor) { continue }
     plan.unseat(vendor)
@@ -52,9 +52,14 @@ pub fn Plan.keeping(self, should_keep: fn(VendorId) -> Bool) -> Plan {
   plan
 }
 
-// The same plan, with everyone free to move.
-pub fn Plan.loosened(self) -> Plan {
-  Plan { ..self, promises: @promises.map(promise => promise.map(_ => Promise.anywhere)) }
+// The same plan, with some of its vendors free to move.
+pub fn Plan.loosened(self, should_free: fn(VendorId) -> Bool) -> Plan {
+  var plan = copy self
+  for vendor in 0..@promises.size {
+    if @has(vendor) and should_free(vendor) { plan.promises[vendor] = :anywhere }
+  }
+
+  plan
 }
 
 // Whether the stall suits the vendor and keeps their promise, whoever else is around.
@@ -84,15 +89,6 @@ pub fn Plan.fixed_obstacle(self, site: Site, vendor: VendorId, stall: StallId) -
   if @vendor_at[stall] is some(holder) and @is_fixed(holder) { return holder }
   rival = try @rival_beside(site, vendor, stall)
   if @is_fixed(rival) { rival } else { none }
-}
-
-// Whether the vendor could be placed without anyone else having to move.
-pub fn Plan.has_opening(self, site: Site, vendor: VendorId) -> Bool {
-  site.plainest_first.any(stall => {
-    @vendor_at[stall] is none
-      and site.suits(vendor, stall)
-      and @rival_beside(site, vendor, stall) is none
-  })
 }
 
 // A stall either has no seller of a product, or has none of that product's rivals beside it. A
