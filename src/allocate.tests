@@ -157,6 +157,10 @@ test "a long row takes a competitor in every other stall, and the rest get a fir
   expect outcomes[31..].all(outcome => outcome is :waiting(:seniors(_)))
 }
 
+test "nobody waits in a market of 80 stalls that has room for everyone" {
+  expect layout_of(allocate(samples.full_market(0, 80))).all(place => place is not none)
+}
+
 // Whether those of the vendors who have no demand yet could be placed as well.
 fn leaves_room(market: Market, demands: [Demand], vendors: [VendorId]) -> Bool {
   others = Set.of(vendors).keys().filter(vendor => demands.all(((other, _)) => other != vendor))

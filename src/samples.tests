@@ -61,6 +61,35 @@ pub fn tight_market(seed: Int) -> Market {
   Market(stalls, vendors, [])
 }
 
+// Rows of ten stalls, and a vendor made to fit each, so that there's room for everyone at once. Any
+// choice that a vendor has is their own stall. They sell just three products, so many compete.
+pub fn full_market(seed: Int, stall_count: Size) -> Market {
+  var rng = random.new(seed)
+  stalls = List.filled_by(stall_count, id => Stall {
+    name: "S{id}",
+    frontage: Frontage(whole(2 + rng.below(3))),
+    has_power: id % 10 < 3,
+    has_water: rng.below(3) == 0,
+    neighbors: if id % 10 == 0 { [] } else { [id - 1] },
+  })
+
+  var vendors = List<Vendor>(), product = 0
+  for id, stall in stalls {
+    product = if product > 0 and rng.below(4) > 0 { 0 } else { (product + 1 + rng.below(2)) % 3 }
+    vendors.push(Vendor {
+      name: "V{id}",
+      products: ["p{product}"],
+      frontage: if rng.below(2) == 0 { stall.frontage } else { 2 },
+      needs_power: stall.has_power and rng.below(3) > 0,
+      needs_water: stall.has_water and rng.below(2) == 0,
+      seniority: Seniority(whole(rng.below(30))),
+      choices: if rng.below(4) == 0 { [id] } else { [] },
+    })
+  }
+
+  Market(stalls, vendors, [])
+}
+
 pub fn sample_markets(count_of_each: Size = 10_000) -> List<Market> {
   List.filled_by(count_of_each, seed => small_market(seed))
     + List.filled_by(count_of_each, seed => tight_market(seed))
