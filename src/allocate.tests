@@ -161,6 +161,15 @@ test "nobody waits in a market of 80 stalls that has room for everyone" {
   expect layout_of(allocate(samples.full_market(0, 80))).all(place => place is not none)
 }
 
+test "in a large market with room for every vendor and every choice, nobody is refused anything" {
+  set_time_limit(120s)
+  stall_count = each(40, 70, 100)
+  for seed in 0..15 {
+    outcomes = allocate(samples.full_market(seed, stall_count))
+    expect outcomes.all(outcome => outcome is :placed(_, missed) and missed.is_empty())
+  }
+}
+
 // Whether those of the vendors who have no demand yet could be placed as well.
 fn leaves_room(market: Market, demands: [Demand], vendors: [VendorId]) -> Bool {
   others = Set.of(vendors).keys().filter(vendor => demands.all(((other, _)) => other != vendor))
