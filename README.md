@@ -81,17 +81,18 @@ junior, needs power. With Al in A, Cy would take B from Bo, so Bo is guaranteed 
 up A. Taking B would undo that, so Al gets C, and all three fit. If Al lists B first or alone, Al
 gets it and Bo waits, since then Bo loses to a senior's choice and not to a guarantee.
 
-Keeping competitors apart can take an enormous search, so each search has a fixed limit. A market of
-100 stalls or more, or one in which most vendors compete, may reach it. A vendor can then miss a
-place or a choice that was possible, though never a stall that they could simply walk into, because
-it's empty or held by a junior with no guarantee. Needs are still met, and competitors are still
-apart.
+Keeping competitors apart can take an enormous search, so each search has a fixed limit. Even a market
+of 30 stalls may reach it, if its vendors fall into only a few groups of competitors. Usually there
+was no room to find. But a vendor can miss a place or a choice that was possible, though never a stall
+that they could simply walk into, because it's empty or held by a junior with no guarantee. Needs are
+still met, and competitors are still apart.
 
 A reason that rests on a search that gave up says so. Any search for a place or a choice can affect
 the guarantees, so once one has given up, every reason that names a guaranteed vendor says so, as
 does the reason for any vendor who needs power and waits for lack of room. A search for a plain stall
-in place of a powered one gives up silently, since it costs nobody a place or a choice. In trials, 100
-stalls took up to 3 seconds, 200 up to 6, and 500 from a few seconds to over a minute.
+in place of a powered one gives up silently, since it costs nobody a place or a choice. Most markets
+take under a second. In trials with only a few groups of competitors, 100 stalls took up to 10
+seconds, 200 up to 30, and 500 about a minute. A harder one can take longer.
 
 ## What's proved, and what's tested
 **Checked on every run, by a check that's proved to match the rules:** every vendor is either placed
@@ -116,8 +117,8 @@ and print no layout.
 - A run that reads a market and exits with 0 has printed that report on standard output, and nothing
   else.
 
-The compiler also checks that turning the files' text into a report uses no clock, random numbers or
-other outside input, so that the same files give the same layout.
+The compiler also checks that turning the files' text into a report uses no clock or other outside
+input, so that the same files give the same layout.
 
 **Only tested,** on 20,000 small markets, by trying every arrangement:
 - Who is placed, and which choice they get, agrees with a slow model of "How it decides".
@@ -127,6 +128,9 @@ other outside input, so that the same files give the same layout.
 - When searches are made to give up early, no place or choice changes unless a reason says so, and
   the reasons that don't say so are still true. Nobody goes without a stall that's empty, or held by
   a junior who can't have a guarantee against them.
+
+**Only tested,** on 45 markets of 40 to 100 stalls that are built to have room for every vendor and
+every first choice: nobody is refused either.
 
 **Only tested,** from files to printed text: 3,000 markets read back the same from files that spell
 them in different ways. For 6,000, each printed row and sentence is read back and held against the

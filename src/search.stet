@@ -3,6 +3,10 @@
 // Without competitors that's a bipartite matching, which a chain of moves solves. If the moves put
 // two competitors side by side, the search branches on which of them has to go. A dead end says
 // which branches caused it, so the search skips those that had nothing to do with it.
+//
+// One wrong branch near the top can use up the whole limit, even where there's plenty of room. So
+// before a long search, vendors are swapped about, which usually finds room if there is any.
+import random
 import ./crowding
 import ./market { StallId, VendorId }
 import ./site { ProductId, Site }
@@ -133,6 +137,7 @@ pub fn Plan.with_promise(
   quick = plan.search(site, vendor, min(max_branches, quick_branches))
   if quick is not :undecided { return quick }
   if plan.find_crowd(site, vendor) is some(crowd) { return blocked_by(crowd, vendor) }
+  if plan.swap_apart(site, vendor, max_branches) is some(apart) { return :fits(apart) }
   if max_branches <= quick_branches { :undecided } else { plan.search(site, vendor, max_branches) }
 }
 
@@ -168,9 +173,68 @@ fn Plan.find_crowd(self, site: Site, newcomer: VendorId) -> Set<VendorId>? {
   none
 }
 
-fn Plan.search(self, site: Site, newcomer: VendorId, max_branches: Size) -> Attempt {
+// How many competitors are next to whoever has this stall.
+fn Plan.clashes_at(self, site: Site, stall: StallId) -> Int {
+  vendor = @vendor_at[stall] else return 0
+  site.neighbors[stall].count(neighbor => {
+    @vendor_at[neighbor] is some(other) and site.are_rivals(vendor, other)
+  })
+}
+
+fn Plan.swap_stalls(edit self, a: StallId, b: StallId) {
+  @vendor_at.swap(a, b)
+  for stall in [a, b] {
+    if @vendor_at[stall] is some(vendor) { @stall_of[vendor] = stall }
+  }
+}
+
+// Seats the newcomer, and then swaps vendors until no competitors are side by side. It tries swaps
+// in an order that looks random, but is the same on every run. Failing shows nothing.
+fn Plan.swap_apart(self, site: Site, newcomer: VendorId, max_branches: Size) -> Plan? {
+  var search = Search(site, self, 0)
+  if search.seat(newcomer) is not none { panic("the quick search seated the newcomer") }
+  var plan = take search.plan
+
+  var moves = List<(VendorId, StallId)>()
+  for vendor in 0..site.vendor_count() {
+    if not plan.has(vendor) or plan.is_fixed(vendor) { continue }
+    for stall in site.plainest_first {
+      if plan.may_use(site, vendor, stall) { moves.push((vendor, stall)) }
+    }
+  }
+
+  // This takes about as long as the branches would, each of which may look at every move.
+  max_swaps = max_branches * moves.size / 4
+  var rng = random.new(0)
+  var clashes = site.plainest_first.sum(stall => plan.clashes_at(site, stall)) / 2
+  for _ in 0..max_swaps {
+    (vendor, to) = moves[rng.below(moves.size)]
+    from = plan.stall_of[vendor] else panic("everyone is seated before swapping")
+    if plan.vendor_at[to] is some(other) and not plan.may_use(site, other, from) { continue }
+
+    before = plan.clashes_at(site, from) + plan.clashes_at(site, to)
+    plan.swap_stalls(from, to)
+    added = plan.clashes_at(site, from) + plan.clashes_at(site, to) - before
+
+    // Now and then a swap for the worse is kept, since it may be the way out of a corner.
+    if added <= 0 or (added == 1 and rng.below(250) == 0) {
+      clashes += added
+      if clashes == 0 { return plan }
+    } else {
+      plan.swap_stalls(from, to)
+    }
+  }
+
+  none
+}
+
+fn Search.new(site: Site, plan: Plan, max_branches: Size) -> Search {
   bans = List.filled(site.stall_count(), List<Ban>())
-  var search = Search { site, plan: self, bans, branches_left: max_branches }
+  Search { site, plan, bans, branches_left: max_branches }
+}
+
+fn Plan.search(self, site: Site, newcomer: VendorId, max_branches: Size) -> Attempt {
+  var search = Search(site, self, max_branches)
   dead_end = (search.solve([newcomer], 0) catch OutOfBranches(_) { return :undecided })
     else return :fits(take search.plan)
   blocked_by(dead_end.vendors, newcomer)

@@ -14,7 +14,7 @@ fn check_against_every_arrangement(seed: Int, max_branches: Size) {
       others = demands.filter(((other, _)) => other != vendor)
       asked = others + [demand(vendor, promise)]
       match plan.with_promise(site, vendor, promise, max_branches) {
-        :undecided => expect max_branches == 0
+        :undecided => expect max_branches <= 1
         :fits(next) => {
           expect market.allows(next.stall_of)
           expect next.stall_of.count(stall => stall is not none) == asked.size
@@ -39,4 +39,8 @@ test "a plan obeys the rules, and the vendors who are blamed really leave no roo
 
 test "the same holds when counting has to do the work of branching" {
   for seed in 0..3000 { check_against_every_arrangement(seed, 0) }
+}
+
+test "the same holds when swapping has to do it" {
+  for seed in 0..10_000 { check_against_every_arrangement(seed, 1) }
 }

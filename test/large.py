@@ -37,8 +37,9 @@ def check(stall_count, vendor_count, product_count, seed=1):
     write("competing", [(f"p{p}", f"p{p + 1}") for p in range(0, product_count, 2)])
 
     command = [os.environ["PROGRAM"], "stalls", "vendors", "competing"]
-    report = subprocess.check_output(command, text=True)
-    assert report == subprocess.check_output(command, text=True), "two runs differ"
+    with subprocess.Popen(command, stdout=subprocess.PIPE, text=True) as other_run:
+        report = subprocess.check_output(command, text=True)
+        assert report == other_run.communicate()[0] and other_run.returncode == 0, "two runs differ"
 
     assignment, missed, waiting = report.split("\n\n")
     placed = [(int(s), int(v)) for s, v in re.findall(r"^S(\d+) +V(\d+)", assignment, re.M)]
