@@ -64,6 +64,15 @@ test "the market that's read is the one that the files describe, however they sp
   }
 }
 
+// Text that's pasted into a spreadsheet brings such characters with it.
+test "two vendors compete if their products only differ in ways that can't be seen" {
+  typed = each("ice  cream", "ice\u{a0}cream", "ice cream\u{200b}", "jam\rice cream")
+  market =
+    read_market(stall_heading, vendor_heading + "Al,ice cream,3,,,1,\nBo,\"{typed}\",3,,,1,\n", "")
+
+  expect market.are_competitors(0, 1)
+}
+
 test "a market may have no stalls and no vendors" { expect complaint("") == "none" }
 
 test "a missing column is a mistake" {
