@@ -37,6 +37,10 @@ test "reads a spreadsheet's export, whatever its case, spacing and order of colu
   expect site.competing.map(group => group.join("+")).join(" ") == "tea+café jam+honey"
 }
 
+fn awkward_products(products: [Text]) -> List<Text> {
+  Set.of(products).keys().map(product => "fresh {product}")
+}
+
 // Gives a sample awkward names and fractions, and drops the repeats that reading would drop.
 fn awkward(sample: Market) -> Market {
   stalls = sample.stalls.map(stall => Stall {
@@ -48,12 +52,12 @@ fn awkward(sample: Market) -> Market {
   vendors = sample.vendors.map(vendor => Vendor {
     ..vendor,
     name: "{vendor.name}; Sons, Ltd",
-    products: Set.of(vendor.products).keys(),
+    products: awkward_products(vendor.products),
     frontage: Frontage(Number.units(vendor.frontage.units + 50)),
     seniority: Seniority(Number.units(vendor.seniority.units / 4)),
   })
 
-  Market(stalls, vendors, sample.competing.map(group => Set.of(group).keys()))
+  Market(stalls, vendors, sample.competing.map(group => awkward_products(group)))
 }
 
 test "the market that's read is the one that the files describe, however they spell it" {

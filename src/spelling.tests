@@ -10,6 +10,14 @@ fn any_case(edit rng: Rng, word: Str) -> Text {
   pick(edit rng, [word, word.upper_ascii(), word.lower_ascii()])
 }
 
+// The name, in any of the ways that look the same to a reader apart from case.
+fn lookalike(edit rng: Rng, name: Str) -> Text {
+  unseen = ["", "", "\u{ad}", "\u{200b}", "\u{200e}", "\u{2060}"]
+  space = pick(edit rng, [" ", "  ", "\t", "\u{a0}", "\u{202f}", "\u{3000}", " \u{200b} "])
+  respelled = any_case(edit rng, name).replace(" ", space)
+  pick(edit rng, unseen) + respelled + pick(edit rng, unseen)
+}
+
 fn flag(edit rng: Rng, is_set: Bool) -> Text {
   word = pick(
     edit rng,
@@ -25,13 +33,15 @@ fn number(edit rng: Rng, value: Number) -> Text {
 // A list in one cell, which may repeat its first item.
 fn list(edit rng: Rng, items: [Text]) -> Text {
   repeated = items + items.first_items(rng.below(2))
-  words = repeated.map(item => any_case(edit rng, item))
-  words.join(pick(edit rng, [";", "; ", ",", " , ", "\n", "\r\n"]))
+  words = repeated.map(item => lookalike(edit rng, item))
+  line_break =
+    pick(edit rng, ["\n", "\r\n", "\r", "\u{b}", "\u{c}", "\u{85}", "\u{2028}", "\u{2029}"])
+  words.join(pick(edit rng, [";", "; ", ",", " , ", ";\u{200b};", line_break, line_break]))
 }
 
 fn cell(edit rng: Rng, content: Str) -> Text {
   padded = pick(edit rng, [content, " {content} "])
-  is_plain = not [",", "\"", "\n"].any(special => content.contains(special))
+  is_plain = not [",", "\"", "\n", "\r"].any(special => content.contains(special))
   if is_plain and rng.below(2) == 0 { padded } else { "\"{padded.replace("\"", "\"\"")}\"" }
 }
 
@@ -45,7 +55,7 @@ fn file(edit rng: Rng, rows: [List<Text>]) -> Text {
 fn table_file(edit rng: Rng, heading: [Str], rows: [List<Text>]) -> Text {
   var body = rows.map(row => row + ["yes"])
   body.insert(rng.below(rows.size + 1), List.filled(heading.size + 1, ""))
-  cells = [heading.map(column => any_case(edit rng, column)) + ["notes"]] + body
+  cells = [heading.map(column => lookalike(edit rng, column)) + ["notes"]] + body
 
   var order = List.filled_by(heading.size + 1, column => column)
   rng.shuffle(edit order)
@@ -85,7 +95,7 @@ pub fn files_of(market: Market, seed: Int) -> Files {
     list(edit rng, stall_names(market, vendor.choices)),
   ])
 
-  competing = market.competing.map(group => group.map(product => any_case(edit rng, product)))
+  competing = market.competing.map(group => group.map(product => lookalike(edit rng, product)))
   Files {
     stalls: table_file(edit rng, ["stall", "frontage", "power", "water", "neighbors"], stalls),
     vendors: table_file(
