@@ -35,8 +35,9 @@ Rules 3 and 4 hold as far as the search limit allows. README.md describes that, 
 is guaranteed a place.
 
 ## Other rules that a user would notice
-- Names of stalls, vendors, products and columns are compared without regard to case or to spaces at
-  either end. Products are printed in lower case.
+- Names of stalls, vendors, products and columns are compared without regard to case, to invisible
+  characters, to spaces at either end, or to the number and kind of spaces between words. Products
+  are printed in lower case.
 - Every column has to be there, in any order. Other columns and blank rows are ignored.
 - A list in a cell may be separated by semicolons, commas or line breaks, so a stall's name can't
   contain one. An item that's repeated counts once.

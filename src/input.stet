@@ -15,7 +15,17 @@ const vendor_columns: List<Text> = [
   "vendor", "sells", "frontage", "power", "water", "seniority", "prefers",
 ]
 
-const list_separators = ascii_set(";,\n")
+// Names that differ only in case, in spacing or in invisible characters have the same key.
+fn name_key(name: Str) -> Text {
+  visible = unicode.split_where(name, c => unicode.is_default_ignorable(c)).join("")
+  unicode.name_key(unicode.words(visible).join(" "))
+}
+
+fn looks_blank(text: Str) -> Bool { name_key(text).is_empty() }
+
+fn is_list_separator(c: Char) -> Bool {
+  c is ';' | ',' | '\n' | '\r' | '\u{b}' | '\u{c}' | '\u{85}' | '\u{2028}' | '\u{2029}'
+}
 
 fn csv_mistake(source: Source, problem: csv.ParseError) -> Mistake {
   Mistake { source, line: problem.line, message: "{problem.kind.message()}" }
@@ -26,7 +36,7 @@ fn read_rows(source: Source, text: Str, columns: [Text]) -> List<Row> {
   var rows = List<Row>()
   {
     var reader = csv.named_reader(text, ',')
-    reader.rename_columns(name => unicode.name_key(name))
+    reader.rename_columns(name => name_key(name))
     positions = columns.map(column => {
       reader.names.find(column) else fail Mistake {
         source,
@@ -36,7 +46,7 @@ fn read_rows(source: Source, text: Str, columns: [Text]) -> List<Row> {
     })
 
     while reader.next() {
-      if reader.row.all(cell => cell.is_blank()) { continue }
+      if reader.row.all(cell => looks_blank(cell)) { continue }
       cells: List<Text> = positions.map(at => copy unicode.trim(reader.row[at]))
       rows.push(Row { source, line: reader.line, columns, cells })
     }
@@ -50,8 +60,8 @@ fn read_rows(source: Source, text: Str, columns: [Text]) -> List<Row> {
 // The items of a cell such as "A1; A2".
 fn split_list(cell: Str) -> List<Text> {
   var items = List<Text>()
-  for item in cell.split_in(list_separators) {
-    if not unicode.trim(item).is_empty() { items.push(unicode.trim(item)) }
+  for item in unicode.split_where(cell, c => is_list_separator(c)) {
+    if not looks_blank(item) { items.push(unicode.trim(item)) }
   }
 
   items
@@ -101,11 +111,9 @@ fn Row.seniority(self) -> Seniority {
 
 // No name is dropped, and no stall is made up.
 spec fn names_just(names: [Text], stalls: [StallId], stall_ids: Map<Text, Size>) -> Bool {
-  (every name in names {
-    stall_ids.get(unicode.name_key(name)) is some(s) and stalls.has(s)
-  })
+  (every name in names { stall_ids.get(name_key(name)) is some(s) and stalls.has(s) })
     and every s in stalls {
-      any name in names { stall_ids.get(unicode.name_key(name)) == s }
+      any name in names { stall_ids.get(name_key(name)) == s }
     }
 }
 
@@ -115,7 +123,7 @@ fn Row.stall_list(self, column: Str, stall_ids: Map<Text, Size>) -> List<StallId
 
   var stalls = Set<StallId>()
   for name in split_list(@cell(column)) {
-    stall = stall_ids.get(unicode.name_key(name))
+    stall = stall_ids.get(name_key(name))
       else fail @mistake("{column} lists \"{name}\", but there's no such stall")
     _ = stalls.add(stall)
   }
@@ -127,20 +135,20 @@ fn Row.stall_list(self, column: Str, stall_ids: Map<Text, Size>) -> List<StallId
 fn index_names(rows: [Row], column: Str) -> Map<Text, Size> {
   // A name always leads to its own row, and every entry is some row's.
   claim if succeeds {
-    every position, row in rows { result.get(unicode.name_key(row.cell(column))) == position }
+    every position, row in rows { result.get(name_key(row.cell(column))) == position }
   }
 
   claim if succeeds {
     every key, position in result {
-      position < rows.size and key == unicode.name_key(rows[position].cell(column))
+      position < rows.size and key == name_key(rows[position].cell(column))
     }
   }
 
   var positions = Map<Text, Size>()
   for position, row in rows {
     name = row.cell(column)
-    if name.is_empty() { fail row.mistake("the {column} has no name") }
-    key = unicode.name_key(name)
+    if looks_blank(name) { fail row.mistake("the {column} has no name") }
+    key = name_key(name)
     if positions.get(key) is some(earlier) {
       fail row.mistake("{column} \"{name}\" is already on line {rows[earlier].line}")
     }
@@ -167,7 +175,7 @@ fn read_stall(row: Row, stall_ids: Map<Text, Size>) -> Stall {
   }
 
   neighbors = row.stall_list("neighbors", stall_ids)
-  if neighbors.any(other => stall_ids.get(unicode.name_key(name)) == other) {
+  if neighbors.any(other => stall_ids.get(name_key(name)) == other) {
     fail row.mistake("stall \"{name}\" can't be its own neighbor")
   }
 
@@ -182,9 +190,9 @@ fn read_stall(row: Row, stall_ids: Map<Text, Size>) -> Stall {
 
 fn read_products(cell: Str) -> List<Text> {
   // No product is dropped, since that could put competitors side by side.
-  claim every product in split_list(cell) { result.has(unicode.name_key(product)) }
+  claim every product in split_list(cell) { result.has(name_key(product)) }
 
-  Set.of(split_list(cell).map(product => unicode.name_key(product))).keys()
+  Set.of(split_list(cell).map(product => name_key(product))).keys()
 }
 
 fn read_vendor(row: Row, stall_ids: Map<Text, Size>) -> Vendor {
