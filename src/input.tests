@@ -79,6 +79,21 @@ test "two vendors compete if their products only differ in ways that can't be se
 
 test "a market may have no stalls and no vendors" { expect complaint("") == "none" }
 
+test "a blank row is ignored, whatever its width, and even above the heading" {
+  blank = each(" ", ",,", ",,,,", ",,,,,,,")
+  expect complaint("A,3,,,\n{blank}\n") == "none"
+  expect read_market("{blank}\n{stall_heading}A,3,,,\n", vendor_heading, "").stalls.size == 1
+}
+
+test "other columns are ignored, even if two have the same heading" {
+  stalls = "stall,notes,frontage,power,water,neighbors,notes\nA,corner,3,,,,shady\n"
+  expect read_market(stalls, vendor_heading, "").stalls.size == 1
+}
+
+test "a mistake in the heading names the heading's own line" {
+  expect read_market("\n\nstall,frontage\n", vendor_heading, "") fails Mistake { line: 3, .. }
+}
+
 test "a missing column is a mistake" {
   expect read_market(
     each("", "stall,frontage,power,water,nieghbors\n"),
