@@ -51,15 +51,20 @@ fn file(edit rng: Rng, rows: [List<Text>]) -> Text {
   pick(edit rng, ["", "\u{feff}"]) + lines.join(line_end) + line_end.repeat(rng.below(3))
 }
 
-// Adds a column of notes and a blank row, and shuffles the columns.
+// Adds other columns and blank rows, and shuffles the columns.
 fn table_file(edit rng: Rng, heading: [Str], rows: [List<Text>]) -> Text {
-  var body = rows.map(row => row + ["yes"])
-  body.insert(rng.below(rows.size + 1), List.filled(heading.size + 1, ""))
-  cells = [heading.map(column => lookalike(edit rng, column)) + ["notes"]] + body
+  others = List.filled_by(rng.below(4), _ => pick(edit rng, ["notes", "Notes", "phone", ""]))
+  cells = [heading.map(column => lookalike(edit rng, column)) + others]
+    + rows.map(row => row + others.map(_ => "yes"))
 
-  var order = List.filled_by(heading.size + 1, column => column)
+  var order = List.filled_by(heading.size + others.size, column => column)
   rng.shuffle(edit order)
-  file(edit rng, cells.map(row => order.map(column => row[column])))
+  var lines = cells.map(row => order.map(column => row[column]))
+  for _ in 0..rng.below(3) {
+    lines.insert(rng.below(lines.size + 1), List.filled(1 + rng.below(order.size + 2), ""))
+  }
+
+  file(edit rng, lines)
 }
 
 // Any order in which vendors of equal seniority keep theirs.
