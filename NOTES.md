@@ -38,12 +38,13 @@ is guaranteed a place.
 - Names of stalls, vendors, products and columns are compared without regard to case, to invisible
   characters, to spaces at either end, or to the number and kind of spaces between words. Products
   are printed in lower case.
-- Every column has to be there, in any order. Other columns and blank rows are ignored.
+- Every column has to be there once, in any order. Other columns and blank rows are ignored. Any
+  other row needs as many cells as the heading.
 - A list in a cell may be separated by semicolons, commas or line breaks, so a stall's name can't
   contain one. An item that's repeated counts once.
 - `y`, `true` and `1` also mean yes, and `n`, `false` and `0` mean no.
 - A repeated stall or vendor, a stall that's its own neighbor, and a neighbor or preference that
-  names no stall are mistakes. Only the first mistake is reported, and no layout is printed.
+  names no stall are mistakes. Only one mistake is reported, and no layout is printed.
 - A competing product that nobody sells gets a warning on standard error, in case it's misspelled.
 - Competing isn't transitive: `coffee,tea` and `tea,juice` let coffee stand next to juice.
 - The assignment is in the stall file's order. The missed choices and the waiting list are by rank.

@@ -31,30 +31,42 @@ fn csv_mistake(source: Source, problem: csv.ParseError) -> Mistake {
   Mistake { source, line: problem.line, message: "{problem.kind.message()}" }
 }
 
-// Every column is required, since a misspelled heading would otherwise drop a need unnoticed.
-fn read_rows(source: Source, text: Str, columns: [Text]) -> List<Row> {
-  var rows = List<Row>()
-  {
-    var reader = csv.named_reader(text, ',')
-    reader.rename_columns(name => name_key(name))
-    positions = columns.map(column => {
-      reader.names.find(column) else fail Mistake {
-        source,
-        line: 1,
-        message: "there's no column \"{column}\" (expected {columns.join(",")})",
-      }
-    })
-
-    while reader.next() {
-      if reader.row.all(cell => looks_blank(cell)) { continue }
-      cells: List<Text> = positions.map(at => copy unicode.trim(reader.row[at]))
-      rows.push(Row { source, line: reader.line, columns, cells })
-    }
-  } catch csv.ParseError(problem) {
-    fail csv_mistake(source, problem)
+// The rows that aren't blank, each with the line that it starts on.
+fn filled_rows(source: Source, text: Str) -> List<(Size, List<Text>)> {
+  var reader = csv.reader(text, ',')
+  var rows = List<(Size, List<Text>)>()
+  while reader.next() catch problem { fail csv_mistake(source, problem) } {
+    if not reader.row.all(cell => looks_blank(cell)) { rows.push((reader.line, reader.row)) }
   }
 
   rows
+}
+
+// Every column is required, since a misspelled heading would otherwise drop a need unnoticed.
+fn read_rows(source: Source, text: Str, columns: [Text]) -> List<Row> {
+  var rows = filled_rows(source, text)
+  (heading_line, heading) = if rows.is_empty() { (1, []) } else { rows.remove(0) }
+  names = heading.map(name => name_key(name))
+  positions = columns.map(column => {
+    if names.count(name => name == column) > 1 {
+      fail Mistake { source, line: heading_line, message: "two columns are named \"{column}\"" }
+    }
+
+    names.find(column) else fail Mistake {
+      source,
+      line: heading_line,
+      message: "there's no column \"{column}\" (expected {columns.join(",")})",
+    }
+  })
+
+  rows.map(((line, cells)) => {
+    // A stray comma would otherwise move each later cell into the wrong column.
+    if cells.size != heading.size {
+      fail csv_mistake(source, csv.ParseError { line, kind: :wrong_cell_count })
+    }
+
+    Row { source, line, columns, cells: positions.map(at => copy unicode.trim(cells[at])) }
+  })
 }
 
 // The items of a cell such as "A1; A2".
@@ -222,8 +234,7 @@ fn read_vendor(row: Row, stall_ids: Map<Text, Size>) -> Vendor {
 
 // Each line is a group of products, and there's no heading.
 fn read_competing(text: Str) -> List<List<Text>> {
-  rows = csv.rows(text, ',') catch problem { fail csv_mistake(:competing, problem) }
-  rows.map(cells => read_products(cells.join(",")))
+  filled_rows(:competing, text).map(((_, cells)) => read_products(cells.join(",")))
 }
 
 // Fails with the first Mistake that it finds.

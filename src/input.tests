@@ -90,6 +90,14 @@ test "other columns are ignored, even if two have the same heading" {
   expect read_market(stalls, vendor_heading, "").stalls.size == 1
 }
 
+test "a needed column that's there twice is a mistake" {
+  expect read_market(
+    "stall,frontage,power,water,neighbors,Power\n",
+    vendor_heading,
+    "",
+  ) fails Mistake { message: `two columns are named "power"`, .. }
+}
+
 test "a mistake in the heading names the heading's own line" {
   expect read_market("\n\nstall,frontage\n", vendor_heading, "") fails Mistake { line: 3, .. }
 }
@@ -111,7 +119,8 @@ test "mistakes in the stalls" {
   expect complaint("A,3,,,a") == `stalls 2: stall "A" can't be its own neighbor`
   expect complaint("A,0,,,") == `stalls 2: frontage should be above 0, not "0"`
   expect complaint("A,3,maybe,,") == `stalls 2: power should be yes or no, not "maybe"`
-  expect complaint("A,3,,").starts_with("stalls 2: ")
+  expect complaint(each("A,3,,", "A,3,5,,,"))
+    == "stalls 2: a row has a different number of cells than the header"
 }
 
 test "a frontage is never rounded or guessed" {
