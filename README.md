@@ -104,9 +104,10 @@ and print no layout.
 - The market is read from the three files that the command line names, each in its own role.
 - Each stall and vendor has the name, frontage, hookups or needs, and seniority that its row gives. No
   neighbor, preference or product in its lists is dropped, and a word that's neither a yes nor a no
-  is refused. These proofs start from a row's cells and the items in them. Splitting a file into
-  those, gathering the rows into a market, the order of preferences and the file of competing
-  products are only tested.
+  is refused. These proofs start from a row's cells and the items in them, and only cover rows that
+  are accepted. That a good file is accepted is only tested. So are splitting it into cells and items,
+  finding a cell by its heading, which names count as the same, gathering the rows into a market, the
+  order of preferences and the file of competing products.
 - Ranking the vendors loses none, never puts one ahead of someone more senior, and keeps ties in
   their order.
 - The report is made from a layout of that same market which obeys the checked rules. Each stall's row

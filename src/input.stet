@@ -97,6 +97,11 @@ spec fn says_no(word: Str) -> Bool {
   word == "no" or word == "n" or word == "false" or word == "0" or word == ""
 }
 
+// A word that isn't understood says neither.
+spec fn says(cell: Str, answer: Bool) -> Bool {
+  if answer { says_yes(cell.lower_ascii()) } else { says_no(cell.lower_ascii()) }
+}
+
 fn Row.yes_or_no(self, column: Str) -> Bool {
   // A word that isn't understood is never taken for a no.
   spec word = @cell(column).lower_ascii()
@@ -176,8 +181,8 @@ fn read_stall(row: Row, stall_ids: Map<Text, Size>) -> Stall {
   claim if succeeds {
     result.name == row.cell("stall")
       and Number.read(row.cell("frontage")) == result.frontage
-      and result.has_power == says_yes(row.cell("power").lower_ascii())
-      and result.has_water == says_yes(row.cell("water").lower_ascii())
+      and says(row.cell("power"), result.has_power)
+      and says(row.cell("water"), result.has_water)
       and names_just(split_list(row.cell("neighbors")), result.neighbors, stall_ids)
   }
 
@@ -213,8 +218,8 @@ fn read_vendor(row: Row, stall_ids: Map<Text, Size>) -> Vendor {
     result.name == row.cell("vendor")
       and result.products == read_products(row.cell("sells"))
       and Number.read(row.cell("frontage")) == result.frontage
-      and result.needs_power == says_yes(row.cell("power").lower_ascii())
-      and result.needs_water == says_yes(row.cell("water").lower_ascii())
+      and says(row.cell("power"), result.needs_power)
+      and says(row.cell("water"), result.needs_water)
       and Number.read(row.cell("seniority")) == result.seniority
       and names_just(split_list(row.cell("prefers")), result.choices, stall_ids)
   }
