@@ -18,6 +18,15 @@
   same room?** Say that Al's choice shuts out Bo, which frees a stall for Cy, who needs power. Cy then
   leaves no room for Di, a junior competitor who needs power too. Without Al's choice, Bo and Di would
   be placed, and Cy would wait. We let Al keep it, since Di loses to Cy by seniority.
+- **Should a choice that's refused still change who is placed?** Say that Al's choice would strand
+  Cy, who needs power, but Cy would also wait if Al had no preference. We refuse the choice and place
+  Cy, even if two others then wait, one of them senior to Cy. The alternative is to let Al have it,
+  since it isn't Al's choice that keeps Cy out.
+- **Should a line of competing products that names only one get a warning, or be a mistake?** We
+  accept it silently, and it has no effect. So if `coffee` and `tea` are typed down a column, and not
+  along a row, their sellers can be neighbors.
+- **Should a product that's in no competing group get a warning?** We give none, since most such
+  products are fine. So a vendor whose row says `cofee` can be put beside one who sells `coffee`.
 
 ## Rules that must always hold
 1. My stall is mine alone, is wide enough, and has the power and water that I need.

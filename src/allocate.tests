@@ -394,7 +394,7 @@ test "a choice whose search gave up doesn't go to a junior instead" {
   ) == "D C B A -"
 }
 
-// The search for Bo gives up, and Bo is only placed at the end, in a stall that has come free.
+// The search for Bo gives up, and Bo is only placed at the second try, in a stall that came free.
 test "a vendor who is placed late isn't told that an unsuitable choice might be possible" {
   market = input.read_market(
     "stall,frontage,power,water,neighbors\nA,2,y,,\nB,2,y,,\nC,2,y,,\nD,2,y,,B\nE,3,y,,A;D\n",
