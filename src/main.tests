@@ -34,6 +34,13 @@ fn with_tool(scene: fn()) {
   )
 }
 
+fn run_on(stalls: Str, vendors: Str, competing: Str) -> CommandResult {
+  write_file("stalls.csv", stalls)
+  write_file("vendors.csv", vendors)
+  write_file("competing.csv", competing)
+  run_command("stalls.csv vendors.csv competing.csv")
+}
+
 test "prints the assignment, the missed choices and the waiting list" with scenarios {
   expected = """
     STALL ASSIGNMENT (4 of 6 placed)
@@ -184,6 +191,73 @@ test "warns of a competing product that nobody sells, and carries on" with scena
     run = run_command("s v c")
     expect run.stderr == "stalls: c: warning: no vendor sells \"cofee\"\n"
     expect run.exit_code == 0 and run.stdout.starts_with("STALL ASSIGNMENT")
+  })
+}
+
+const three_in_a_row = """
+  stall,frontage,power,water,neighbors
+  A1,3,no,no,A2
+  A2,3,no,no,A3
+  A3,3,no,no,
+  """
+
+const coffee_and_tea = """
+  vendor,sells,frontage,power,water,seniority,prefers
+  Bean There,coffee,3,no,no,8,A1
+  Leaf Pot,tea,3,no,no,4,A2
+  """
+
+const side_by_side = """
+  STALL ASSIGNMENT (2 of 2 placed)
+  Stall  Vendor      Sells   Got
+  A1     Bean There  coffee  choice 1
+  A2     Leaf Pot    tea     choice 1
+  A3     (empty)
+
+  MISSED FIRST CHOICES
+  (nobody)
+
+  WAITING LIST
+  (nobody)
+  """
+
+const kept_apart = """
+  STALL ASSIGNMENT (2 of 2 placed)
+  Stall  Vendor      Sells   Got
+  A1     Bean There  coffee  choice 1
+  A2     (empty)
+  A3     Leaf Pot    tea     none of their choices
+
+  MISSED FIRST CHOICES
+  Leaf Pot has A3
+    Choice 1: A2 is next to a competitor, Bean There (more senior).
+
+  WAITING LIST
+  (nobody)
+  """
+
+fn alone_warning(line: Int, product: Str) -> Text {
+  "stalls: competing.csv:{line}: warning: \"{product}\" is alone on its line, "
+    + "so the line has no effect\n"
+}
+
+test "warns of products that are typed down a column, and carries on" with scenarios {
+  with_tool(() => {
+    expect run_on(three_in_a_row, coffee_and_tea, "coffee\ntea\n") == CommandResult {
+      stdout: "{side_by_side}\n",
+      stderr: """
+        stalls: competing.csv:1: warning: "coffee" is alone on its line, so the line has no effect
+        stalls: competing.csv:2: warning: "tea" is alone on its line, so the line has no effect
+
+        """,
+    }
+  })
+}
+
+test "a product is still alone if it's repeated, or beside blank cells" with scenarios {
+  with_tool(() => {
+    expect run_on(three_in_a_row, coffee_and_tea, "coffee,tea,\n,,\nTea,tea,\n")
+      == CommandResult { stdout: "{kept_apart}\n", stderr: alone_warning(3, "tea") }
   })
 }
 
