@@ -1,4 +1,5 @@
 // These tests run the real main on a simulated machine.
+import random
 import tasks
 import server/scenarios { CommandResult, run_command, start_command, write_file }
 import ./audit
@@ -258,6 +259,39 @@ test "a product is still alone if it's repeated, or beside blank cells" with sce
   with_tool(() => {
     expect run_on(three_in_a_row, coffee_and_tea, "coffee,tea,\n,,\nTea,tea,\n")
       == CommandResult { stdout: "{kept_apart}\n", stderr: alone_warning(3, "tea") }
+  })
+}
+
+test "the warnings are each line with one product, and then each product that nobody sells"
+    with scenarios {
+  with_tool(() => {
+    for seed, sample in sample_markets(100) {
+      var rng = random.new(seed), competing = "", expected = ""
+      groups = List.filled_by(rng.below(6), _ => {
+        Set.of(List.filled_by(rng.below(4), _ => "p{rng.below(7)}")).keys()
+      })
+
+      for group in groups {
+        if group is [product] {
+          expected.add(alone_warning(1 + competing.count("\n"), product))
+        }
+
+        competing.add(spelling.competing_line(edit rng, group))
+      }
+
+      for product in Set.of(groups.flat_map(group => group)) {
+        if not sample.vendors.any(vendor => vendor.products.has(product)) {
+          expected.add("stalls: competing.csv: warning: no vendor sells \"{product}\"\n")
+        }
+      }
+
+      // The layout is the one that the other lines give.
+      files = spelling.files_of(sample, seed)
+      other_lines = groups.filter(group => group.size > 1).map(group => group.join(",")).join("\n")
+      layout = run_on(files.stalls, files.vendors, other_lines).stdout
+      expect run_on(files.stalls, files.vendors, competing)
+        == CommandResult { stdout: layout, stderr: expected }
+    }
   })
 }
 

@@ -67,6 +67,21 @@ fn table_file(edit rng: Rng, heading: [Str], rows: [List<Text>]) -> Text {
   file(edit rng, lines)
 }
 
+// A line of the competing file, with its ending. The products are spread over cells, which may be
+// blank, hold a list or repeat a product.
+pub fn competing_line(edit rng: Rng, products: [Text]) -> Text {
+  var cells = List<Text>()
+  for part in (products + products.first_items(rng.below(2))).chunks(1 + rng.below(3)) {
+    cells.push(list(edit rng, part))
+  }
+
+  for _ in 0..rng.below(3) {
+    cells.insert(rng.below(cells.size + 1), pick(edit rng, ["", "\u{a0}", "\u{200b}", ";"]))
+  }
+
+  cells.map(content => cell(edit rng, content)).join(",") + pick(edit rng, ["\n", "\r\n"])
+}
+
 // Any order in which vendors of equal seniority keep theirs.
 fn out_of_rank(edit rng: Rng, ranked: [Vendor]) -> List<Vendor> {
   var seniorities = ranked.map(vendor => vendor.seniority), left = copy ranked
