@@ -22,9 +22,6 @@
   Cy, who needs power, but Cy would also wait if Al had no preference. We refuse the choice and place
   Cy, even if two others then wait, one of them senior to Cy. The alternative is to let Al have it,
   since it isn't Al's choice that keeps Cy out.
-- **Should a line of competing products that names only one get a warning, or be a mistake?** We
-  accept it silently, and it has no effect. So if `coffee` and `tea` are typed down a column, and not
-  along a row, their sellers can be neighbors.
 - **Should a product that's in no competing group get a warning?** We give none, since most such
   products are fine. So a vendor whose row says `cofee` can be put beside one who sells `coffee`.
 
@@ -39,6 +36,7 @@
    rearranged to fit me in. So I never wait for a junior's sake, even one who needs power too.
 5. If I'm left out or miss my first choice, I'm told why, and the reason is true.
 6. The same files always give the same layout.
+7. A line of competing products that names only one always gets a warning.
 
 Rules 3 and 4 hold as far as the search limit allows. README.md describes that, and says exactly who
 is guaranteed a place.
@@ -54,7 +52,10 @@ is guaranteed a place.
 - `y`, `true` and `1` also mean yes, and `n`, `false` and `0` mean no.
 - A repeated stall or vendor, a stall that's its own neighbor, and a neighbor or preference that
   names no stall are mistakes. Only one mistake is reported, and no layout is printed.
-- A competing product that nobody sells gets a warning on standard error, in case it's misspelled.
+- On a line of competing products, a repeated product counts once, and blank cells don't count.
+- The warnings about lines with one product come first, in the file's order. Then each product that
+  nobody sells gets one warning, even if it was also alone on a line. If a file has a mistake, there
+  are no warnings.
 - Competing isn't transitive: `coffee,tea` and `tea,juice` let coffee stand next to juice.
 - The assignment is in the stall file's order. The missed choices and the waiting list are by rank.
 - A placed vendor gets a reason for each choice above the one that they got. A waiting vendor gets

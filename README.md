@@ -56,6 +56,10 @@ All three are comma-separated UTF-8, as a spreadsheet saves them. example/ has o
 Each line of the third file is a group of products that all compete, as in `coffee,tea`. It has no
 heading, and may be empty. Two vendors of the same product always compete.
 
+Two slips in that file get a warning on standard error, which changes neither the layout nor the exit
+code. One is a line that names only one product, as when `coffee` and `tea` are typed down a column,
+since such a line has no effect. The other is a product that no vendor sells, in case it's misspelled.
+
 ## How it decides
 - A vendor gets one stall, and can't span two.
 - Vendors take turns by seniority, and a tie goes to whoever is listed first. Each gets a place if

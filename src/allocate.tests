@@ -14,7 +14,7 @@ fn stalls_given(
     "stall,frontage,power,water,neighbors\n{stalls.join("\n")}",
     "seniority,vendor,sells,frontage,power,water,prefers\n{vendors.map(v => "1,{v}\n").join("")}",
     competing,
-  )
+  ).market
 
   layout_of(allocate(market, max_branches))
     .map(place => if place is some(stall) { market.stalls[stall].name } else { "-" })
@@ -152,7 +152,7 @@ test "a long row takes a competitor in every other stall, and the rest get a fir
   var vendors = "vendor,sells,frontage,power,water,seniority,prefers\n"
   for id in 0..40 { vendors.add("V{id},tea,3,,,1,\n") }
 
-  outcomes = allocate(input.read_market(stalls, vendors, ""))
+  outcomes = allocate(input.read_market(stalls, vendors, "").market)
   expect outcomes[..31].all(outcome => outcome is :placed(_, _))
   expect outcomes[31..].all(outcome => outcome is :waiting(:seniors(_)))
 }
@@ -408,7 +408,7 @@ test "a vendor who is placed late isn't told that an unsuitable choice might be 
       Fay,jam,2,y,,1,
       """,
     "",
-  )
+  ).market
 
   expect allocate(market, max_branches: 0)[1] == :placed(4, [:unsuitable])
 }

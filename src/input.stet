@@ -6,6 +6,11 @@ import ./market { Frontage, Market, Number, Seniority, Stall, StallId, Vendor }
 pub type Source = stalls | vendors | competing
 pub data Mistake { source: Source, line: Int, message: Text }
 
+// A line of competing products that names only one, and so keeps nobody apart.
+pub data LoneProduct { line: Size, product: Text }
+
+pub data Reading { market: Market, lone_products: List<LoneProduct> }
+
 // A line of a file, with its cells in the order that the columns were asked for.
 type Row { source: Source, line: Int, columns: List<Text>, cells: List<Text> }
 
@@ -238,12 +243,18 @@ fn read_vendor(row: Row, stall_ids: Map<Text, Size>) -> Vendor {
 }
 
 // Each line is a group of products, and there's no heading.
-fn read_competing(text: Str) -> List<List<Text>> {
-  filled_rows(:competing, text).map(((_, cells)) => read_products(cells.join(",")))
+fn read_competing(text: Str) -> List<(Size, List<Text>)> {
+  filled_rows(:competing, text).map(((line, cells)) => (line, read_products(cells.join(","))))
+}
+
+fn lone_products(groups: [(Size, List<Text>)]) -> List<LoneProduct> {
+  groups.filter_map(((line, group)) => {
+    if group is [product] { LoneProduct { line, product } } else { none }
+  })
 }
 
 // Fails with the first Mistake that it finds.
-pub fn read_market(stalls_text: Str, vendors_text: Str, competing_text: Str) -> Market
+pub fn read_market(stalls_text: Str, vendors_text: Str, competing_text: Str) -> Reading
     uses nothing {
   stall_rows = read_rows(:stalls, stalls_text, stall_columns)
   stall_ids = index_names(stall_rows, "stall")
@@ -253,5 +264,9 @@ pub fn read_market(stalls_text: Str, vendors_text: Str, competing_text: Str) -> 
   _ = index_names(vendor_rows, "vendor")
   vendors = vendor_rows.map(row => read_vendor(row, stall_ids))
 
-  Market(stalls, vendors, read_competing(competing_text))
+  groups = read_competing(competing_text)
+  Reading {
+    market: Market(stalls, vendors, groups.map(((_, group)) => group)),
+    lone_products: lone_products(groups),
+  }
 }

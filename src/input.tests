@@ -17,7 +17,7 @@ test "reads a spreadsheet's export, whatever its case, spacing and order of colu
     "\u{feff}Neighbors, Stall ,Notes,Frontage,Power,Water\r\na2,A1,corner,3.5,Yes,\r\n,,,,,\r\n,A2,,2,no,y\r\n",
     vendor_heading + "\"Bo, Ltd\",\"Tea, CAFÉ; tea\", 2.25 ,n,TRUE,7.5,a2; A1;A2\n",
     "Tea, café,,\n\njam;honey\n",
-  )
+  ).market
 
   expect site.stalls == [
     Stall { name: "A1", frontage: 3.5, has_power: true, has_water: false, neighbors: [1] },
@@ -64,15 +64,18 @@ test "the market that's read is the one that the files describe, however they sp
   for seed, sample in sample_markets(1500) {
     described = awkward(sample)
     files = spelling.files_of(described, seed)
-    expect read_market(files.stalls, files.vendors, files.competing) == described
+    expect read_market(files.stalls, files.vendors, files.competing).market == described
   }
 }
 
 // Text that's pasted into a spreadsheet brings such characters with it.
 test "two vendors compete if their products only differ in ways that can't be seen" {
   typed = each("ice  cream", "ice\u{a0}cream", "ice cream\u{200b}", "jam\rice cream")
-  market =
-    read_market(stall_heading, vendor_heading + "Al,ice cream,3,,,1,\nBo,\"{typed}\",3,,,1,\n", "")
+  market = read_market(
+    stall_heading,
+    vendor_heading + "Al,ice cream,3,,,1,\nBo,\"{typed}\",3,,,1,\n",
+    "",
+  ).market
 
   expect market.are_competitors(0, 1)
 }
@@ -82,12 +85,12 @@ test "a market may have no stalls and no vendors" { expect complaint("") == "non
 test "a blank row is ignored, whatever its width, and even above the heading" {
   blank = each(" ", ",,", ",,,,", ",,,,,,,")
   expect complaint("A,3,,,\n{blank}\n") == "none"
-  expect read_market("{blank}\n{stall_heading}A,3,,,\n", vendor_heading, "").stalls.size == 1
+  expect read_market("{blank}\n{stall_heading}A,3,,,\n", vendor_heading, "").market.stalls.size == 1
 }
 
 test "other columns are ignored, even if two have the same heading" {
   stalls = "stall,notes,frontage,power,water,neighbors,notes\nA,corner,3,,,,shady\n"
-  expect read_market(stalls, vendor_heading, "").stalls.size == 1
+  expect read_market(stalls, vendor_heading, "").market.stalls.size == 1
 }
 
 test "a needed column that's there twice is a mistake" {

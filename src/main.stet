@@ -52,7 +52,7 @@ fn main() -> u8 {
 
   // The report is about that market. `render` itself requires a layout that obeys its rules.
   claim before report.render(reported, _) {
-    any input.read_market(_, _, _) returned as_read { as_read == reported }
+    any input.read_market(_, _, _) returned as_read { as_read.market == reported }
   }
 
   // A run that reads a market and exits with 0 has printed that report, and nothing else.
@@ -61,7 +61,7 @@ fn main() -> u8 {
     or any report.render(_, _) returned rendered { io.printed() == rendered.bytes }
 
   options = cli.read<Options>("stalls") catch e { return cli.report(e) }
-  market = input.read_market(
+  reading = input.read_market(
     io.read_text(options.stalls.path()),
     io.read_text(options.vendors.path()),
     io.read_text(options.competing.path()),
@@ -74,12 +74,19 @@ fn main() -> u8 {
     }
   }
 
+  for lone in reading.lone_products {
+    print_message(
+      "{options.competing.text()}:{lone.line}: warning: "
+        + "\"{lone.product}\" is alone on its line, so the line has no effect"
+    )
+  }
+
   // Its seller may only be away today, but a misspelling would put competitors side by side.
-  for product in market.unsold_products() {
+  for product in reading.market.unsold_products() {
     print_message("{options.competing.text()}: warning: no vendor sells \"{product}\"")
   }
 
-  text = report.render(market, allocate.allocate(market))
+  text = report.render(reading.market, allocate.allocate(reading.market))
   io.with_stdout(add => add(text)) catch e {
     return report_error(3, "the output is incomplete: {e}")
   }

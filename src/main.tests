@@ -93,7 +93,7 @@ test "every printed sentence is true of the files, whether or not searches give 
   var reports = ""
   for seed, market in sample_markets(3000) {
     files = spelling.files_of(market, seed)
-    as_read = input.read_market(files.stalls, files.vendors, files.competing)
+    as_read = input.read_market(files.stalls, files.vendors, files.competing).market
     for max_branches in [none, some(Size(0))] {
       outcomes = allocate.allocate(as_read, max_branches)
       text = report.render(as_read, outcomes)
@@ -148,7 +148,7 @@ test "admits it when the search gave up" {
     "stall,frontage,power,water,neighbors\nA,3,,,B\nB,3,,,C\nC,3,,,D\nD,3,,,\n",
     "vendor,sells,frontage,power,water,seniority,prefers\nAl,tea,3,,,2,\nBo,tea,3,,,1,B\n",
     "",
-  )
+  ).market
 
   expect report.render(market, allocate.allocate(market, max_branches: 0)).contains(
     "Choice 1: B might be possible, but the search reached its limit without finding a way."
@@ -168,7 +168,7 @@ test "admits it when a search gave up while the first guarantees were worked out
       Di,pies,3,y,,1,
       """,
     "",
-  )
+  ).market
 
   reason = "Choice 1: A would strand Di (needs power)"
   expect report.render(market, allocate.allocate(market)).contains("{reason}.\n")
@@ -262,6 +262,13 @@ test "a product is still alone if it's repeated, or beside blank cells" with sce
   })
 }
 
+test "if a file has a mistake, only the mistake is printed" with scenarios {
+  with_tool(() => {
+    expect run_on(three_in_a_row, coffee_and_tea, "cofee\ntea\n\"jam")
+      == CommandResult { exit_code: 1, stderr: "stalls: competing.csv:3: a quote isn't closed\n" }
+  })
+}
+
 test "the warnings are each line with one product, and then each product that nobody sells"
     with scenarios {
   with_tool(() => {
@@ -322,7 +329,7 @@ test "damaged input gives a layout or a mistake" (is_stalls: Bool, position: u16
   if new_byte is some(byte) { bytes[index] = byte } else { bytes.truncate(index) }
   text = bytes.utf8_lossy()
   _ = tasks.isolated(limits: tasks.Limits { cpu: :total(1s), memory: 1 << 28 }, () => {
-    market = input.read_market(
+    reading = input.read_market(
       if is_stalls { text } else { stalls_file },
       if is_stalls { vendors_file } else { text },
       "coffee,tea",
@@ -330,7 +337,7 @@ test "damaged input gives a layout or a mistake" (is_stalls: Bool, position: u16
       return 0
     }
 
-    report.render(market, allocate.allocate(market)).size
+    report.render(reading.market, allocate.allocate(reading.market)).size
   })
 }
 
