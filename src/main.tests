@@ -302,6 +302,44 @@ test "the warnings are each line with one product, and then each product that no
   })
 }
 
+test "a list that runs into the next cell is a mistake" with scenarios {
+  stalls = """
+    stall,frontage,power,water,neighbors,
+    A1,3,no,no,,
+    A2,3,no,no,A3,A1
+    A3,3,no,no,,
+    """
+  vendors = """
+    vendor,sells,frontage,power,water,seniority,prefers,
+    Bean There,coffee,3,no,no,8,A1,
+    Leaf Pot,soap,3,no,no,4,A1,A3
+    """
+  with_tool(() => {
+    expect run_on(stalls, coffee_and_tea, "coffee,tea\n") == CommandResult {
+      exit_code: 1,
+      stderr: "stalls: stalls.csv:3: column 6 has no heading, but holds \"A1\"\n",
+    }
+
+    expect run_on(three_in_a_row, vendors, "") == CommandResult {
+      exit_code: 1,
+      stderr: "stalls: vendors.csv:3: column 8 has no heading, but holds \"A3\"\n",
+    }
+  })
+}
+
+test "a wholly blank column is ignored, and so is one with another heading" with scenarios {
+  stalls = """
+    stall,frontage,power,water,neighbors,,notes
+    A1,3,no,no,A2,,corner
+    A2,3,no,no,A3, ,A1
+    A3,3,no,no,,,
+    """
+  with_tool(() => {
+    expect run_on(stalls, coffee_and_tea, "coffee,tea\n")
+      == CommandResult { stdout: "{kept_apart}\n" }
+  })
+}
+
 test "a missing file or operand exits with 2" with scenarios {
   with_tool(() => {
     expect run_command("s v x")
