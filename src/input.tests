@@ -1,15 +1,20 @@
+import random
 import ./samples { sample_markets }
 import ./spelling
 
 const stall_heading = "stall,frontage,power,water,neighbors\n"
 const vendor_heading = "vendor,sells,frontage,power,water,seniority,prefers\n"
 
-fn complaint(stalls: Str, vendors: Str = "", competing: Str = "") -> Text {
-  _ = read_market(stall_heading + stalls, vendor_heading + vendors, competing) catch e {
+fn complaint_of_files(stalls: Str, vendors: Str = vendor_heading, competing: Str = "") -> Text {
+  _ = read_market(stalls, vendors, competing) catch e {
     return "{e.source.name} {e.line}: {e.message}"
   }
 
   "none"
+}
+
+fn complaint(stalls: Str, vendors: Str = "", competing: Str = "") -> Text {
+  complaint_of_files(stall_heading + stalls, vendor_heading + vendors, competing)
 }
 
 test "reads a spreadsheet's export, whatever its case, spacing and order of columns" {
@@ -91,6 +96,66 @@ test "a blank row is ignored, whatever its width, and even above the heading" {
 test "other columns are ignored, even if two have the same heading" {
   stalls = "stall,notes,frontage,power,water,neighbors,notes\nA,corner,3,,,,shady\n"
   expect read_market(stalls, vendor_heading, "").market.stalls.size == 1
+}
+
+// Adds a word to each cell in turn, and after the end of each row.
+test "whatever is typed changes the market or is refused, unless it's under the manager's heading" {
+  source = each(Source.stalls, Source.vendors)
+  for seed, sample in sample_markets(30) {
+    var rng = random.new(seed)
+    files = spelling.files_of(sample, seed)
+    before = read_market(files.stalls, files.vendors, "").market
+    rows = csv.rows(if source is :stalls { files.stalls } else { files.vendors }, ',')
+    top = rows.find_where(row => row.any(cell => not cell.is_blank()))
+      else panic("it has a heading")
+    for at, row in rows {
+      if at == top { continue }
+      for column in 0..=row.size {
+        if rows[top].get(column) is some(name) and spelling.own_headings.has(name.trim()) {
+          continue
+        }
+
+        var typed = copy rows
+        if column == row.size { typed[at].push("new") } else { typed[at][column].add(" new") }
+        text = spelling.file(edit rng, typed)
+        after = read_market(
+          if source is :stalls { text } else { files.stalls },
+          if source is :vendors { text } else { files.vendors },
+          "",
+        ) catch _ {
+          continue
+        }
+
+        expect after.market != before
+      }
+    }
+  }
+}
+
+test "of the cells under no heading, the leftmost in the first row is named" (filled: [Bool; 9]) {
+  blank = spelling.blanks[each(0..spelling.blanks.size)]
+  cell = List.filled_by(9, at => if filled[at] { " x{at} " } else { blank })
+  stalls = """
+    {blank},stall,frontage,{blank},power,water,neighbors,notes,{blank}
+    {cell[0]},A,3,{cell[1]},,,,corner,{cell[2]}
+    {cell[3]},B,3,{cell[4]},,,,shady,{cell[5]}
+    {cell[6]},C,3,{cell[7]},,,,,{cell[8]}
+    """
+
+  expected = if filled.find(true) is some(first) {
+    column = [1, 4, 9][first % 3]
+    "stalls {2 + first / 3}: column {column} has no heading, but holds \"x{first}\""
+  } else {
+    "none"
+  }
+
+  expect complaint_of_files(stalls) == expected
+}
+
+test "a row with the wrong number of cells says so, even if one of them is under no heading" {
+  row = each("x,A,3,,", "x,A,3,,,,y")
+  expect complaint_of_files(",{stall_heading}{row}")
+    == "stalls 2: a row has a different number of cells than the header"
 }
 
 test "a needed column that's there twice is a mistake" {

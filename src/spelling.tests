@@ -4,7 +4,13 @@ import ./market { Market, Number, StallId, Vendor }
 
 pub data Files { stalls: Text, vendors: Text, competing: Text }
 
+// Headings that the manager may add, and cells that look empty.
+pub const own_headings: List<Text> = ["notes", "Notes", "phone"]
+pub const blanks: List<Text> = ["", " ", "\u{a0}", "\u{200b}"]
+
 fn pick(edit rng: Rng, options: [Str]) -> Text { copy options[rng.below(options.size)] }
+
+fn blank(edit rng: Rng) -> Text { blanks[rng.below(blanks.size)] }
 
 fn any_case(edit rng: Rng, word: Str) -> Text {
   pick(edit rng, [word, word.upper_ascii(), word.lower_ascii()])
@@ -45,7 +51,7 @@ fn cell(edit rng: Rng, content: Str) -> Text {
   if is_plain and rng.below(2) == 0 { padded } else { "\"{padded.replace("\"", "\"\"")}\"" }
 }
 
-fn file(edit rng: Rng, rows: [List<Text>]) -> Text {
+pub fn file(edit rng: Rng, rows: [List<Text>]) -> Text {
   line_end = pick(edit rng, ["\n", "\r\n"])
   lines = rows.map(row => row.map(content => cell(edit rng, content)).join(","))
   pick(edit rng, ["", "\u{feff}"]) + lines.join(line_end) + line_end.repeat(rng.below(3))
@@ -53,9 +59,11 @@ fn file(edit rng: Rng, rows: [List<Text>]) -> Text {
 
 // Adds other columns and blank rows, and shuffles the columns.
 fn table_file(edit rng: Rng, heading: [Str], rows: [List<Text>]) -> Text {
-  others = List.filled_by(rng.below(4), _ => pick(edit rng, ["notes", "Notes", "phone", ""]))
-  cells = [heading.map(column => lookalike(edit rng, column)) + others]
-    + rows.map(row => row + others.map(_ => "yes"))
+  headings = own_headings + blanks
+  others = List.filled_by(rng.below(4), _ => headings[rng.below(headings.size)])
+  filling = others.map(other => if own_headings.has(other) { "yes" } else { blank(edit rng) })
+  cells =
+    [heading.map(column => lookalike(edit rng, column)) + others] + rows.map(row => row + filling)
 
   var order = List.filled_by(heading.size + others.size, column => column)
   rng.shuffle(edit order)
