@@ -37,6 +37,8 @@
 5. If I'm left out or miss my first choice, I'm told why, and the reason is true.
 6. The same files always give the same layout.
 7. A line of competing products that names only one always gets a warning.
+8. Nothing that the manager types in the stall or vendor file is ignored, unless it's under a heading
+   of their own.
 
 Rules 3 and 4 hold as far as the search limit allows. README.md describes that, and says exactly who
 is guaranteed a place.
@@ -45,8 +47,12 @@ is guaranteed a place.
 - Names of stalls, vendors, products and columns are compared without regard to case, to invisible
   characters, to spaces at either end, or to the number and kind of spaces between words. Products
   are printed in lower case.
-- Every column has to be there once, in any order. Other columns and blank rows are ignored. Any
-  other row needs as many cells as the heading.
+- Every column has to be there once, in any order. Blank rows are ignored, and any other row needs
+  as many cells as the heading. A heading or a cell is blank if it has only spaces and invisible
+  characters.
+- Of the cells that hold something under a blank heading, the mistake names the leftmost in the
+  first such row, counting columns from 1. If that row also has the wrong number of cells, it says
+  that instead.
 - A list in a cell may be separated by semicolons, commas or line breaks, so a stall's name can't
   contain one. An item that's repeated counts once.
 - `y`, `true` and `1` also mean yes, and `n`, `false` and `0` mean no.

@@ -53,6 +53,10 @@ All three are comma-separated UTF-8, as a spreadsheet saves them. example/ has o
 | | `seniority` | years at the market, or any score in which more is senior |
 | | `prefers` | stalls, best first, or nothing |
 
+You can add columns with headings of your own, such as `notes`, and they're ignored. So is a wholly
+blank column. But anything in a column with no heading is a mistake, since it's probably a list that
+ran into the next cell.
+
 Each line of the third file is a group of products that all compete, as in `coffee,tea`. It has no
 heading, and may be empty. Two vendors of the same product always compete.
 

@@ -70,6 +70,14 @@ fn read_rows(source: Source, text: Str, columns: [Text]) -> List<Row> {
       fail csv_mistake(source, csv.ParseError { line, kind: :wrong_cell_count })
     }
 
+    // Such a cell is probably the rest of a list, which would otherwise be dropped unnoticed.
+    for at, cell in cells {
+      if names[at].is_empty() and not looks_blank(cell) {
+        message = "column {at + 1} has no heading, but holds \"{unicode.trim(cell)}\""
+        fail Mistake { source, line, message }
+      }
+    }
+
     Row { source, line, columns, cells: positions.map(at => copy unicode.trim(cells[at])) }
   })
 }
