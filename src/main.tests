@@ -262,6 +262,35 @@ test "a product is still alone if it's repeated, or beside blank cells" with sce
   })
 }
 
+test "warns of each unsold product in any group, and of none that a vendor lists" with scenarios {
+  vendors = """
+    vendor,sells,frontage,power,water,seniority,prefers
+    Bean There,coffee;bread,3,no,no,8,A1
+    Leaf Pot,tea;cakes,3,no,no,4,A2
+    """
+  layout = """
+    STALL ASSIGNMENT (2 of 2 placed)
+    Stall  Vendor      Sells          Got
+    A1     Bean There  coffee, bread  choice 1
+    A2     Leaf Pot    tea, cakes     choice 1
+    A3     (empty)
+
+    MISSED FIRST CHOICES
+    (nobody)
+
+    WAITING LIST
+    (nobody)
+    """
+  warnings = """
+    stalls: competing.csv: warning: no vendor sells "cofee"
+    stalls: competing.csv: warning: no vendor sells "caeks"
+    """
+  with_tool(() => {
+    expect run_on(three_in_a_row, vendors, "cofee,tea\nbread,caeks\n")
+      == CommandResult { stdout: "{layout}\n", stderr: "{warnings}\n" }
+  })
+}
+
 test "if a file has a mistake, only the mistake is printed" with scenarios {
   with_tool(() => {
     expect run_on(three_in_a_row, coffee_and_tea, "cofee\ntea\n\"jam")

@@ -82,6 +82,12 @@ pub fn Market.are_competitors(self, a: VendorId, b: VendorId) -> Bool {
 
 // The products that are said to compete, but that no vendor sells.
 pub fn Market.unsold_products(self) -> List<Text> {
+  claim every product: Text {
+    result.has(product)
+      == (@competing.any(group => group.has(product))
+        and not @vendors.any(vendor => vendor.products.has(product)))
+  }
+
   sold = Set.of(@vendors.flat_map(vendor => vendor.products))
   Set.of(@competing.flat_map(group => group)).keys().filter(product => not sold.has(product))
 }
