@@ -170,6 +170,11 @@ test "a mistake in the heading names the heading's own line" {
   expect read_market("\n\nstall,frontage\n", vendor_heading, "") fails Mistake { line: 3, .. }
 }
 
+test "a repeat gives the earlier row's line from the top of the file too" {
+  expect complaint_of_files("\n,\n{stall_heading}\nA,3,,,\n\na,3,,,")
+    == `stalls 7: stall "a" is already on line 5`
+}
+
 test "a missing column is a mistake" {
   expect read_market(
     each("", "stall,frontage,power,water,nieghbors\n"),

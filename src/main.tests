@@ -298,6 +298,64 @@ test "if a file has a mistake, only the mistake is printed" with scenarios {
   })
 }
 
+test "a mistake's line counts the blank rows above the heading" with scenarios {
+  vendors = """
+
+    ,,,,,,
+    vendor,sells,frontage,power,water,seniority,prefers
+    Bean There,coffee,3,maybe,no,8,A1
+    """
+  with_tool(() => {
+    expect run_on(three_in_a_row, vendors, "") == CommandResult {
+      exit_code: 1,
+      stderr: "stalls: vendors.csv:4: power should be yes or no, not \"maybe\"\n",
+    }
+  })
+}
+
+test "a mistake in the competing file names that file" with scenarios {
+  with_tool(() => {
+    expect run_on(three_in_a_row, coffee_and_tea, "coffee,tea\nbread,\"cakes")
+      == CommandResult { exit_code: 1, stderr: "stalls: competing.csv:2: a quote isn't closed\n" }
+  })
+}
+
+// Files whose last row has a mistake.
+const faulty_files: List<(input.Source, List<Text>)> = [
+  (:stalls, ["stall,frontage"]),
+  (:stalls, ["stall,frontage,power,water,neighbors,power"]),
+  (:stalls, [three_in_a_row, "B,3"]),
+  (:stalls, [three_in_a_row, "B,3,\""]),
+  (:stalls, [three_in_a_row, "A1,3,,,"]),
+  (:stalls, [three_in_a_row, "B,wide,,,"]),
+  (:stalls, ["stall,frontage,power,water,neighbors,", "A,3,,,,", "B,3,,,,A"]),
+  (:vendors, ["vendor,sells"]),
+  (:vendors, [coffee_and_tea, "Al,jam"]),
+  (:vendors, [coffee_and_tea, "Al,j\"am,3,,,1,"]),
+  (:vendors, [coffee_and_tea, ",jam,3,,,1,"]),
+  (:vendors, [coffee_and_tea, "Al,\"jam\ntea\",3,,,1,", "Bo,\"jam\ntea\",3,,,1,Z"]),
+  (:competing, ["\"coffee\ntea\"", "\"jam\"s"]),
+]
+
+test "a mistake names its own file, and the line from the top on which its row starts"
+    with scenarios {
+  gap = each("", "\n", ",,\r\n \r\n", "\"\n\"\n")
+  with_tool(() => {
+    for (source, rows) in faulty_files {
+      above = gap + rows[..rows.size - 1].map(row => "{row}\n{gap}").join("")
+      text = above + rows[rows.size - 1]
+      run = match source {
+        :stalls => run_on(text, coffee_and_tea, "")
+        :vendors => run_on(three_in_a_row, text, "")
+        :competing => run_on(three_in_a_row, coffee_and_tea, text)
+      }
+
+      expect run.stderr.starts_with("stalls: {source.name}.csv:{1 + above.count("\n")}: ")
+      expect run.exit_code == 1 and run.stdout == "" and run.stderr.lines().size == 1
+    }
+  })
+}
+
 test "the warnings are each line with one product, and then each product that nobody sells"
     with scenarios {
   with_tool(() => {
