@@ -6,7 +6,7 @@ pub data Files { stalls: Text, vendors: Text, competing: Text }
 
 // Headings that the manager may add, and cells that look empty.
 pub const own_headings: List<Text> = ["notes", "Notes", "phone"]
-pub const blanks: List<Text> = ["", " ", "\u{a0}", "\u{200b}"]
+pub const blanks: List<Text> = ["", " ", "\u{a0}", "\u{200b}", "\u{200e}"]
 
 fn pick(edit rng: Rng, options: [Str]) -> Text { copy options[rng.below(options.size)] }
 
