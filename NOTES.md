@@ -1,29 +1,7 @@
 # Notes
 
 ## Open questions about the spec
-- **Do two vendors of the same product compete if the manager doesn't say so?** We assume that
-  they do, since a forgotten line shouldn't put two honey sellers side by side.
-- **Who gets a place when there aren't enough?** The spec only ranks preferences. We give places by
-  seniority too, so needing power doesn't by itself put a vendor ahead in the queue.
-- **Does a senior vendor give up a preference for a vendor who needs water or a wide stall?** The
-  spec makes an exception only for power, so they don't, even if that leaves a stall empty. Rule 3
-  has the one case in which saving room for power protects such a vendor too.
-- **What if the exception for power and seniority contradict each other?** Say that Al prefers the
-  only stall with power and water, Bo needs its water and Cy, the most junior, needs its power. Al
-  would strand Cy, so Al takes a plain stall. We give the stall to Cy, for whom it was given up, and
-  Bo waits, as Bo would have if Al had kept it. Likewise, a vendor who needs power and would be
-  placed if nobody had a preference keeps that place against a senior who doesn't need power, if
-  there's no room for both.
-- **Should a senior give up a choice so that more vendors fit, if two who need power are after the
-  same room?** Say that Al's choice shuts out Bo, which frees a stall for Cy, who needs power. Cy then
-  leaves no room for Di, a junior competitor who needs power too. Without Al's choice, Bo and Di would
-  be placed, and Cy would wait. We let Al keep it, since Di loses to Cy by seniority.
-- **Should a choice that's refused still change who is placed?** Say that Al's choice would strand
-  Cy, who needs power, but Cy would also wait if Al had no preference. We refuse the choice and place
-  Cy, even if two others then wait, one of them senior to Cy. The alternative is to let Al have it,
-  since it isn't Al's choice that keeps Cy out.
-- **Should a product that's in no competing group get a warning?** We give none, since most such
-  products are fine. So a vendor whose row says `cofee` can be put beside one who sells `coffee`.
+None.
 
 ## Rules that must always hold
 1. My stall is mine alone, is wide enough, and has the power and water that I need.
@@ -44,6 +22,25 @@ Rules 3 and 4 hold as far as the search limit allows. README.md describes that, 
 is guaranteed a place.
 
 ## Other rules that a user would notice
+- Two vendors of the same product compete, even if no line says so.
+- When there aren't enough places, they go by seniority. Needing power doesn't by itself put a vendor
+  ahead in the queue.
+- A senior vendor doesn't give up a preference for a vendor who needs water or a wide stall, even if
+  that leaves a stall empty. Rule 3 has the one case in which saving room for power protects such a
+  vendor too.
+- A stall that's given up for power goes to the vendor who needs power. Say that Al prefers the only
+  stall with power and water, Bo needs its water and Cy, the most junior, needs its power. Al takes a
+  plain stall, Cy gets that one, and Bo waits, as Bo would have if Al had kept it. Likewise, a vendor
+  who needs power and would be placed if nobody had a preference keeps that place against a senior
+  who doesn't need power, if there's no room for both.
+- A senior keeps a choice if two who need power are after the same room, even if more vendors would
+  fit without it. Say that Al's choice shuts out Bo, which frees a stall for Cy, who needs power. Cy
+  then leaves no room for Di, a junior competitor who needs power too. Al keeps the choice, since Di
+  loses to Cy by seniority.
+- A choice that strands a vendor who needs power is refused, even if fewer vendors are then placed.
+  Say that Al's choice would strand Cy, who would also wait if Al had no preference. Al is refused
+  and Cy is placed, even if two others then wait, one of them senior to Cy.
+- A vendor's product that's in no competing group gets no warning, even if it's misspelled.
 - Names of stalls, vendors, products and columns are compared without regard to case, to invisible
   characters, to spaces at either end, or to the number and kind of spaces between words. Products
   are printed in lower case.

@@ -64,6 +64,9 @@ Two slips in that file get a warning on standard error, which changes neither th
 code. One is a line that names only one product, as when `coffee` and `tea` are typed down a column,
 since such a line has no effect. The other is a product that no vendor sells, in case it's misspelled.
 
+A vendor's misspelled product gets no warning, since that would be a guess. So a vendor whose row says
+`cofee` can be put beside one who sells `coffee`.
+
 ## How it decides
 - A vendor gets one stall, and can't span two.
 - Vendors take turns by seniority, and a tie goes to whoever is listed first. Each gets a place if

@@ -110,6 +110,13 @@ test "a choice gives way for a vendor who needs power, though a junior then has 
   ) == "D - A -"
 }
 
+test "a choice that strands a vendor who needs power is refused, even if fewer are then placed" {
+  stalls = ["A,2,yes,yes,B", "B,3,,yes,", "C,3,yes,,"]
+  juniors: List<Str> = ["Bo,jam,2,,yes,", "Cy,jam,2,yes,yes,", "Di,pies,2,yes,,"]
+  expect stalls_given(stalls, ["Al,jam,3,,,B"] + juniors) == "C - A -"
+  expect stalls_given(stalls, ["Al,jam,3,,,"] + juniors) == "C B - A"
+}
+
 // The next three cases are too rare for the generated markets to be relied on to have them.
 test "when a guarantee is withdrawn, so is one that was made for its sake" {
   expect stalls_given(

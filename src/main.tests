@@ -291,6 +291,13 @@ test "warns of each unsold product in any group, and of none that a vendor lists
   })
 }
 
+test "a vendor's misspelled product gets no warning" with scenarios {
+  with_tool(() => {
+    run = run_on(three_in_a_row, "{coffee_and_tea}\nCup,cofee,3,no,no,1,", "coffee,tea\n")
+    expect run.exit_code == 0 and run.stderr == ""
+  })
+}
+
 test "if a file has a mistake, only the mistake is printed" with scenarios {
   with_tool(() => {
     expect run_on(three_in_a_row, coffee_and_tea, "cofee\ntea\n\"jam")
