@@ -119,6 +119,8 @@ and print no layout.
   are accepted. That a good file is accepted is only tested. So are splitting it into cells and items,
   finding a cell by its heading, which names count as the same, gathering the rows into a market, the
   order of preferences and the file of competing products.
+- In the market that was read, the products that count as unsold are exactly those that are in a
+  competing group and that no vendor lists. Printing a warning for each is only tested.
 - Ranking the vendors loses none, never puts one ahead of someone more senior, and keeps ties in
   their order.
 - The report is made from a layout of that same market which obeys the checked rules. Each stall's row
@@ -148,7 +150,13 @@ every first choice: nobody is refused either.
 them in different ways. For 6,000, each printed row and sentence is read back and held against the
 market, and 200 of those go through the whole command.
 
-**Only tested,** by examples: the messages about mistakes, the exit codes, and what happens to other
-guarantees when one is withdrawn. Five markets of 100 to 500 stalls go through the built program.
-That test checks the hard rules, that two runs agree, and that nobody goes without a stall that's
-empty or plainly a junior's. It doesn't check the rest of seniority, or the truth of the reasons.
+**Only tested,** for slips in the files: 200 drawn files of competing products get exactly the right
+warnings, in order, and the same layout as without their lines of one product. In the stall and vendor
+files of 60 markets, a word that's added to any cell below the heading, or in a blank row above it,
+changes the market or is refused, unless it's under a heading of your own.
+
+**Only tested,** by examples: the messages about mistakes, with their files and lines, the exit
+codes, and what happens to other guarantees when one is withdrawn. Five markets of 100 to 500 stalls
+go through the built program. That test checks the hard rules, that two runs agree, and that nobody
+goes without a stall that's empty or plainly a junior's. It doesn't check the rest of seniority, or
+the truth of the reasons.
