@@ -1,11 +1,17 @@
 # Notes
 
 ## Open questions about the spec
-None.
+- "Each vendor by rank gets as few powered stalls as possible, and then as few stalls." Is that both
+  for one vendor before the next? It's taken so. A senior therefore gets one plain stall and not two,
+  even if that puts a junior in a powered stall.
+- A chosen stall may be free and clear of competitors, while the rest of every pitch around it isn't.
+  Should that say "is next to a competitor" or "went to"? It says "would cost Al a place or a
+  choice", since the other two would be false of the stall that the sentence names.
 
 ## Rules that must always hold
-1. My stall is mine alone, is wide enough, and has the power and water that I need.
-2. I'm never next to a competitor.
+1. Every stall of my pitch is mine alone. Together they're wide enough, and have the power and water
+   that I need.
+2. No stall of mine is ever next to, or joined to, a stall of a competitor's.
 3. I get my preferences ahead of vendors who are junior to me, unless those who are guaranteed a
    place couldn't then all be fitted in. They need power, or else they'd have lost their place to a
    junior's guarantee when there was room for all. A guarantee holds against each of my choices, so
@@ -17,6 +23,8 @@ None.
 7. A line of competing products that names only one always gets a warning.
 8. Nothing that the manager types in the stall or vendor file is ignored, unless it's under a heading
    of their own.
+9. I never get more stalls than my width calls for, and those I get are joined in one row: at most
+   three, with no single stall or smaller joined pair among them that's wide enough.
 
 Rules 3 and 4 hold as far as the search limit allows. README.md describes that, and says exactly who
 is guaranteed a place.
@@ -25,7 +33,7 @@ is guaranteed a place.
 - Two vendors of the same product compete, even if no line says so.
 - When there aren't enough places, they go by seniority. Needing power doesn't by itself put a vendor
   ahead in the queue.
-- A senior vendor doesn't give up a preference for a vendor who needs water or a wide stall, even if
+- A senior vendor doesn't give up a preference for a vendor who needs water or a wide pitch, even if
   that leaves a stall empty. Rule 3 has the one case in which saving room for power protects such a
   vendor too.
 - A stall that's given up for power goes to the vendor who needs power. Say that Al prefers the only
@@ -44,17 +52,21 @@ is guaranteed a place.
 - Names of stalls, vendors, products and columns are compared without regard to case, to invisible
   characters, to spaces at either end, or to the number and kind of spaces between words. Products
   are printed in lower case.
-- Every column has to be there once, in any order. Blank rows are ignored, and any other row needs
-  as many cells as the heading. A heading or a cell is blank if it has only spaces and invisible
-  characters.
+- Every column has to be there once, in any order, though `joins` may be left out. Blank rows are
+  ignored, and any other row needs as many cells as the heading. A heading or a cell is blank if it
+  has only spaces and invisible characters.
 - Of the cells that hold something under a blank heading, the mistake names the leftmost in the
   first such row, counting columns from 1. If that row also has the wrong number of cells, it says
   that instead.
 - A list in a cell may be separated by semicolons, commas or line breaks, so a stall's name can't
   contain one. An item that's repeated counts once.
 - `y`, `true` and `1` also mean yes, and `n`, `false` and `0` mean no.
-- A repeated stall or vendor, a stall that's its own neighbor, and a neighbor or preference that
-  names no stall are mistakes. Only one mistake is reported, and no layout is printed.
+- A repeated stall or vendor, a stall that's its own neighbor or is joined to itself, and a neighbor,
+  join or preference that names no stall are mistakes. Only one mistake is reported, and no layout is
+  printed.
+- A stall that's joined to more than two others is reported on the first such stall's own line, and
+  only if no row of the stall file has another mistake. A join that both stalls list counts once.
+- Joins may form a ring. In a ring of three, every two of the stalls are a joined pair.
 - On a line of competing products, a repeated product counts once, and blank cells don't count.
 - The warnings about lines with one product come first, in the file's order. Then each product that
   nobody sells gets one warning, even if it was also alone on a line. If a file has a mistake, there
@@ -63,3 +75,8 @@ is guaranteed a place.
 - The assignment is in the stall file's order. The missed choices and the waiting list are by rank.
 - A placed vendor gets a reason for each choice above the one that they got. A waiting vendor gets
   one reason, for having no stall at all.
+- A pitch is written in the stall file's order, as in `A3+A4`. Pitches are listed by first stall and
+  then by the next, and one is taken if any of its stalls is.
+- A chosen stall that has a join, is too narrow alone and is in no pitch that meets the vendor's needs
+  "is in no pitch with" those needs. Any other unsuitable choice is told what that stall lacks.
+- A waiting vendor's reason says "pitch" for "stall" if they're too wide for some stall with a join.
