@@ -1,7 +1,7 @@
 // Reads the manager's three files, which are CSV, into a Market.
 import csv
 import unicode
-import ./market { Frontage, Market, Number, Seniority, Stall, StallId, Vendor }
+import ./market { Frontage, Market, Number, Seniority, Stall, StallId, Vendor, joins_by_stall }
 
 pub type Source = stalls | vendors | competing
 pub data Mistake { source: Source, line: Int, message: Text }
@@ -47,8 +47,10 @@ fn filled_rows(source: Source, text: Str) -> List<(Size, List<Text>)> {
   rows
 }
 
-// Every column is required, since a misspelled heading would otherwise drop a need unnoticed.
-fn read_rows(source: Source, text: Str, columns: [Text]) -> List<Row> {
+// Most columns are required, since a misspelled heading would otherwise drop a need unnoticed. An
+// optional one that's left out is read as blank.
+fn read_rows(source: Source, text: Str, required: [Text], optional: [Text]) -> List<Row> {
+  columns = required + optional
   var rows = filled_rows(source, text)
   (heading_line, heading) = if rows.is_empty() { (1, []) } else { rows.remove(0) }
   names = heading.map(name => name_key(name))
@@ -57,11 +59,12 @@ fn read_rows(source: Source, text: Str, columns: [Text]) -> List<Row> {
       fail Mistake { source, line: heading_line, message: "two columns are named \"{column}\"" }
     }
 
-    names.find(column) else fail Mistake {
-      source,
-      line: heading_line,
-      message: "there's no column \"{column}\" (expected {columns.join(",")})",
+    if required.has(column) and not names.has(column) {
+      message = "there's no column \"{column}\" (expected {required.join(",")})"
+      fail Mistake { source, line: heading_line, message }
     }
+
+    names.find(column)
   })
 
   rows.map(((line, cells)) => {
@@ -78,7 +81,8 @@ fn read_rows(source: Source, text: Str, columns: [Text]) -> List<Row> {
       }
     }
 
-    Row { source, line, columns, cells: positions.map(at => copy unicode.trim(cells[at])) }
+    in_order = positions.map(position => position.map(at => copy unicode.trim(cells[at])) else "")
+    Row { source, line, columns, cells: in_order }
   })
 }
 
@@ -197,6 +201,7 @@ fn read_stall(row: Row, stall_ids: Map<Text, Size>) -> Stall {
       and says(row.cell("power"), result.has_power)
       and says(row.cell("water"), result.has_water)
       and names_just(split_list(row.cell("neighbors")), result.neighbors, stall_ids)
+      and names_just(split_list(row.cell("joins")), result.joins, stall_ids)
   }
 
   name = row.cell("stall")
@@ -209,12 +214,27 @@ fn read_stall(row: Row, stall_ids: Map<Text, Size>) -> Stall {
     fail row.mistake("stall \"{name}\" can't be its own neighbor")
   }
 
+  joins = row.stall_list("joins", stall_ids)
+  if joins.any(other => stall_ids.get(name_key(name)) == other) {
+    fail row.mistake("stall \"{name}\" can't be joined to itself")
+  }
+
   Stall {
     name,
     frontage: row.frontage(),
     has_power: row.yes_or_no("power"),
     has_water: row.yes_or_no("water"),
     neighbors,
+    joins,
+  }
+}
+
+// A stall has only two sides along the aisle.
+fn check_joins(rows: [Row], stalls: [Stall]) {
+  for id, joins in joins_by_stall(stalls) {
+    if joins.size > 2 {
+      fail rows[id].mistake("stall \"{stalls[id].name}\" is joined to more than two others")
+    }
   }
 }
 
@@ -264,11 +284,12 @@ fn lone_products(groups: [(Size, List<Text>)]) -> List<LoneProduct> {
 // Fails with the first Mistake that it finds.
 pub fn read_market(stalls_text: Str, vendors_text: Str, competing_text: Str) -> Reading
     uses nothing {
-  stall_rows = read_rows(:stalls, stalls_text, stall_columns)
+  stall_rows = read_rows(:stalls, stalls_text, stall_columns, optional: ["joins"])
   stall_ids = index_names(stall_rows, "stall")
   stalls = stall_rows.map(row => read_stall(row, stall_ids))
+  check_joins(stall_rows, stalls)
 
-  vendor_rows = read_rows(:vendors, vendors_text, vendor_columns)
+  vendor_rows = read_rows(:vendors, vendors_text, vendor_columns, optional: [])
   _ = index_names(vendor_rows, "vendor")
   vendors = vendor_rows.map(row => read_vendor(row, stall_ids))
 

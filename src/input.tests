@@ -211,3 +211,34 @@ test "mistakes in the vendors and the competing products" {
     == `vendors 2: prefers lists "Z", but there's no such stall`
   expect complaint("", "", "tea\n\"jam") == "competing 2: a quote isn't closed"
 }
+
+const joins_heading = "stall,frontage,power,water,neighbors,joins\n"
+
+test "either stall may list a join, which makes them neighbors, but neighbors aren't joined" {
+  stalls = "{joins_heading}A,3,,,,\nB,3,,,,a; C\nC,3,,,D,B\nD,3,,,,"
+  market = read_market(stalls, vendor_heading, "").market
+  expect joins_by_stall(market.stalls) == [[1], [0, 2], [1], []]
+  expect market.are_joined(0, 1) and market.are_neighbors(0, 1)
+  expect market.are_neighbors(2, 3) and not market.are_joined(2, 3)
+}
+
+test "mistakes in the joins" {
+  expect complaint_of_files("Joins,{joins_heading}") == `stalls 1: two columns are named "joins"`
+  expect complaint_of_files("{joins_heading}A,3,,,,B")
+    == `stalls 2: joins lists "B", but there's no such stall`
+  expect complaint_of_files("{joins_heading}A,3,,,,a")
+    == `stalls 2: stall "A" can't be joined to itself`
+  expect complaint_of_files("stall,frontage,power,water,joins")
+    == `stalls 1: there's no column "neighbors" (expected stall,frontage,power,water,neighbors)`
+}
+
+test "the first stall with more than two joins is named, whoever lists them" (lists: [Bool; 25]) {
+  ids = [0, 1, 2, 3, 4]
+  rows = ids.map(a => {
+    "S{a},3,,,,{ids.filter(b => a != b and lists[5 * a + b]).map(b => "S{b}").join(";")}"
+  })
+
+  first = ids.find_where(a => ids.count(b => a != b and (lists[5 * a + b] or lists[5 * b + a])) > 2)
+  expected = first.map(a => "stalls {a + 2}: stall \"S{a}\" is joined to more than two others")
+  expect complaint_of_files(joins_heading + rows.join("\n")) == (expected else "none")
+}

@@ -480,3 +480,23 @@ test "a reader that goes away ends the tool with 141" with scenarios {
     expect process.wait_for_exit(1m) == 141
   })
 }
+
+test "a stall with three joins is a mistake on its own line" with scenarios {
+  stalls = """
+    stall,frontage,power,water,neighbors,joins
+    A1,3,no,no,,A2
+    A2,3,no,no,,A3
+    A3,3,no,no,,
+    B1,3,no,no,,A2
+    """
+  vendors = """
+    vendor,sells,frontage,power,water,seniority,prefers
+    Rug World,rugs,6,no,no,9,
+    """
+  with_tool(() => {
+    expect run_on(stalls, vendors, "") == CommandResult {
+      exit_code: 1,
+      stderr: "stalls: stalls.csv:3: stall \"A2\" is joined to more than two others\n",
+    }
+  })
+}

@@ -18,6 +18,7 @@ pub data Stall {
   has_power: Bool,
   has_water: Bool,
   neighbors: List<StallId>,
+  joins: List<StallId> = [],
 }
 
 pub data Vendor {
@@ -66,8 +67,23 @@ pub fn Stall.suits(self, vendor: Vendor) -> Bool {
 }
 
 // It's enough for one of the two stalls to list the other.
+pub fn Market.are_joined(self, a: StallId, b: StallId) -> Bool {
+  @stalls[a].joins.has(b) or @stalls[b].joins.has(a)
+}
+
+// The same goes for neighbors, and joined stalls needn't be listed again.
 pub fn Market.are_neighbors(self, a: StallId, b: StallId) -> Bool {
-  @stalls[a].neighbors.has(b) or @stalls[b].neighbors.has(a)
+  @stalls[a].neighbors.has(b) or @stalls[b].neighbors.has(a) or @are_joined(a, b)
+}
+
+// The stalls that each stall is joined to, whichever of the two lists the other.
+pub fn joins_by_stall(stalls: [Stall]) -> List<List<StallId>> {
+  var joins = stalls.map(stall => stall.joins)
+  for id, stall in stalls {
+    for other in stall.joins { _ = joins[other].push_unique(id) }
+  }
+
+  joins
 }
 
 pub fn Market.products_compete(self, a: Str, b: Str) -> Bool {
@@ -123,7 +139,7 @@ pub spec fn keeps_competitors_apart(market: Market, layout: [StallId?]) -> Bool 
           and layout[v] is some(s)
           and layout[w] is some(t)
           and s < market.stalls.size
-          and market.stalls[s].neighbors.has(t) {
+          and (market.stalls[s].neighbors.has(t) or market.stalls[s].joins.has(t)) {
         every mine in market.vendors[v].products {
           every theirs in market.vendors[w].products {
             mine != theirs

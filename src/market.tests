@@ -45,3 +45,8 @@ test "a competitor's competitor needn't be a competitor" {
   expect market.products_compete("juice", "tea")
   expect not market.products_compete("juice", "coffee")
 }
+
+test "competitors can't have joined stalls, though neither lists the other as a neighbor" {
+  market = Market([Stall { ..plain, joins: [1] }, plain], [seller("tea"), seller("tea")], [])
+  expect not market.allows([0, 1]) and not market.allows([1, 0])
+}

@@ -24,6 +24,10 @@ pub fn Site.new(market: Market) -> Site {
   var neighbors = stalls.map(stall => stall.neighbors)
   for id, stall in stalls {
     for other in stall.neighbors { _ = neighbors[other].push_unique(id) }
+    for other in stall.joins {
+      _ = neighbors[id].push_unique(other)
+      _ = neighbors[other].push_unique(id)
+    }
   }
 
   compete = names.map(a => names.map(b => market.products_compete(a, b)))
