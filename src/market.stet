@@ -12,6 +12,9 @@ pub type Seniority = Number where it >= 0
 pub type StallId = Size
 pub type VendorId = Size
 
+// The stalls that one vendor gets, in the stall file's order.
+pub type Pitch = List<StallId>
+
 pub data Stall {
   name: Text,
   frontage: Frontage,
@@ -86,6 +89,49 @@ pub fn joins_by_stall(stalls: [Stall]) -> List<List<StallId>> {
   joins
 }
 
+// Adds up in a wider type, since the files put no limit on a frontage.
+fn Market.is_wide_enough(self, stalls: [StallId], vendor: Vendor) -> Bool {
+  stalls.sum(stall => i128(@stalls[stall].frontage.units)) >= vendor.frontage.units
+}
+
+// Whether the stalls are in one row, and no shorter stretch of it is wide enough.
+fn Market.is_shortest_row(self, pitch: [StallId], vendor: Vendor) -> Bool {
+  if pitch.size > 1 and pitch.any(stall => @is_wide_enough([stall], vendor)) { return false }
+  match pitch {
+    [_] => true
+    [a, b] => a < b and @are_joined(a, b)
+    [a, b, c] => {
+      pairs = [[a, b], [a, c], [b, c]].filter(pair => @are_joined(pair[0], pair[1]))
+      a < b < c and pairs.size >= 2 and not pairs.any(pair => @is_wide_enough(pair, vendor))
+    }
+    else => false
+  }
+}
+
+// Whether the stalls are a pitch for this vendor, and meet their needs.
+pub fn Market.suits(self, pitch: [StallId], vendor: Vendor) -> Bool {
+  claim result == (is_pitch_for(self, pitch, vendor) and has_enough(self, pitch, vendor))
+
+  pitch.all(stall => stall < @stalls.size)
+    and @is_shortest_row(pitch, vendor)
+    and @is_wide_enough(pitch, vendor)
+    and (not vendor.needs_power or pitch.any(stall => @stalls[stall].has_power))
+    and (not vendor.needs_water or pitch.any(stall => @stalls[stall].has_water))
+}
+
+// Each stall, and each two or three that are joined in a row, by first stall and then by the next.
+pub fn Market.pitches(self) -> List<Pitch> {
+  var pitches = Set<Pitch>()
+  for id, joins in joins_by_stall(@stalls) {
+    stall = StallId(id)
+    _ = pitches.add([stall])
+    for other in joins { _ = pitches.add([stall, other].sorted()) }
+    if joins is [left, right] { _ = pitches.add([left, stall, right].sorted()) }
+  }
+
+  pitches.keys().sorted()
+}
+
 pub fn Market.products_compete(self, a: Str, b: Str) -> Bool {
   a == b or @competing.any(group => group.has(a) and group.has(b))
 }
@@ -108,8 +154,48 @@ pub fn Market.unsold_products(self) -> List<Text> {
   Set.of(@competing.flat_map(group => group)).keys().filter(product => not sold.has(product))
 }
 
-// The three spec functions below are the rules in the spec's words. They share no code with the
+// The spec functions below are the rules in the spec's words. They share no code with the
 // functions above, so that a slip in one of those fails the proof.
+
+spec fn has_join(market: Market, a: StallId, b: StallId) -> Bool {
+  a < market.stalls.size
+    and b < market.stalls.size
+    and (market.stalls[a].joins.has(b) or market.stalls[b].joins.has(a))
+}
+
+spec fn width_of(market: Market, s: StallId) -> Int {
+  if s < market.stalls.size { market.stalls[s].frontage.units } else { 0 }
+}
+
+// A pitch is one stall, or two or three joined in a row. They aren't a pitch for a vendor if a
+// single stall or a joined pair among them is wide enough.
+pub spec fn is_pitch_for(market: Market, pitch: [StallId], vendor: Vendor) -> Bool {
+  need = vendor.frontage.units
+  match pitch {
+    [a] => a < market.stalls.size
+    [a, b] => {
+      a < b and has_join(market, a, b) and width_of(market, a) < need and width_of(market, b) < need
+    }
+    [a, b, c] => {
+      (ab, ac, bc) = (has_join(market, a, b), has_join(market, a, c), has_join(market, b, c))
+      a < b < c
+        and ((ab and bc) or (ab and ac) or (ac and bc))
+        and (every s in pitch { width_of(market, s) < need })
+        and (not ab or width_of(market, a) + width_of(market, b) < need)
+        and (not ac or width_of(market, a) + width_of(market, c) < need)
+        and (not bc or width_of(market, b) + width_of(market, c) < need)
+    }
+    else => false
+  }
+}
+
+// A pitch's frontage is the sum, and it has a hookup if any of its stalls does.
+pub spec fn has_enough(market: Market, pitch: [StallId], vendor: Vendor) -> Bool {
+  (every s in pitch { s < market.stalls.size })
+    and pitch.sum(s => width_of(market, s)) >= vendor.frontage.units
+    and (not vendor.needs_power or any s in pitch { market.stalls[s].has_power })
+    and (not vendor.needs_water or any s in pitch { market.stalls[s].has_water })
+}
 
 // Every placed vendor gets a real stall, with enough frontage and the utilities that they need.
 pub spec fn meets_needs(market: Market, layout: [StallId?]) -> Bool {

@@ -50,3 +50,49 @@ test "competitors can't have joined stalls, though neither lists the other as a 
   market = Market([Stall { ..plain, joins: [1] }, plain], [seller("tea"), seller("tea")], [])
   expect not market.allows([0, 1]) and not market.allows([1, 0])
 }
+
+// Stalls of these widths, each joined to the one before.
+fn row_of(widths: [Frontage]) -> List<Stall> {
+  List.filled_by(widths.size, id => {
+    Stall { ..plain, frontage: widths[id], joins: if id == 0 { [] } else { [id - 1] } }
+  })
+}
+
+fn wide(frontage: Frontage) -> Vendor { Vendor { ..seller("rugs"), frontage } }
+
+fn pitches_for(stalls: [Stall], vendor: Vendor) -> List<Pitch> {
+  market = Market(stalls, [], [])
+  market.pitches().filter(pitch => market.suits(pitch, vendor))
+}
+
+test "a pitch has just the stalls that the vendor's width calls for, and at most three" {
+  stalls = row_of([3, 1, 3, 3, 6])
+  expect pitches_for(stalls, wide(6)) == [[0, 1, 2], [2, 3], [4]]
+  expect pitches_for(stalls, wide(12)) == [[2, 3, 4]]
+  expect pitches_for(stalls, wide(12.01)).is_empty()
+}
+
+test "a pitch has the hookups of all its stalls, but none is joined just to reach one" {
+  stalls = [Stall { ..plain, has_power: true }, Stall { ..plain, has_water: true, joins: [0] }]
+  cook = Vendor { ..wide(3), needs_power: true, needs_water: true }
+  expect pitches_for(stalls, cook).is_empty()
+  expect pitches_for(stalls, Vendor { ..cook, frontage: 3.01 }) == [[0, 1]]
+}
+
+test "in a ring of three, every two stalls are a joined pair" {
+  var stalls = row_of([3, 1, 3])
+  stalls[0].joins = [2]
+  expect pitches_for(stalls, wide(6)) == [[0, 2]]
+  expect pitches_for(stalls, wide(7)) == [[0, 1, 2]]
+}
+
+test "the largest frontages can be added up" {
+  huge = Frontage(Number.units(Int.max_value() - 1))
+  expect pitches_for(row_of([huge, huge, huge]), wide(Frontage(Number.units(Int.max_value()))))
+    == [[0, 1], [1, 2]]
+}
+
+test "pitches are in the file's order, even if the aisle isn't" {
+  market = Market([plain, plain, Stall { ..plain, joins: [1, 0] }], [], [])
+  expect market.pitches() == [[0], [0, 1, 2], [0, 2], [1], [1, 2], [2]]
+}
