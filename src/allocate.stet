@@ -8,7 +8,7 @@
 //
 // A search that gave up gets a second try from the finished layout. If that helps, the juniors take
 // their turns again. Each time, someone gains and no senior of theirs loses, so that ends too.
-import ./market { Market, StallId, Vendor, VendorId }
+import ./market { Market, Pitch, StallId, Vendor, VendorId }
 import ./search { Attempt, Plan, Promise }
 import ./site { Site }
 
@@ -25,24 +25,24 @@ pub type Obstacle =
   | unconfirmed(Obstacle)
 
 pub type Outcome =
-  | placed(stall: StallId, missed: List<Obstacle>)  // An obstacle for each better choice.
+  | placed(pitch: Pitch, missed: List<Obstacle>)  // An obstacle for each better choice.
   | waiting(Obstacle)
 
-pub fn layout_of(outcomes: [Outcome]) -> List<StallId?> {
+pub fn layout_of(outcomes: [Outcome]) -> List<Pitch?> {
   claim result.size == outcomes.size
   claim every vendor, outcome in outcomes {
-    if outcome is :placed(stall, _) { result[vendor] == stall } else { result[vendor] is none }
+    if outcome is :placed(pitch, _) { result[vendor] == pitch } else { result[vendor] is none }
   }
 
-  outcomes.map(outcome => if outcome is :placed(stall, _) { some(stall) } else { none })
+  outcomes.map(outcome => if outcome is :placed(pitch, _) { some(pitch) } else { none })
 }
 
-// A placed vendor has an obstacle for each choice above the stall that they got, and no others.
+// A placed vendor has an obstacle for each choice above the best that they got, and no others.
 pub spec fn explains_each_miss(vendor: Vendor, outcome: Outcome) -> Bool {
-  if outcome is :placed(stall, missed) {
+  if outcome is :placed(pitch, missed) {
     missed.size <= vendor.choices.size
-      and not vendor.choices[..missed.size].has(stall)
-      and (missed.size == vendor.choices.size or vendor.choices[missed.size] == stall)
+      and (every rank in 0..missed.size { not pitch.has(vendor.choices[rank]) })
+      and (missed.size == vendor.choices.size or pitch.has(vendor.choices[missed.size]))
   }
 }
 
@@ -297,9 +297,9 @@ fn outcome_of(vendor: Vendor, turn: Turn, place: StallId?) -> Outcome {
     :refused(obstacle) => :waiting(obstacle)
     :admitted(missed) => {
       stall = place else panic("an admitted vendor has a stall")
-      missed_count = vendor.choices.find(stall) else vendor.choices.size
+      missed_count = vendor.choices_missed([stall])
       if missed.size != missed_count { panic("a vendor only has a choice that they were granted") }
-      :placed(stall, missed)
+      :placed([stall], missed)
     }
   }
 }

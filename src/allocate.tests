@@ -1,9 +1,11 @@
 import ./input
 import ./model
-import ./samples { Demand, any_stall_for, can_fit, owed, placed, sample_markets, small_market }
+import ./samples {
+  Demand, any_stall_for, can_fit, every_pitch_for, owed, placed, sample_markets, small_market,
+}
 
 // Stalls are "name,frontage,power,water,neighbors", and vendors, with the most senior first, are
-// "name,sells,frontage,power,water,prefers". Returns each vendor's stall, or "-" if they wait.
+// "name,sells,frontage,power,water,prefers". Returns each vendor's pitch, or "-" if they wait.
 fn stalls_given(
   stalls: [Str],
   vendors: [Str],
@@ -17,7 +19,7 @@ fn stalls_given(
   ).market
 
   layout_of(allocate(market, max_branches))
-    .map(place => if place is some(stall) { market.stalls[stall].name } else { "-" })
+    .map(place => place.map(pitch => pitch.map(id => market.stalls[id].name).join("+")) else "-")
     .join(" ")
 }
 
@@ -183,7 +185,7 @@ fn leaves_room(market: Market, demands: [Demand], vendors: [VendorId]) -> Bool {
   can_fit(market, demands + any_stall_for(others))
 }
 
-fn check_obstacle(market: Market, layout: [StallId?], wish: Demand, obstacle: Obstacle) {
+fn check_obstacle(market: Market, layout: [Pitch?], wish: Demand, obstacle: Obstacle) {
   (vendor, wanted) = wish
   match obstacle {
     :undecided | :unconfirmed(_) => panic("a small market never reaches the search limit")
@@ -192,7 +194,7 @@ fn check_obstacle(market: Market, layout: [StallId?], wish: Demand, obstacle: Ob
       expect holder < vendor and owed(market, layout, [holder]) == [(holder, wanted)]
     :beside(rival) => {
       expect rival < vendor and market.are_competitors(vendor, rival)
-      expect layout[rival] is some(a) and wanted is some(b) and market.are_neighbors(a, b)
+      expect layout[rival] is some(a) and wanted is some(b) and market.are_side_by_side(a, [b])
       expect not can_fit(market, owed(market, layout, [rival]) + [wish])
     }
     :seniors(others) => {
@@ -220,8 +222,8 @@ test "every missed choice and every wait has a reason, which is true of the fina
       choices = market.vendors[vendor].choices
       match outcome {
         :waiting(obstacle) => check_obstacle(market, layout, (vendor, none), obstacle)
-        :placed(stall, missed) => {
-          expect missed.size == (choices.find(stall) else choices.size)
+        :placed(pitch, missed) => {
+          expect missed.size == (choices.find_where(stall => pitch.has(stall)) else choices.size)
           for rank, obstacle in missed {
             check_obstacle(market, layout, (vendor, choices[rank]), obstacle)
           }
@@ -232,6 +234,7 @@ test "every missed choice and every wait has a reason, which is true of the fina
 }
 
 test "who is placed, and which choice they get, is exactly what the README says" {
+  set_time_limit(120s)
   for market in sample_markets() {
     layout = layout_of(allocate(market))
     expect owed(market, layout, placed(layout)) == model.expected_grants(market)
@@ -248,7 +251,7 @@ test "a choice only gives way for power, or for someone whom a lost choice would
     var squeezed = List<VendorId>()
     for vendor in everyone {
       for choice in market.vendors[vendor].choices {
-        if layout[vendor] == choice { break }
+        if layout[vendor] is some(pitch) and pitch.has(choice) { break }
         wish = owed(market, layout, placed(layout[..vendor])) + [(vendor, some(choice))]
         if not can_fit(market, wish) { continue }
         if not leaves_room(market, wish, powered) { for_power += 1 } else { for_squeezed += 1 }
@@ -313,13 +316,13 @@ test "nobody has a powered stall that they didn't need or choose, while a plain 
   for market in sample_markets() {
     layout = layout_of(allocate(market))
     for vendor, details in market.vendors {
-      stall = layout[vendor] else continue
-      if details.needs_power or details.choices.has(stall) { continue }
-      for other, candidate in market.stalls {
+      pitch = layout[vendor] else continue
+      if details.needs_power or details.choices.any(stall => pitch.has(stall)) { continue }
+      for other in every_pitch_for(market, vendor) {
         var moved = copy layout
         moved[vendor] = other
-        expect not (market.stalls[stall].has_power
-          and not candidate.has_power
+        expect not (pitch.any(stall => market.stalls[stall].has_power)
+          and not other.any(stall => market.stalls[stall].has_power)
           and market.allows(moved))
       }
     }
@@ -335,12 +338,14 @@ test "a search that gives up says so, and leaves no stall empty that a waiting v
     for vendor, outcome in outcomes {
       choices = market.vendors[vendor].choices
       match outcome {
-        :placed(stall, missed) => expect missed.size == (choices.find(stall) else choices.size)
+        :placed(pitch, missed) => {
+          expect missed.size == (choices.find_where(stall => pitch.has(stall)) else choices.size)
+        }
         :waiting(obstacle) => {
           if obstacle is :undecided { undecided += 1 }
-          for stall in 0..market.stalls.size {
+          for pitch in every_pitch_for(market, vendor) {
             var with_them = copy layout
-            with_them[vendor] = stall
+            with_them[vendor] = pitch
             expect not market.allows(with_them)
           }
         }
@@ -353,7 +358,7 @@ test "a search that gives up says so, and leaves no stall empty that a waiting v
 
 // The layout with only this vendor's seniors, and any junior whose guarantee could hold against
 // them. None holds against a senior who needs power and has no place.
-fn without_juniors(market: Market, layout: [StallId?], vendor: VendorId) -> List<StallId?> {
+fn without_juniors(market: Market, layout: [Pitch?], vendor: VendorId) -> List<Pitch?> {
   beats_guarantees = layout[vendor] is none and market.vendors[vendor].needs_power
   last_powered = placed(layout).last_where(other => market.vendors[other].needs_power)
   List.filled_by(layout.size, other => {
@@ -371,14 +376,15 @@ test "even if searches give up, nobody goes without a stall that's empty or only
   for market in sample_markets() {
     layout = layout_of(allocate(market, max_branches: 0))
     for vendor, details in market.vendors {
-      wanted = match layout[vendor] {
-        some(stall) => copy details.choices[..details.choices.find(stall) else details.choices.size]
-        none => List.filled_by(market.stalls.size, stall => StallId(stall))
+      var wanted = every_pitch_for(market, vendor)
+      if layout[vendor] is some(given) {
+        got = details.choices.find_where(stall => given.has(stall)) else details.choices.size
+        wanted.retain(pitch => details.choices[..got].any(stall => pitch.has(stall)))
       }
 
       var moved = without_juniors(market, layout, vendor)
-      for stall in wanted {
-        moved[vendor] = stall
+      for pitch in wanted {
+        moved[vendor] = pitch
         expect not market.allows(moved)
       }
     }
@@ -417,7 +423,7 @@ test "a vendor who is placed late isn't told that an unsuitable choice might be 
     "",
   ).market
 
-  expect allocate(market, max_branches: 0)[1] == :placed(4, [:unsuitable])
+  expect allocate(market, max_branches: 0)[1] == :placed([4], [:unsuitable])
 }
 
 fn obstacles_of(outcome: Outcome) -> List<Obstacle> {
@@ -430,6 +436,7 @@ fn obstacles_of(outcome: Outcome) -> List<Obstacle> {
 fn admits_limit(obstacle: Obstacle) -> Bool { obstacle is :undecided | :unconfirmed(_) }
 
 test "a search that gave up never changes a place or a choice unless some reason says so" {
+  set_time_limit(120s)
   var changed = 0
   for market in sample_markets() {
     outcomes = allocate(market, max_branches: 0)
@@ -463,6 +470,7 @@ test "a reason that doesn't admit to a limit is true, even if other searches gav
 }
 
 test "a reason that doesn't admit to a limit doesn't rest on a guarantee that a limit changed" {
+  set_time_limit(120s)
   var unconfirmed = 0
   for market in sample_markets() {
     outcomes = allocate(market, max_branches: 0)

@@ -1,15 +1,15 @@
 // Reads a printed report as the manager would, and holds each sentence against the market. It sees
 // only the text, and shares no code with src/report.stet.
-import ./market { Market, Stall, StallId, Vendor, VendorId }
+import ./market { Market, Pitch, Stall, StallId, Vendor, VendorId }
 import ./samples { Demand, any_stall_for, can_fit, owed, placed }
 
 const undecided = "might be possible, but the search reached its limit without finding a way"
 const unconfirmed = ", but that rests on a search that reached its limit"
 
-type Audit { market: read Market, layout: List<StallId?> }
+type Audit { market: read Market, layout: List<Pitch?> }
 
 // Checks the whole report, and returns the layout that it shows.
-pub fn check_report(market: Market, report: Str) -> List<StallId?> {
+pub fn check_report(market: Market, report: Str) -> List<Pitch?> {
   [assignment, missed, waiting] = report.split_text("\n\n").list() else panic("three sections")
   audit = Audit { market, layout: read_assignment(market, assignment.lines()) }
   audit.check_missed_choices(missed.lines())
@@ -29,26 +29,29 @@ fn cells_of(line: Str) -> List<Text> {
   line.split_text("  ").filter(cell => not cell.is_blank()).map(cell => copy cell.trim())
 }
 
-fn read_assignment(market: Market, lines: [Str]) -> List<StallId?> {
+fn read_assignment(market: Market, lines: [Str]) -> List<Pitch?> {
   expect lines.size == 2 + market.stalls.size
   expect cells_of(lines[1]) == ["Stall", "Vendor", "Sells", "Got"]
-  var layout = List<StallId?>.filled(market.vendors.size, none)
-  for stall, line in lines[2..] {
-    cells = cells_of(line)
+  var layout = List<Pitch?>.filled(market.vendors.size, none)
+  rows = lines[2..].map(line => cells_of(line))
+  for stall, cells in rows {
     expect cells[0] == market.stalls[stall].name
     if cells[1..] == ["(empty)"] { continue }
 
     vendor = market.vendors.find_where(each => each.name == cells[1]) else panic("a real vendor")
-    expect layout[vendor] is none
-    layout[vendor] = stall
+    if edit layout[vendor] is some(pitch) { pitch.push(stall) } else { layout[vendor] = [stall] }
+  }
 
-    details = market.vendors[vendor]
-    got: Text = match details.choices.find(stall) {
+  for vendor, details in market.vendors {
+    pitch = layout[vendor] else continue
+    got: Text = match details.choices.find_where(stall => pitch.has(stall)) {
       some(rank) => "choice {rank + 1}"
       none => if details.choices.is_empty() { "no preference" } else { "none of their choices" }
     }
 
-    expect cells[2..] == [Set.of(details.products).keys().join(", "), got]
+    for stall in pitch {
+      expect rows[stall][2..] == [Set.of(details.products).keys().join(", "), got]
+    }
   }
 
   expect lines[0] == "STALL ASSIGNMENT ({placed(layout).size} of {layout.size} placed)"
@@ -62,14 +65,22 @@ fn entries(title: Str, lines: [Str]) -> List<Text> {
   if lines[1..] == ["(nobody)"] { [] } else { lines[1..].map(line => copy line) }
 }
 
+fn Audit.name_of(self, pitch: Pitch) -> Text {
+  pitch.map(stall => @market.stalls[stall].name).join("+")
+}
+
+fn Audit.holds(self, vendor: VendorId, stall: StallId) -> Bool {
+  @layout[vendor] is some(pitch) and pitch.has(stall)
+}
+
 fn Audit.check_missed_choices(self, section: [Str]) {
   var lines = entries("MISSED FIRST CHOICES", section)
   for vendor, details in @market.vendors {
     given = @layout[vendor] else continue
     for rank, choice in details.choices {
-      if choice == given { break }
+      if given.has(choice) { break }
       if rank == 0 {
-        expect lines.remove(0) == "{details.name} has {@market.stalls[given].name}"
+        expect lines.remove(0) == "{details.name} has {@name_of(given)}"
       }
 
       line = lines.remove(0)
@@ -133,7 +144,7 @@ fn Audit.check_fates(self, vendor: VendorId, suitable: [StallId], fates: Str) {
   for fate in fates.trim_suffix(").").split_text(") or ") {
     (what, some(names)) = fate.cut_text(" (") else panic("a fate names its stalls")
     stalls = unexplained.filter(stall => match what {
-      "taken" => @layout.has(stall)
+      "taken" => placed(@layout).any(holder => @holds(holder, stall))
       "next to a competitor" => placed(@layout).any(rival => @is_beside(vendor, stall, rival))
       else => false
     })
@@ -147,7 +158,7 @@ fn Audit.check_fates(self, vendor: VendorId, suitable: [StallId], fates: Str) {
 
 fn Audit.is_beside(self, vendor: VendorId, stall: StallId, rival: VendorId) -> Bool {
   @layout[rival] is some(theirs)
-    and @market.are_neighbors(stall, theirs)
+    and theirs.any(other => @market.are_neighbors(stall, other))
     and @market.are_competitors(vendor, rival)
 }
 
@@ -215,8 +226,9 @@ fn Audit.is_true(self, wish: Demand, sentence: Str) -> Bool {
   (vendor, wanted) = wish
   reason = (sentence.strip_suffix(".") else return false).trim_suffix(unconfirmed)
   if reason.strip_prefix("went to ") is some(phrase) {
-    return @seniors_meant(vendor, phrase)
-      .any(group => { group.size == 1 and @layout[group[0]] == wanted })
+    return @seniors_meant(vendor, phrase).any(group => {
+      group.size == 1 and wanted is some(stall) and @holds(group[0], stall)
+    })
   }
 
   if reason.strip_prefix("is next to a competitor, ") is some(phrase) {

@@ -34,6 +34,11 @@ pub data Vendor {
   choices: List<StallId>,  // The first choice comes first.
 }
 
+// How many of their choices come before the best one that the pitch includes.
+pub fn Vendor.choices_missed(self, pitch: [StallId]) -> Size {
+  @choices.find_where(choice => pitch.has(choice)) else @choices.size
+}
+
 pub type Market {
   pub readonly stalls: List<Stall>,
   pub readonly vendors: List<Vendor>,
@@ -77,6 +82,10 @@ pub fn Market.are_joined(self, a: StallId, b: StallId) -> Bool {
 // The same goes for neighbors, and joined stalls needn't be listed again.
 pub fn Market.are_neighbors(self, a: StallId, b: StallId) -> Bool {
   @stalls[a].neighbors.has(b) or @stalls[b].neighbors.has(a) or @are_joined(a, b)
+}
+
+pub fn Market.are_side_by_side(self, first: [StallId], second: [StallId]) -> Bool {
+  first.any(a => second.any(b => @are_neighbors(a, b)))
 }
 
 // The stalls that each stall is joined to, whichever of the two lists the other.
@@ -197,35 +206,40 @@ pub spec fn has_enough(market: Market, pitch: [StallId], vendor: Vendor) -> Bool
     and (not vendor.needs_water or any s in pitch { market.stalls[s].has_water })
 }
 
-// Every placed vendor gets a real stall, with enough frontage and the utilities that they need.
-pub spec fn meets_needs(market: Market, layout: [StallId?]) -> Bool {
+// Every placed vendor gets a pitch, with enough frontage and the utilities that they need.
+pub spec fn meets_needs(market: Market, layout: [Pitch?]) -> Bool {
   every v in 0..layout.size {
-    if layout[v] is some(s) {
+    if layout[v] is some(pitch) {
       v < market.vendors.size
-        and s < market.stalls.size
-        and market.stalls[s].frontage >= market.vendors[v].frontage
-        and (market.stalls[s].has_power or not market.vendors[v].needs_power)
-        and (market.stalls[s].has_water or not market.vendors[v].needs_water)
+        and is_pitch_for(market, pitch, market.vendors[v])
+        and has_enough(market, pitch, market.vendors[v])
     }
   }
 }
 
-pub spec fn shares_no_stall(layout: [StallId?]) -> Bool {
+pub spec fn shares_no_stall(layout: [Pitch?]) -> Bool {
   every v in 0..layout.size {
     every w in 0..layout.size {
-      if v != w and layout[v] is some(s) { layout[w] != s }
+      if v != w and layout[v] is some(mine) and layout[w] is some(theirs) {
+        every s in mine { not theirs.has(s) }
+      }
     }
   }
 }
 
-pub spec fn keeps_competitors_apart(market: Market, layout: [StallId?]) -> Bool {
+// Some stall of the first pitch lists one of the second's, as a neighbor or as a join.
+spec fn lists_beside(market: Market, first: [StallId], second: [StallId]) -> Bool {
+  any s in first {
+    s < market.stalls.size and any t in second {
+      market.stalls[s].neighbors.has(t) or market.stalls[s].joins.has(t)
+    }
+  }
+}
+
+pub spec fn keeps_competitors_apart(market: Market, layout: [Pitch?]) -> Bool {
   every v in 0..min(layout.size, market.vendors.size) {
     every w in 0..min(layout.size, market.vendors.size) {
-      if v != w
-          and layout[v] is some(s)
-          and layout[w] is some(t)
-          and s < market.stalls.size
-          and (market.stalls[s].neighbors.has(t) or market.stalls[s].joins.has(t)) {
+      if v != w and layout[v] is some(p) and layout[w] is some(q) and lists_beside(market, p, q) {
         every mine in market.vendors[v].products {
           every theirs in market.vendors[w].products {
             mine != theirs
@@ -237,8 +251,8 @@ pub spec fn keeps_competitors_apart(market: Market, layout: [StallId?]) -> Bool 
   }
 }
 
-// A layout has each vendor's stall, or none for a vendor who has to wait.
-pub fn Market.allows(self, layout: [StallId?]) -> Bool {
+// A layout has each vendor's pitch, or none for a vendor who has to wait.
+pub fn Market.allows(self, layout: [Pitch?]) -> Bool {
   claim result
     == (layout.size == @vendors.size
       and meets_needs(self, layout)
@@ -247,21 +261,22 @@ pub fn Market.allows(self, layout: [StallId?]) -> Bool {
 
   if layout.size != @vendors.size { return false }
   for vendor, place in layout {
-    if place is some(stall)
-        and not (stall < @stalls.size and @stalls[stall].suits(@vendors[vendor])) {
-      return false
-    }
+    if place is some(pitch) and not @suits(pitch, @vendors[vendor]) { return false }
   }
 
   for vendor, place in layout {
-    stall = place else continue
+    pitch = place else continue
     for other, other_place in layout {
-      other_stall = other_place else continue
+      other_pitch = other_place else continue
       if other == vendor { continue }
-      if other_stall == stall { return false }
-      if @are_neighbors(stall, other_stall) and @are_competitors(vendor, other) { return false }
+      if pitch.any(stall => other_pitch.has(stall)) { return false }
+      if @are_side_by_side(pitch, other_pitch) and @are_competitors(vendor, other) { return false }
     }
   }
 
   true
+}
+
+pub fn holder_of(layout: [Pitch?], stall: StallId) -> VendorId? {
+  layout.find_where(place => place is some(pitch) and pitch.has(stall))
 }

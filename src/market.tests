@@ -27,17 +27,17 @@ test "a stall has to meet each need" {
 
 test "a layout can't share a stall, invent one or leave a vendor unaccounted for" {
   market = Market([plain, plain], [seller("jam"), seller("eggs")], [])
-  expect market.allows([0, 1]) and market.allows([none, 0])
-  expect not market.allows([1, 1])
-  expect not market.allows([0, 2])
-  expect not market.allows([0])
+  expect market.allows([[0], [1]]) and market.allows([none, [0]])
+  expect not market.allows([[1], [1]])
+  expect not market.allows([[0], [2]])
+  expect not market.allows([[0]])
 }
 
 test "competitors can't be neighbors, even if only one stall lists the other" {
   stalls = [Stall { ..plain, neighbors: [1] }, plain, plain]
   market = Market(stalls, [seller("tea"), seller(each("tea", "coffee"))], [["coffee", "tea"]])
-  expect not market.allows([0, 1]) and not market.allows([1, 0])
-  expect market.allows([0, 2])
+  expect not market.allows([[0], [1]]) and not market.allows([[1], [0]])
+  expect market.allows([[0], [2]])
 }
 
 test "a competitor's competitor needn't be a competitor" {
@@ -48,7 +48,7 @@ test "a competitor's competitor needn't be a competitor" {
 
 test "competitors can't have joined stalls, though neither lists the other as a neighbor" {
   market = Market([Stall { ..plain, joins: [1] }, plain], [seller("tea"), seller("tea")], [])
-  expect not market.allows([0, 1]) and not market.allows([1, 0])
+  expect not market.allows([[0], [1]]) and not market.allows([[1], [0]])
 }
 
 // Stalls of these widths, each joined to the one before.
@@ -95,4 +95,15 @@ test "the largest frontages can be added up" {
 test "pitches are in the file's order, even if the aisle isn't" {
   market = Market([plain, plain, Stall { ..plain, joins: [1, 0] }], [], [])
   expect market.pitches() == [[0], [0, 1, 2], [0, 2], [1], [1, 2], [2]]
+}
+
+test "each rule holds for every stall of a pitch" {
+  market = Market(row_of([3, 3, 3, 3]), [wide(6), seller("rugs"), seller("jam")], [])
+  expect market.allows([[0, 1], [3], [2]])
+  expect not market.allows([[0, 1], [2], none])
+  expect not market.allows([[0, 1], none, [1]])
+  expect not market.allows([[0, 2], none, none])
+  expect not market.allows([[1, 1], none, none])
+  expect not market.allows([[0, 1, 2], none, none])
+  expect not market.allows([[], none, none])
 }

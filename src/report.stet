@@ -2,7 +2,7 @@
 import printf
 import unicode
 import ./allocate { Obstacle, Outcome, explains_all_misses, explains_each_miss, layout_of }
-import ./market { Market, Number, Shortfall, StallId, VendorId }
+import ./market { Market, Number, Pitch, Shortfall, StallId, VendorId, holder_of }
 
 const max_names_listed = 4
 
@@ -21,6 +21,10 @@ fn shortlisted(names: [Text], conjunction: Str) -> Text {
 }
 
 fn width(frontage: Number) -> Text { frontage.text().without_trailing_zeros() }
+
+fn pitch_name(market: Market, pitch: [StallId]) -> Text {
+  pitch.map(stall => market.stalls[stall].name).join("+")
+}
 
 // Names vendors who rank ahead of this one, and says why they do.
 fn ranked_ahead(market: Market, vendor: VendorId, others: [VendorId]) -> Text {
@@ -85,11 +89,11 @@ fn missed_reason(market: Market, vendor: VendorId, choice: StallId, obstacle: Ob
 }
 
 // Says what became of the stalls that would have suited a waiting vendor.
-fn lack_of_room(market: Market, layout: [StallId?], vendor: VendorId) -> Text {
+fn lack_of_room(market: Market, layout: [Pitch?], vendor: VendorId) -> Text {
   var taken = List<Text>(), empty = List<Text>()
   for id, stall in market.stalls {
     if not stall.suits(market.vendors[vendor]) { continue }
-    if layout.has(id) { taken.push(stall.name) } else { empty.push(stall.name) }
+    if holder_of(layout, id) is not none { taken.push(stall.name) } else { empty.push(stall.name) }
   }
 
   var fates = List<Text>()
@@ -103,7 +107,7 @@ fn lack_of_room(market: Market, layout: [StallId?], vendor: VendorId) -> Text {
 
 fn waiting_reason(
   market: Market,
-  layout: [StallId?],
+  layout: [Pitch?],
   vendor: VendorId,
   obstacle: Obstacle,
 ) -> List<Text> {
@@ -113,30 +117,36 @@ fn waiting_reason(
   [lack_of_room(market, layout, vendor), "Making room {consequence(market, vendor, obstacle)}."]
 }
 
-fn choice_label(market: Market, vendor: VendorId, stall: StallId) -> Text {
+fn choice_label(market: Market, vendor: VendorId, pitch: [StallId]) -> Text {
   choices = market.vendors[vendor].choices
-  if choices.find(stall) is some(rank) { return "choice {rank + 1}" }
+  rank = market.vendors[vendor].choices_missed(pitch)
+  if rank < choices.size { return "choice {rank + 1}" }
   if choices.is_empty() { "no preference" } else { "none of their choices" }
 }
 
-fn assignment_row(market: Market, layout: [StallId?], stall: StallId) -> List<Text> {
+fn assignment_row(market: Market, layout: [Pitch?], stall: StallId) -> List<Text> {
   name = market.stalls[stall].name
-  vendor = layout.find(stall) else return [name, "(empty)"]
+  vendor = holder_of(layout, stall) else return [name, "(empty)"]
+  pitch = layout[vendor] else panic("a stall's holder has a pitch")
   details = market.vendors[vendor]
-  [name, details.name, details.products.join(", "), choice_label(market, vendor, stall)]
+  [name, details.name, details.products.join(", "), choice_label(market, vendor, pitch)]
 }
 
-fn assignment_rows(market: Market, layout: [StallId?]) -> List<List<Text>> {
+fn assignment_rows(market: Market, layout: [Pitch?]) -> List<List<Text>> {
   proved require market.allows(layout)
 
   // Each stall has a row, which names the vendor who was given it, or else says that it's empty.
   claim result.size == market.stalls.size
   claim every s, row in result {
-    row.size >= 2 and row[0] == market.stalls[s].name and (layout.has(s) or row[1] == "(empty)")
+    row.size >= 2
+      and row[0] == market.stalls[s].name
+      and (layout.any(place => place is some(pitch) and pitch.has(s)) or row[1] == "(empty)")
   }
 
   claim every v, place in layout {
-    if place is some(s) { result[s][1] == market.vendors[v].name }
+    if place is some(pitch) {
+      every s in pitch { result[s][1] == market.vendors[v].name }
+    }
   }
 
   List.filled_by(market.stalls.size, stall => assignment_row(market, layout, stall))
@@ -155,17 +165,17 @@ fn missed_entry(market: Market, vendor: VendorId, outcome: Outcome) -> List<Text
 
   // Whoever is placed but misses their first choice is named, with a line for each better choice.
   spec choices = market.vendors[vendor].choices
-  claim if outcome is :placed(stall, _) and choices.size > 0 and choices[0] != stall {
-    result.size == 1 + (choices.find(stall) else choices.size)
-      and result[0] == "{market.vendors[vendor].name} has {market.stalls[stall].name}"
+  claim if outcome is :placed(pitch, _) and choices.size > 0 and not pitch.has(choices[0]) {
+    result.size == 1 + (choices.find_where(choice => pitch.has(choice)) else choices.size)
+      and result[0] == "{market.vendors[vendor].name} has {pitch_name(market, pitch)}"
   } else {
     result.is_empty()
   }
 
-  :placed(stall, missed) = outcome else return []
+  :placed(pitch, missed) = outcome else return []
   if missed.is_empty() { return [] }
   details = market.vendors[vendor]
-  ["{details.name} has {market.stalls[stall].name}"] + List.filled_by(missed.size, rank => {
+  ["{details.name} has {pitch_name(market, pitch)}"] + List.filled_by(missed.size, rank => {
     "  Choice {rank + 1}: {missed_reason(market, vendor, details.choices[rank], missed[rank])}"
   })
 }

@@ -1,6 +1,6 @@
 // Markets for the tests, and a slow, obvious way to tell what fits in one.
 import random
-import ./market { Frontage, Market, Number, Seniority, Stall, StallId, Vendor, VendorId }
+import ./market { Frontage, Market, Number, Pitch, Seniority, Stall, StallId, Vendor, VendorId }
 
 fn whole(n: Int) -> Number { Number.units(100 * n) }
 
@@ -95,35 +95,67 @@ pub fn sample_markets(count_of_each: Size = 10_000) -> List<Market> {
     + List.filled_by(count_of_each, seed => tight_market(seed))
 }
 
-// A vendor who has to be placed, and the stall that it has to be in, if any.
+// A vendor who has to be placed, and the stall that their pitch has to include, if any.
 pub type Demand = (VendorId, StallId?)
 
 pub fn any_stall_for(vendors: [VendorId]) -> List<Demand> { vendors.map(vendor => (vendor, none)) }
 
-// What a placed vendor is owed: their stall if they chose it, and otherwise any stall.
-pub fn owed(market: Market, layout: [StallId?], vendors: [VendorId]) -> List<Demand> {
+// What a placed vendor is owed: the best choice that they got, or else any pitch.
+pub fn owed(market: Market, layout: [Pitch?], vendors: [VendorId]) -> List<Demand> {
   vendors.filter_map(vendor => {
-    stall = try layout[vendor]
-    (vendor, if market.vendors[vendor].choices.has(stall) { some(stall) } else { none })
+    pitch = try layout[vendor]
+    (vendor, market.vendors[vendor].choices.first_where(stall => pitch.has(stall)))
   })
 }
 
-pub fn placed(layout: [StallId?]) -> List<VendorId> {
+pub fn placed(layout: [Pitch?]) -> List<VendorId> {
   List.filled_by(layout.size, id => VendorId(id)).filter(vendor => layout[vendor] is not none)
 }
 
-// Tries every arrangement. It relies only on `allows`, which is proved to match the rules.
-pub fn can_fit(market: Market, demands: [Demand]) -> Bool {
-  var layout = List<StallId?>.filled(market.vendors.size, none)
-  can_extend(market, edit layout, demands)
+// Tries every one, two or three stalls, in the file's order.
+pub fn every_pitch_for(market: Market, vendor: VendorId) -> List<Pitch> {
+  details = market.vendors[vendor]
+  var pitches = List<Pitch>()
+  for a in 0..market.stalls.size {
+    if market.suits([a], details) { pitches.push([a]) }
+    for b in a + 1..market.stalls.size {
+      if market.suits([a, b], details) { pitches.push([a, b]) }
+      for c in b + 1..market.stalls.size {
+        if market.suits([a, b, c], details) { pitches.push([a, b, c]) }
+      }
+    }
+  }
+
+  pitches
 }
 
-fn can_extend(market: Market, edit layout: List<StallId?>, demands: [Demand]) -> Bool {
-  (vendor, wanted) = demands.first() else return true
-  for stall in 0..market.stalls.size {
-    if wanted is some(only) and only != stall { continue }
-    layout[vendor] = stall
-    if market.allows(layout) and can_extend(market, edit layout, demands[1..]) { return true }
+// Tries every arrangement. It relies only on `suits` and `allows`, which are proved to match the
+// rules.
+pub fn can_fit(market: Market, demands: [Demand]) -> Bool {
+  can_pick(market, demands.map(((vendor, wanted)) => {
+    (
+      vendor,
+      every_pitch_for(market, vendor)
+        .filter(pitch => { wanted.map(stall => pitch.has(stall)) else true }),
+    )
+  }))
+}
+
+// Whether each of these vendors can have one of the pitches that's listed with them.
+pub fn can_pick(market: Market, options: [(VendorId, List<Pitch>)]) -> Bool {
+  var layout = List<Pitch?>.filled(market.vendors.size, none)
+  can_extend(market, edit layout, options)
+}
+
+fn can_extend(
+  market: Market,
+  edit layout: List<Pitch?>,
+  options: [(VendorId, List<Pitch>)],
+) -> Bool {
+  (vendor, pitches) = options.first() else return true
+  for pitch in pitches {
+    layout[vendor] = pitch
+    if market.allows(layout) and can_extend(market, edit layout, options[1..]) { return true }
   }
 
   layout[vendor] = none

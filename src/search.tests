@@ -16,7 +16,9 @@ fn check_against_every_arrangement(seed: Int, max_branches: Size) {
       match plan.with_promise(site, vendor, promise, max_branches) {
         :undecided => expect max_branches <= 1
         :fits(next) => {
-          expect market.allows(next.stall_of)
+          expect market.allows(
+            next.stall_of.map(place => place.map(stall => List.filled(1, stall)))
+          )
           expect next.stall_of.count(stall => stall is not none) == asked.size
           expect asked.all(((v, stall)) => {
             next.stall_of[v] is not none and (stall is none or stall == next.stall_of[v])
