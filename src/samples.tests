@@ -61,6 +61,44 @@ pub fn tight_market(seed: Int) -> Market {
   Market(stalls, vendors, [])
 }
 
+// Up to 8 stalls, most of them joined, for vendors of whom about half are too wide for one. The
+// aisle needn't be in the file's order, and may close into a ring.
+pub fn joined_market(seed: Int) -> Market {
+  var rng = random.new(seed)
+  stall_count = 3 + rng.below(6)
+  var stalls = List.filled_by(stall_count, id => Stall {
+    name: "S{id}",
+    frontage: Frontage(whole([2, 3, 3, 3, 3, 6][rng.below(6)])),
+    has_power: rng.below(5) < 2,
+    has_water: rng.below(2) == 0,
+    neighbors: List.filled_by(id, other => StallId(other)).filter(_ => rng.below(10) == 0),
+  })
+
+  var aisle = List.filled_by(stall_count, id => StallId(id))
+  if rng.below(3) == 0 { rng.shuffle(edit aisle) }
+  for at, stall in aisle {
+    next = aisle[(at + 1) % stall_count]
+    if rng.below(6) >= if next == aisle[0] { 1 } else { 5 } { continue }
+    listers = rng.below(3)
+    if listers != 0 { stalls[stall].joins.push(next) }
+    if listers != 1 { stalls[next].joins.push(stall) }
+  }
+
+  vendors = List.filled_by(2 + rng.below(5), id => Vendor {
+    name: "V{id}",
+    products: List.filled_by(if rng.below(4) == 0 { 2 } else { 1 }, _ => "p{rng.below(6)}"),
+    frontage: Frontage(whole([2, 2, 3, 3, 4, 5, 6, 8][rng.below(8)])),
+    needs_power: rng.below(3) == 0,
+    needs_water: rng.below(5) == 0,
+    seniority: Seniority(whole(rng.below(5))),
+    choices: Set.of(List.filled_by(rng.below(4), _ => StallId(rng.below(stall_count)))).keys(),
+  })
+
+  Market(stalls, vendors, List.filled_by(rng.below(3), _ => {
+    List.filled_by(2, _ => "p{rng.below(6)}")
+  }))
+}
+
 // Rows of ten stalls, and a vendor made to fit each, so that there's room for everyone at once. Any
 // choice that a vendor has is their own stall. They sell just three products, so many compete.
 pub fn full_market(seed: Int, stall_count: Size) -> Market {

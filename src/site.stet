@@ -1,17 +1,31 @@
 // A Market's rules worked out in advance, as tables that the search can look things up in.
-import ./market { Market, StallId, VendorId }
+import ./market { Market, Pitch, StallId, VendorId }
 
 pub type ProductId = Size
+
+// A position in the Site's pitches. Single stalls come first, so a StallId is also a PitchId.
+pub type PitchId = Size
+
+// Something that only one vendor can have: a stall, or one family's right to be on either side of a
+// border between neighbors. Two vendors break a rule exactly if they use the same resource.
+pub type ResourceId = Size
+
+type BorderId = Size
 
 pub type Site {
   // Unpowered stalls come first, then dry ones, then narrow ones, and then the file's order.
   pub readonly plainest_first: List<StallId>,
+  pub readonly pitches: List<Pitch>,
+  pub readonly plainest_pitches: List<PitchId>,
   pub readonly has_power: List<Bool>,
   pub readonly neighbors: List<List<StallId>>,   // In both directions.
   pub readonly products: List<List<ProductId>>,  // By vendor.
   pub readonly families: List<List<VendorId>>,   // The vendors in a family all compete.
-  suitable: List<List<Bool>>,                    // By vendor and stall.
+  suitable: List<List<Bool>>,                    // By vendor and pitch.
   opposed: List<List<Bool>>,                     // By vendor and product.
+  memberships: List<List<Size>>,                 // By vendor, the positions of their families.
+  borders: List<List<BorderId>>,                 // By pitch.
+  border_count: Size,
 }
 
 pub fn Site.new(market: Market) -> Site {
@@ -31,17 +45,53 @@ pub fn Site.new(market: Market) -> Site {
   }
 
   compete = names.map(a => names.map(b => market.products_compete(a, b)))
+  families = families_of(market, names)
+  var memberships = List.filled(market.vendors.size, List<Size>())
+  for position, family in families {
+    for vendor in family { memberships[vendor].push(position) }
+  }
+
+  pitches = market.pitches().sorted_by(pitch => pitch.size)
+  plainest_pitches = List.filled_by(pitches.size, id => PitchId(id)).sorted_by(id => {
+    (
+      pitches[id].count(stall => stalls[stall].has_power),
+      pitches[id].size,
+      pitches[id].count(stall => stalls[stall].has_water),
+      pitches[id].sum(stall => i128(stalls[stall].frontage.units)),
+    )
+  })
+
+  (borders, border_count) = number_borders(neighbors, pitches)
   Site {
-    plainest_first: List.filled_by(stalls.size, id => StallId(id)).sorted_by(id => {
-      (stalls[id].has_power, stalls[id].has_water, stalls[id].frontage.units)
-    }),
+    plainest_first: plainest_pitches.filter(id => id < stalls.size),
+    pitches,
+    plainest_pitches,
     has_power: stalls.map(stall => stall.has_power),
     neighbors,
     products,
-    families: families_of(market, names),
-    suitable: market.vendors.map(vendor => stalls.map(stall => stall.suits(vendor))),
+    families,
+    suitable: market.vendors.map(vendor => pitches.map(pitch => market.suits(pitch, vendor))),
     opposed: products.map(sold => compete.map(rivals => sold.any(product => rivals[product]))),
+    memberships,
+    borders,
+    border_count,
   }
+}
+
+// Returns the borders that each pitch is on one or both sides of, and how many there are in all.
+fn number_borders(neighbors: [List<StallId>], pitches: [Pitch]) -> (List<List<BorderId>>, Size) {
+  var ids = Map<(StallId, StallId), BorderId>()
+  var borders = List.filled(pitches.size, List<BorderId>())
+  for id, pitch in pitches {
+    for stall in pitch {
+      for other in neighbors[stall] {
+        next = ids.size
+        _ = borders[id].push_unique(ids.get_or_insert((min(stall, other), max(stall, other)), next))
+      }
+    }
+  }
+
+  (borders, ids.size)
 }
 
 // The sellers of each group of competing products, and of each product that's in no group.
@@ -52,14 +102,25 @@ fn families_of(market: Market, products: [Text]) -> List<List<VendorId>> {
   }
 
   vendors = List.filled_by(market.vendors.size, id => VendorId(id))
-  groups
+  families = groups
     .map(group => vendors.filter(id => market.vendors[id].products.any(sold => group.has(sold))))
     .filter(family => family.size > 1)
+  Set.of(families).keys()
 }
 
 pub fn Site.stall_count(self) -> Size { @neighbors.size }
 pub fn Site.vendor_count(self) -> Size { @products.size }
-pub fn Site.suits(self, vendor: VendorId, stall: StallId) -> Bool { @suitable[vendor][stall] }
+pub fn Site.suits(self, vendor: VendorId, pitch: PitchId) -> Bool { @suitable[vendor][pitch] }
+pub fn Site.resource_count(self) -> Size { @stall_count() + @families.size * @border_count }
+
+// Visits each resource that the vendor would use in this pitch.
+pub fn Site.each_resource(self, vendor: VendorId, pitch: PitchId, visit: fn(ResourceId)) {
+  for stall in @pitches[pitch] { visit(stall) }
+  for family in @memberships[vendor] {
+    first = @stall_count() + family * @border_count
+    for border in @borders[pitch] { visit(first + border) }
+  }
+}
 
 // Whether the vendor competes with anyone who sells the product.
 pub fn Site.opposes(self, vendor: VendorId, product: ProductId) -> Bool {

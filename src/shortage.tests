@@ -1,0 +1,45 @@
+import ./input
+import ./market { Market }
+import ./samples { any_stall_for, can_fit, joined_market }
+
+fn shortage_in(market: Market) -> List<VendorId>? {
+  site = Site(market)
+  options = List.filled_by(site.vendor_count(), vendor => {
+    site.plainest_pitches.filter(pitch => site.suits(vendor, pitch))
+  })
+
+  find_shortage(site, options, List<PitchId?>.filled(options.size, none), 50)
+}
+
+test "two rows of three stalls hold only two pairs, and a vendor elsewhere isn't blamed" {
+  stalls = """
+    stall,frontage,power,water,neighbors,joins
+    A1,3,,,,
+    A2,3,,,,A1;A3
+    A3,3,,,,
+    B1,3,,,,
+    B2,3,,,,B1;B3
+    B3,3,,,,
+    C1,3,,yes,,
+    """
+  vendors = """
+    vendor,sells,frontage,power,water,seniority,prefers
+    Al,fish,3,,yes,1,
+    Bo,rugs,6,,,1,
+    Cy,toys,6,,,1,
+    Di,hats,6,,,1,
+    """
+  expect shortage_in(input.read_market(stalls, vendors, "").market) == [1, 2, 3]
+}
+
+test "a shortage that's found is real" {
+  var found = 0
+  for seed in 0..5000 {
+    market = joined_market(seed)
+    vendors = shortage_in(market) else continue
+    found += 1
+    expect not can_fit(market, any_stall_for(vendors))
+  }
+
+  expect found > 1500
+}
