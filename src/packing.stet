@@ -1,0 +1,183 @@
+// Finds each vendor a pitch from their options, where some pitches have several stalls.
+//
+// That isn't a matching, since one vendor can displace several. So each step rules out the options
+// that plainly can't work, then lets vendors push each other out in the hope of finding room, and
+// then looks for a shortage. If nothing is settled, it branches on one vendor having one pitch.
+import random { Rng }
+import ./market { VendorId }
+import ./shortage { Options, find_shortage }
+import ./site { PitchId, ResourceId, Site }
+
+// A pass looks at everyone's options, so it costs about as much as a branch in src/search.stet.
+const passes_per_step = 25
+
+pub type Packing =
+  | packed(pitch_of: List<PitchId?>)
+  | blocked(Set<VendorId>)  // These can't all be placed.
+  | undecided
+
+// The options that are left, and for each vendor, the others who ruled out the rest.
+type Narrowed { options: Options, causes: List<Set<VendorId>> }
+
+type Packer {
+  site: read Site,
+  vendors: List<VendorId>,
+  pitch_of: List<PitchId?>,  // Those who have a pitch here break no rule among themselves.
+  evictions: List<Int>,      // How often each vendor has been pushed out.
+  passes_left: Size,
+  rng: Rng,  // It breaks ties, in the same way on every run.
+}
+
+// Starts from the pitches that vendors have now, which have to obey the rules.
+pub fn pack(site: Site, take options: Options, pitch_of: [PitchId?], max_passes: Size) -> Packing {
+  var packer = Packer {
+    site,
+    vendors: List.filled_by(options.size, id => VendorId(id)).filter(id => options[id].size > 0),
+    pitch_of,
+    evictions: List.filled(options.size, 0),
+    passes_left: max_passes,
+    rng: random.new(0),
+  }
+
+  causes = List.filled(options.size, Set<VendorId>())
+  packer.solve(Narrowed { options, causes })
+}
+
+fn Packer.solve(edit self, take narrowed: Narrowed) -> Packing {
+  if narrowed.rule_out(@site, @vendors) is some(vendor) { return narrowed.blame([vendor]) }
+
+  passes = min(@passes_left, passes_per_step)
+  @passes_left -= passes
+  if @push_in(narrowed.options, passes * @vendors.size / 4) { return :packed(@pitch_of) }
+  if find_shortage(@site, narrowed.options, @pitch_of, passes) is some(vendors) {
+    return narrowed.blame(vendors)
+  }
+
+  if @passes_left == 0 { :undecided } else { @branch(narrowed) }
+}
+
+// Settles first the vendor who has been the most trouble for the options that they have.
+fn Packer.branch(edit self, take narrowed: Narrowed) -> Packing {
+  movable = @vendors.filter(vendor => narrowed.options[vendor].size > 1)
+  vendor = movable.max_by(each => F64(@evictions[each]) / F64(narrowed.options[each].size))
+    else panic("vendors who each have one option left have been seated")
+
+  var settled = copy narrowed
+  settled.options[vendor] = [narrowed.options[vendor].remove(0)]
+  first = @solve(settled)
+  :blocked(blamed) = first else return first
+  if not blamed.has(vendor) { return first }
+
+  second = @solve(narrowed)
+  if second is :blocked(more) and more.has(vendor) { :blocked(blamed.union(more)) } else { second }
+}
+
+// A resource that a vendor needs in every option is nobody else's to use. Drops the options that
+// use one, and returns any vendor who is left with none.
+fn Narrowed.rule_out(edit self, site: Site, vendors: [VendorId]) -> VendorId? {
+  var owners = List<VendorId?>.filled(site.resource_count(), none), has_changed = true
+  while has_changed {
+    has_changed = false
+    for vendor in vendors {
+      @options[vendor].retain(pitch => {
+        owner = other_user(site, owners, vendor, pitch) else return true
+        _ = @causes[vendor].add(owner)
+        false
+      })
+
+      if @options[vendor].is_empty() { return vendor }
+      for resource in always_used(site, vendor, @options[vendor]) {
+        if replace(edit owners[resource], vendor) is none { has_changed = true }
+      }
+    }
+  }
+
+  none
+}
+
+// Returns someone else who has a resource that the vendor would use in this pitch.
+fn other_user(site: Site, users: [VendorId?], vendor: VendorId, pitch: PitchId) -> VendorId? {
+  var found: VendorId? = none
+  site.each_resource(vendor, pitch, resource => {
+    if found is none and users[resource] != vendor { found = users[resource] }
+  })
+
+  found
+}
+
+fn resources(site: Site, vendor: VendorId, pitch: PitchId) -> List<ResourceId> {
+  var used = List<ResourceId>()
+  site.each_resource(vendor, pitch, resource => used.push(resource))
+  used
+}
+
+fn always_used(site: Site, vendor: VendorId, pitches: [PitchId]) -> List<ResourceId> {
+  var common = resources(site, vendor, pitches[0])
+  for pitch in pitches[1..] {
+    used = resources(site, vendor, pitch)
+    common.retain(resource => used.has(resource))
+    if common.is_empty() { break }
+  }
+
+  common
+}
+
+// Blames vendors who can't all have one of the options that are left, and whoever took the rest.
+fn Narrowed.blame(self, vendors: [VendorId]) -> Packing {
+  var blamed = Set<VendorId>(), pending = copy vendors
+  while pending.pop() is some(vendor) {
+    if blamed.add(vendor) { pending.append(@causes[vendor].keys()) }
+  }
+
+  :blocked(blamed)
+}
+
+// Seats each vendor who has no pitch, pushing out whoever is in the way, until everyone has one.
+// Those who have often been pushed out are spared, so that it doesn't go round in circles.
+fn Packer.push_in(edit self, options: Options, max_moves: Int) -> Bool {
+  site = @site
+  var users = List<VendorId?>.filled(site.resource_count(), none), unseated = List<VendorId>()
+  for vendor in @vendors {
+    if @pitch_of[vendor] is some(pitch) and options[vendor].has(pitch) {
+      site.each_resource(vendor, pitch, resource => { users[resource] = vendor })
+    } else {
+      @pitch_of[vendor] = none
+      unseated.push(vendor)
+    }
+  }
+
+  for _ in 0..max_moves {
+    vendor = unseated.pop() else break
+    pitch = @least_upsetting(users, vendor, options[vendor])
+    while other_user(site, users, vendor, pitch) is some(other) {
+      left = @pitch_of[other].take() else panic("a resource's user has a pitch")
+      site.each_resource(other, left, resource => { users[resource] = none })
+      @evictions[other] += 1
+      unseated.push(other)
+    }
+
+    @pitch_of[vendor] = pitch
+    site.each_resource(vendor, pitch, resource => { users[resource] = vendor })
+  }
+
+  unseated.is_empty()
+}
+
+fn Packer.least_upsetting(
+  edit self,
+  users: [VendorId?],
+  vendor: VendorId,
+  pitches: [PitchId],
+) -> PitchId {
+  var in_the_way = List<VendorId>()
+  costs = pitches.map(pitch => {
+    in_the_way.clear()
+    @site.each_resource(vendor, pitch, resource => {
+      if users[resource] is some(other) { _ = in_the_way.push_unique(other) }
+    })
+
+    in_the_way.sum(other => 100 * (1 + @evictions[other]) + @rng.below(100))
+  })
+
+  pitches[costs.find_min_by(cost => cost) else panic("the vendor has an option")]
+}
