@@ -1,4 +1,4 @@
-// Decides who gets which stall. Vendors take turns by seniority, and each gets a place and then the
+// Decides who gets which pitch. Vendors take turns by seniority, and each gets a place and then the
 // best choice that breaks no promise to anyone else.
 //
 // The exception for power works by guarantees: some vendors are promised a place before the first
@@ -12,11 +12,11 @@ import ./market { Market, Pitch, StallId, Vendor, VendorId }
 import ./search { Attempt, Plan, Promise }
 import ./site { Site }
 
-// Why a vendor couldn't have a choice, or any stall at all.
+// Why a vendor couldn't have a choice, or any pitch at all.
 pub type Obstacle =
   | unsuitable               // Too narrow, or without a utility.
-  | taken(VendorId)          // A senior vendor chose it.
-  | beside(VendorId)         // A senior competitor chose the stall next to it.
+  | taken(VendorId)          // It's in the pitch that met a senior vendor's choice.
+  | beside(VendorId)         // It's next to the pitch that met a senior competitor's choice.
   | seniors(List<VendorId>)  // One of these would lose their place or their choice.
   // The seniors leave room, but one of these guaranteed juniors needs it.
   | reserved(List<VendorId>)
@@ -81,7 +81,7 @@ type Allocator {
   has_given_up: Bool = false,  // Whether any search so far has reached its limit.
 }
 
-// What a vendor was told at their turn. Their stall isn't settled until everyone has had one.
+// What a vendor was told at their turn. Their pitch isn't settled until everyone has had one.
 type Turn = admitted(missed: List<Obstacle>) | refused(Obstacle)
 
 fn Turn.is_undecided(self) -> Bool {
@@ -104,8 +104,8 @@ type Round { guarantees: Plan, plan: Plan, turns: List<Turn> }
 fn Round.new(guarantees: Plan) -> Round { Round { guarantees, plan: guarantees, turns: [] } }
 
 // The round as it was just before this vendor's turn, but with everyone where they are now.
-fn Round.rewound(self, vendor: VendorId) -> Round {
-  kept = @plan.keeping(other => other < vendor or @guarantees.has(other))
+fn Round.rewound(self, site: Site, vendor: VendorId) -> Round {
+  kept = @plan.keeping(site, other => other < vendor or @guarantees.has(other))
   Round {
     guarantees: copy @guarantees,
     plan: kept.loosened(other => other >= vendor or not kept.is_fixed(other)),
@@ -125,9 +125,32 @@ fn Allocator.run(edit self) -> List<Outcome> {
 
   // Any search so far, even in this round, could have changed who is guaranteed a place.
   List.filled_by(@vendors.size, id => {
-    turn = if @has_given_up { doubted(@vendors[id], round.turns[id]) } else { round.turns[id] }
-    outcome_of(@vendors[id], turn, round.plan.stall_of[id])
+    told = @restated(round.plan, id, round.turns[id])
+    turn = if @has_given_up { doubted(@vendors[id], told) } else { told }
+    outcome_of(@vendors[id], turn, round.plan.pitch_of[id].map(pitch => @site.pitches[pitch]))
   })
+}
+
+// A pitch can shift around its chosen stall until the end. Only then is it known whether a senior
+// who was in the way of a choice has that very stall, or is next to it.
+fn Allocator.restated(self, finished: Plan, vendor: VendorId, turn: Turn) -> Turn {
+  :admitted(missed) = turn else return turn
+  :admitted(List.filled_by(missed.size, rank => {
+    blamed: Set<VendorId> = match missed[rank] {
+      :taken(senior) | :beside(senior) => Set.of([senior])
+      :seniors(seniors) => Set.of(seniors)
+      else => return missed[rank]
+    }
+
+    stall = @vendors[vendor].choices[rank]
+    in_the_way = finished.keeping(@site, other => blamed.has(other))
+    senior = in_the_way.fixed_obstacle(@site, vendor, stall) else return missed[rank]
+    taken_or_beside(finished, senior, stall)
+  }))
+}
+
+fn taken_or_beside(plan: Plan, senior: VendorId, stall: StallId) -> Obstacle {
+  if plan.vendor_at[stall] == senior { :taken(senior) } else { :beside(senior) }
 }
 
 // Later moves may have stumbled on room that a search didn't find, or even given it to a junior.
@@ -135,7 +158,7 @@ fn Allocator.run(edit self) -> List<Outcome> {
 fn Allocator.second_try(edit self, finished: Round) -> Round? {
   for vendor, turn in finished.turns {
     if not turn.is_undecided() { continue }
-    var round = finished.rewound(vendor)
+    var round = finished.rewound(@site, vendor)
     @advance(edit round, is_second_try: true)
     has_started_again = round.turns.is_empty()
     if has_started_again or round.turns[vendor].beats(turn) { return round }
@@ -178,7 +201,7 @@ fn Allocator.guarantee_power(edit self, take plan: Plan, from: VendorId) -> Plan
     if @attempt(plan, vendor, :anywhere) is :fits(next) { plan = next }
   }
 
-  plan.keeping(vendor => @vendors[vendor].needs_power)
+  plan.keeping(@site, vendor => @vendors[vendor].needs_power)
 }
 
 // Whether choices have to give way for a refused vendor, if that would fit them in. That's so for
@@ -219,7 +242,7 @@ fn Allocator.add_guarantee(
   is_guaranteed = List.filled_by(@vendors.size, other => other == vendor or guarantees.has(other))
   attempt = @attempt(places, vendor, :anywhere)
   may_wait_for_junior = match attempt {
-    :fits(rearranged) => return :fits(rearranged.keeping(other => is_guaranteed[other]))
+    :fits(rearranged) => return :fits(rearranged.keeping(@site, other => is_guaranteed[other]))
     :blocked(others) => others.any(other => other > vendor)
 
     // Not sooner, or they could take the room that a senior's second try would have found.
@@ -230,10 +253,10 @@ fn Allocator.add_guarantee(
 
   // The juniors' guarantees are worked out afresh. Those of vendors who don't need power were made
   // for their sake, so they lapse, and a later round gives back any that are still owed.
-  among_seniors = @attempt(places.keeping(other => other < vendor), vendor, :anywhere)
+  among_seniors = @attempt(places.keeping(@site, other => other < vendor), vendor, :anywhere)
   :fits(seniors) = among_seniors else return among_seniors
   powered = @guarantee_power(seniors, from: vendor + 1)
-  :fits(powered.keeping(other => other > vendor or is_guaranteed[other]))
+  :fits(powered.keeping(@site, other => other > vendor or is_guaranteed[other]))
 }
 
 fn Allocator.take_turn(edit self, edit plan: Plan, vendor: VendorId) -> Turn {
@@ -243,7 +266,7 @@ fn Allocator.take_turn(edit self, edit plan: Plan, vendor: VendorId) -> Turn {
 
   var missed = List<Obstacle>()
   for stall in copy @vendors[vendor].choices {
-    missed.push(@ask(edit plan, vendor, :only(stall)) else break)
+    missed.push(@ask(edit plan, vendor, :including(stall)) else break)
   }
 
   :admitted(missed)
@@ -264,14 +287,16 @@ fn Allocator.ask(edit self, edit plan: Plan, vendor: VendorId, promise: Promise)
 
 // The obstacles that no rearranging could get around.
 fn plain_obstacle(site: Site, plan: Plan, vendor: VendorId, promise: Promise) -> Obstacle? {
-  :only(stall) = promise else {
-    if site.plainest_first.any(stall => site.suits(vendor, stall)) { return none }
+  :including(stall) = promise else {
+    if site.plainest_pitches.any(pitch => site.suits(vendor, pitch)) { return none }
     return :unsuitable
   }
 
-  if not site.suits(vendor, stall) { return :unsuitable }
+  if not site.pitches_at[stall].any(pitch => site.suits(vendor, pitch)) { return :unsuitable }
   other = try plan.fixed_obstacle(site, vendor, stall)
-  if plan.stall_of[other] == stall { :taken(other) } else { :beside(other) }
+  may_shift =
+    plan.options(site, other).any(pitch => not site.shuts_out(other, pitch, vendor, stall))
+  if may_shift { none } else { taken_or_beside(plan, other, stall) }
 }
 
 // Guaranteed juniors aren't blamed if the seniors alone are found to leave no room.
@@ -284,22 +309,22 @@ fn Allocator.blame(
 ) -> Obstacle {
   juniors = others.filter(other => other > vendor)
   if juniors.is_empty() { return :seniors(others) }
-  match @attempt(plan.keeping(other => other <= vendor), vendor, promise) {
+  match @attempt(plan.keeping(@site, other => other <= vendor), vendor, promise) {
     :fits(_) | :undecided => :reserved(juniors)
     :blocked(seniors) => :seniors(seniors)
   }
 }
 
-fn outcome_of(vendor: Vendor, turn: Turn, place: StallId?) -> Outcome {
+fn outcome_of(vendor: Vendor, turn: Turn, place: Pitch?) -> Outcome {
   claim explains_each_miss(vendor, result)
 
   match turn {
     :refused(obstacle) => :waiting(obstacle)
     :admitted(missed) => {
-      stall = place else panic("an admitted vendor has a stall")
-      missed_count = vendor.choices_missed([stall])
+      pitch = place else panic("an admitted vendor has a pitch")
+      missed_count = vendor.choices_missed(pitch)
       if missed.size != missed_count { panic("a vendor only has a choice that they were granted") }
-      :placed([stall], missed)
+      :placed(pitch, missed)
     }
   }
 }

@@ -500,3 +500,203 @@ test "a stall with three joins is a mistake on its own line" with scenarios {
     }
   })
 }
+
+test "a pitch shifts around its chosen stall to give a junior their choice" with scenarios {
+  stalls = """
+    stall,frontage,power,water,neighbors,joins
+    A1,3,no,no,,A2
+    A2,3,no,no,,A3
+    A3,3,no,no,,A4
+    A4,3,no,no,,
+    """
+  vendors = """
+    vendor,sells,frontage,power,water,seniority,prefers
+    Big Top,toys,10,no,no,12,
+    Rug World,rugs,6,no,no,9,A2
+    Soap Box,soap,3,no,no,2,A1
+    """
+  layout = """
+    STALL ASSIGNMENT (2 of 3 placed)
+    Stall  Vendor     Sells  Got
+    A1     Soap Box   soap   choice 1
+    A2     Rug World  rugs   choice 1
+    A3     Rug World  rugs   choice 1
+    A4     (empty)
+
+    MISSED FIRST CHOICES
+    (nobody)
+
+    WAITING LIST
+    1. Big Top
+      No pitch has a frontage of 10.
+    """
+  with_tool(() => {
+    expect run_on(stalls, vendors, "") == CommandResult { stdout: "{layout}\n" }
+  })
+}
+
+test "a competitor is kept from every stall of a pitch of three" with scenarios {
+  stalls = """
+    stall,frontage,power,water,neighbors,joins
+    A1,3,no,no,,A2
+    A2,3,no,no,,A3
+    A3,3,no,no,,A4
+    A4,3,no,no,,A5
+    A5,3,no,no,,
+    """
+  vendors = """
+    vendor,sells,frontage,power,water,seniority,prefers
+    Rug World,rugs,8,no,no,9,A1
+    Mat Shop,mats,3,no,no,2,
+    """
+  layout = """
+    STALL ASSIGNMENT (2 of 2 placed)
+    Stall  Vendor     Sells  Got
+    A1     Rug World  rugs   choice 1
+    A2     Rug World  rugs   choice 1
+    A3     Rug World  rugs   choice 1
+    A4     (empty)
+    A5     Mat Shop   mats   no preference
+
+    MISSED FIRST CHOICES
+    (nobody)
+
+    WAITING LIST
+    (nobody)
+    """
+  with_tool(() => {
+    expect run_on(stalls, vendors, "rugs,mats\n") == CommandResult { stdout: "{layout}\n" }
+  })
+}
+
+test "a wide vendor's choice gives way for power" with scenarios {
+  stalls = """
+    stall,frontage,power,water,neighbors,joins
+    A1,3,no,no,,A2
+    A2,3,yes,no,,A3
+    A3,3,no,no,,A4
+    A4,3,no,no,,
+    """
+  vendors = """
+    vendor,sells,frontage,power,water,seniority,prefers
+    Rug World,rugs,6,no,no,9,A1;A4
+    Bean There,coffee,3,yes,no,2,
+    """
+  layout = """
+    STALL ASSIGNMENT (2 of 2 placed)
+    Stall  Vendor      Sells   Got
+    A1     (empty)
+    A2     Bean There  coffee  no preference
+    A3     Rug World   rugs    choice 2
+    A4     Rug World   rugs    choice 2
+
+    MISSED FIRST CHOICES
+    Rug World has A3+A4
+      Choice 1: A1 would strand Bean There (needs power).
+
+    WAITING LIST
+    (nobody)
+    """
+  with_tool(() => {
+    expect run_on(stalls, vendors, "") == CommandResult { stdout: "{layout}\n" }
+  })
+}
+
+test "stalls are joined for width, and never to reach a hookup" with scenarios {
+  stalls = """
+    stall,frontage,power,water,neighbors,joins
+    A1,3,yes,no,,A2
+    A2,3,no,yes,,
+    B1,3,no,no,,
+    B2,3,no,no,,B1
+    """
+  vendors = """
+    vendor,sells,frontage,power,water,seniority,prefers
+    Bean There,coffee,3,yes,yes,9,
+    Fish Van,fish,5,yes,yes,4,B1
+    """
+  layout = """
+    STALL ASSIGNMENT (1 of 2 placed)
+    Stall  Vendor    Sells  Got
+    A1     Fish Van  fish   none of their choices
+    A2     Fish Van  fish   none of their choices
+    B1     (empty)
+    B2     (empty)
+
+    MISSED FIRST CHOICES
+    Fish Van has A1+A2
+      Choice 1: B1 is in no pitch with a frontage of 5, power and water.
+
+    WAITING LIST
+    1. Bean There
+      No stall has a frontage of 3, power and water.
+    """
+  with_tool(() => {
+    expect run_on(stalls, vendors, "") == CommandResult { stdout: "{layout}\n" }
+  })
+}
+
+test "a choice doesn't give way for width alone" with scenarios {
+  stalls = """
+    stall,frontage,power,water,neighbors,joins
+    A1,3,no,no,,A2
+    A2,3,no,no,,A3
+    A3,3,no,no,A4,
+    A4,3,no,no,,
+    """
+  vendors = """
+    vendor,sells,frontage,power,water,seniority,prefers
+    Soap Box,soap,3,no,no,9,A2
+    Rug World,rugs,6,no,no,2,
+    """
+  layout = """
+    STALL ASSIGNMENT (1 of 2 placed)
+    Stall  Vendor    Sells  Got
+    A1     (empty)
+    A2     Soap Box  soap   choice 1
+    A3     (empty)
+    A4     (empty)
+
+    MISSED FIRST CHOICES
+    (nobody)
+
+    WAITING LIST
+    1. Rug World
+      Every pitch with a frontage of 6 is taken (A1+A2 and A2+A3).
+      Making room would cost Soap Box (more senior) a place or a choice.
+    """
+  with_tool(() => {
+    expect run_on(stalls, vendors, "") == CommandResult { stdout: "{layout}\n" }
+  })
+}
+
+test "a choice gives way for a wide vendor who needs power" with scenarios {
+  stalls = """
+    stall,frontage,power,water,neighbors,joins
+    A1,3,no,no,,A2
+    A2,3,no,no,,A3
+    A3,3,yes,no,,
+    """
+  vendors = """
+    vendor,sells,frontage,power,water,seniority,prefers
+    Soap Box,soap,3,no,no,9,A2
+    Big Grill,burgers,6,yes,no,2,
+    """
+  layout = """
+    STALL ASSIGNMENT (2 of 2 placed)
+    Stall  Vendor     Sells    Got
+    A1     Soap Box   soap     none of their choices
+    A2     Big Grill  burgers  no preference
+    A3     Big Grill  burgers  no preference
+
+    MISSED FIRST CHOICES
+    Soap Box has A1
+      Choice 1: A2 would strand Big Grill (needs power).
+
+    WAITING LIST
+    (nobody)
+    """
+  with_tool(() => {
+    expect run_on(stalls, vendors, "") == CommandResult { stdout: "{layout}\n" }
+  })
+}

@@ -70,10 +70,6 @@ pub fn Stall.lacks(self, need: Shortfall, vendor: Vendor) -> Bool {
   }
 }
 
-pub fn Stall.suits(self, vendor: Vendor) -> Bool {
-  not (@lacks(:frontage, vendor) or @lacks(:power, vendor) or @lacks(:water, vendor))
-}
-
 // It's enough for one of the two stalls to list the other.
 pub fn Market.are_joined(self, a: StallId, b: StallId) -> Bool {
   @stalls[a].joins.has(b) or @stalls[b].joins.has(a)

@@ -19,10 +19,11 @@ test "vendors are ranked by seniority, and ties keep their order" {
 
 test "a stall has to meet each need" {
   jam = seller("jam")
-  expect plain.suits(jam)
-  expect not plain.suits(Vendor { ..jam, frontage: 3.01 })
-  expect not plain.suits(Vendor { ..jam, needs_power: true })
-  expect not plain.suits(Vendor { ..jam, needs_water: true })
+  market = Market([plain], [], [])
+  expect market.suits([0], jam)
+  expect not market.suits([0], Vendor { ..jam, frontage: 3.01 })
+  expect not market.suits([0], Vendor { ..jam, needs_power: true })
+  expect not market.suits([0], Vendor { ..jam, needs_water: true })
 }
 
 test "a layout can't share a stall, invent one or leave a vendor unaccounted for" {

@@ -2,7 +2,7 @@
 import printf
 import unicode
 import ./allocate { Obstacle, Outcome, explains_all_misses, explains_each_miss, layout_of }
-import ./market { Market, Number, Pitch, Shortfall, StallId, VendorId, holder_of }
+import ./market { Market, Number, Pitch, Shortfall, StallId, VendorId, holder_of, joins_by_stall }
 
 const max_names_listed = 4
 
@@ -62,6 +62,19 @@ fn needs(market: Market, vendor: VendorId) -> Text {
   listed(items, "and")
 }
 
+// The stalls that are too narrow for the vendor, but have a join.
+fn needing_joins(market: Market, vendor: VendorId) -> List<StallId> {
+  joins = joins_by_stall(market.stalls)
+  List.filled_by(joins.size, id => StallId(id)).filter(id => {
+    joins[id].size > 0 and market.stalls[id].lacks(:frontage, market.vendors[vendor])
+  })
+}
+
+// What a waiting vendor's reason calls a place.
+fn place_noun(market: Market, vendor: VendorId) -> Str {
+  if needing_joins(market, vendor).is_empty() { "stall" } else { "pitch" }
+}
+
 // Finishes a sentence that begins with the name of the stall that they wanted, or with "Making
 // room".
 fn consequence(market: Market, vendor: VendorId, obstacle: Obstacle) -> Text {
@@ -84,16 +97,22 @@ fn missed_reason(market: Market, vendor: VendorId, choice: StallId, obstacle: Ob
     return "{stall.name} {consequence(market, vendor, obstacle)}."
   }
 
+  if needing_joins(market, vendor).has(choice) {
+    return "{stall.name} is in no pitch with {needs(market, vendor)}."
+  }
+
   faults = Shortfall.all.filter(need => stall.lacks(need, market.vendors[vendor]))
   "{stall.name} {listed(faults.map(need => copy need.phrase), "and")}."
 }
 
-// Says what became of the stalls that would have suited a waiting vendor.
+// Says what became of the pitches that would have suited a waiting vendor.
 fn lack_of_room(market: Market, layout: [Pitch?], vendor: VendorId) -> Text {
   var taken = List<Text>(), empty = List<Text>()
-  for id, stall in market.stalls {
-    if not stall.suits(market.vendors[vendor]) { continue }
-    if holder_of(layout, id) is not none { taken.push(stall.name) } else { empty.push(stall.name) }
+  for pitch in market.pitches() {
+    if not market.suits(pitch, market.vendors[vendor]) { continue }
+    is_taken = pitch.any(stall => holder_of(layout, stall) is not none)
+    name = pitch_name(market, pitch)
+    if is_taken { taken.push(name) } else { empty.push(name) }
   }
 
   var fates = List<Text>()
@@ -102,7 +121,7 @@ fn lack_of_room(market: Market, layout: [Pitch?], vendor: VendorId) -> Text {
     fates.push("next to a competitor ({shortlisted(empty, "and")})")
   }
 
-  "Every stall with {needs(market, vendor)} is {listed(fates, "or")}."
+  "Every {place_noun(market, vendor)} with {needs(market, vendor)} is {listed(fates, "or")}."
 }
 
 fn waiting_reason(
@@ -113,7 +132,10 @@ fn waiting_reason(
 ) -> List<Text> {
   claim result.size > 0
 
-  if obstacle is :unsuitable { return ["No stall has {needs(market, vendor)}."] }
+  if obstacle is :unsuitable {
+    return ["No {place_noun(market, vendor)} has {needs(market, vendor)}."]
+  }
+
   [lack_of_room(market, layout, vendor), "Making room {consequence(market, vendor, obstacle)}."]
 }
 

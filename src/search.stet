@@ -6,21 +6,24 @@
 //
 // One wrong branch near the top can use up the whole limit, even where there's plenty of room. So
 // before a long search, vendors are swapped about, which usually finds room if there is any.
+//
+// All that is for vendors who take one stall each. If any may take more, src/packing.stet answers.
 import random
 import ./crowding
 import ./market { StallId, VendorId }
-import ./site { ProductId, Site }
+import ./packing
+import ./site { PitchId, ProductId, Site }
 
 // Most questions are settled within this many branches, which costs less than counting crowds.
 pub const quick_branches = 25
 
 // Where a vendor may be put. Within that, the search is free to move them.
-pub type Promise = anywhere | unpowered | only(StallId)
+pub type Promise = anywhere | unpowered | including(StallId)
 
-// Between searches, every vendor with a promise has a stall that keeps it, and obeys the rules.
+// Between searches, every vendor with a promise has a pitch that keeps it, and obeys the rules.
 pub type Plan {
   pub readonly promises: List<Promise?>,
-  pub readonly stall_of: List<StallId?>,
+  pub readonly pitch_of: List<PitchId?>,
   pub readonly vendor_at: List<VendorId?>,
 }
 
@@ -32,24 +35,32 @@ pub type Attempt =
 pub fn Plan.new(site: Site) -> Plan {
   Plan {
     promises: List<Promise?>.filled(site.vendor_count(), none),
-    stall_of: List<StallId?>.filled(site.vendor_count(), none),
+    pitch_of: List<PitchId?>.filled(site.vendor_count(), none),
     vendor_at: List<VendorId?>.filled(site.stall_count(), none),
   }
 }
 
 pub fn Plan.has(self, vendor: VendorId) -> Bool { @promises[vendor] is not none }
-pub fn Plan.is_fixed(self, vendor: VendorId) -> Bool { @promises[vendor] is some(:only(_)) }
 
-fn Plan.unseat(edit self, vendor: VendorId) {
-  if @stall_of[vendor].take() is some(stall) { @vendor_at[stall] = none }
+// Whether they were granted a choice, which leaves a vendor with one stall nowhere to move.
+pub fn Plan.is_fixed(self, vendor: VendorId) -> Bool { @promises[vendor] is some(:including(_)) }
+
+fn Plan.unseat(edit self, site: Site, vendor: VendorId) {
+  pitch = @pitch_of[vendor].take() else return
+  for stall in site.pitches[pitch] { @vendor_at[stall] = none }
+}
+
+fn Plan.put(edit self, site: Site, vendor: VendorId, pitch: PitchId) {
+  @pitch_of[vendor] = pitch
+  for stall in site.pitches[pitch] { @vendor_at[stall] = vendor }
 }
 
 // The same plan, with only some of its vendors.
-pub fn Plan.keeping(self, should_keep: fn(VendorId) -> Bool) -> Plan {
+pub fn Plan.keeping(self, site: Site, should_keep: fn(VendorId) -> Bool) -> Plan {
   var plan = copy self
   for vendor in 0..@promises.size {
     if should_keep(vendor) { continue }
-    plan.unseat(vendor)
+    plan.unseat(site, vendor)
     plan.promises[vendor] = none
   }
 
@@ -66,13 +77,25 @@ pub fn Plan.loosened(self, should_free: fn(VendorId) -> Bool) -> Plan {
   plan
 }
 
-// Whether the stall suits the vendor and keeps their promise, whoever else is around.
-fn Plan.may_use(self, site: Site, vendor: VendorId, stall: StallId) -> Bool {
-  site.suits(vendor, stall) and match @promises[vendor] else panic("only promised vendors move") {
+// Whether the pitch suits the vendor and keeps their promise, whoever else is around.
+fn Plan.may_use(self, site: Site, vendor: VendorId, pitch: PitchId) -> Bool {
+  site.suits(vendor, pitch) and match @promises[vendor] else panic("only promised vendors move") {
     :anywhere => true
-    :unpowered => not site.has_power[stall]
-    :only(promised) => stall == promised
+    :unpowered => not site.has_power[pitch]
+    :including(stall) => site.includes(pitch, stall)
   }
+}
+
+// The pitches that the vendor may use, with the plainest first.
+pub fn Plan.options(self, site: Site, vendor: VendorId) -> List<PitchId> {
+  promise = @promises[vendor] else return []
+  pitches = if promise is :including(stall) {
+    site.pitches_at[stall][..]
+  } else {
+    site.plainest_pitches[..]
+  }
+
+  pitches.filter(pitch => @may_use(site, vendor, pitch))
 }
 
 // Returns a competitor next to the stall, and one who can't move if there is such a one.
@@ -88,7 +111,7 @@ fn Plan.rival_beside(self, site: Site, vendor: VendorId, stall: StallId) -> Vend
   found
 }
 
-// Returns a vendor who can't move, and who either has the stall or competes from next to it.
+// Returns a vendor who was granted a choice, and either has the stall or competes from next to it.
 pub fn Plan.fixed_obstacle(self, site: Site, vendor: VendorId, stall: StallId) -> VendorId? {
   if @vendor_at[stall] is some(holder) and @is_fixed(holder) { return holder }
   rival = try @rival_beside(site, vendor, stall)
@@ -132,7 +155,11 @@ pub fn Plan.with_promise(
 ) -> Attempt {
   var plan = self
   plan.promises[vendor] = promise
-  plan.unseat(vendor)
+  plan.unseat(site, vendor)
+
+  if site.wide_vendors.any(other => plan.has(other)) {
+    return plan.pack(site, vendor, max_branches)
+  }
 
   quick = plan.search(site, vendor, min(max_branches, quick_branches))
   if quick is not :undecided { return quick }
@@ -145,10 +172,43 @@ fn blocked_by(vendors: Set<VendorId>, newcomer: VendorId) -> Attempt {
   :blocked(vendors.keys().filter(other => other != newcomer).sorted())
 }
 
+fn Plan.pack(self, site: Site, newcomer: VendorId, max_branches: Size) -> Attempt {
+  var plan = copy self
+  wanted = @options(site, newcomer)
+  if wanted.is_empty() { return :blocked([]) }
+
+  // However low the limit, nobody misses a pitch that they could simply walk into.
+  if wanted.first_where(pitch => @is_open(site, newcomer, pitch)) is some(pitch) {
+    plan.put(site, newcomer, pitch)
+    return :fits(plan)
+  }
+
+  options = List.filled_by(site.vendor_count(), vendor => @options(site, vendor))
+  match packing.pack(site, options, @pitch_of, max_branches) {
+    :undecided => :undecided
+    :blocked(vendors) => blocked_by(vendors, newcomer)
+    :packed(pitch_of) => {
+      for vendor in 0..pitch_of.size { plan.unseat(site, vendor) }
+      for vendor, place in pitch_of {
+        if place is some(pitch) { plan.put(site, vendor, pitch) }
+      }
+
+      :fits(plan)
+    }
+  }
+}
+
+// Whether the pitch is empty, with no competitor beside it.
+fn Plan.is_open(self, site: Site, vendor: VendorId, pitch: PitchId) -> Bool {
+  site.pitches[pitch].all(stall => {
+    @vendor_at[stall] is none and @rival_beside(site, vendor, stall) is none
+  })
+}
+
 // Returns competitors who have too little room, along with the fixed vendors who hem them in.
 fn Plan.find_crowd(self, site: Site, newcomer: VendorId) -> Set<VendorId>? {
   var plan = copy self
-  if @promises[newcomer] is some(:only(stall)) { plan.vendor_at[stall] = newcomer }
+  if @promises[newcomer] is some(:including(stall)) { plan.vendor_at[stall] = newcomer }
 
   for family in site.families {
     members = family
@@ -184,7 +244,7 @@ fn Plan.clashes_at(self, site: Site, stall: StallId) -> Int {
 fn Plan.swap_stalls(edit self, a: StallId, b: StallId) {
   @vendor_at.swap(a, b)
   for stall in [a, b] {
-    if @vendor_at[stall] is some(vendor) { @stall_of[vendor] = stall }
+    if @vendor_at[stall] is some(vendor) { @pitch_of[vendor] = stall }
   }
 }
 
@@ -209,7 +269,7 @@ fn Plan.swap_apart(self, site: Site, newcomer: VendorId, max_branches: Size) -> 
   var clashes = site.plainest_first.sum(stall => plan.clashes_at(site, stall)) / 2
   for _ in 0..max_swaps {
     (vendor, to) = moves[rng.below(moves.size)]
-    from = plan.stall_of[vendor] else panic("everyone is seated before swapping")
+    from = plan.pitch_of[vendor] else panic("everyone is seated before swapping")
     if plan.vendor_at[to] is some(other) and not plan.may_use(site, other, from) { continue }
 
     before = plan.clashes_at(site, from) + plan.clashes_at(site, to)
@@ -273,7 +333,7 @@ fn Search.solve_with_ban(edit self, banned: Banned, stalls: [StallId], depth: Si
   for stall in stalls {
     @bans[stall].push(Ban { banned, depth })
     if @plan.vendor_at[stall] is some(vendor) and banned.covers(@site, vendor) {
-      @plan.unseat(vendor)
+      @plan.unseat(@site, vendor)
       unseated.push(vendor)
     }
   }
@@ -286,7 +346,7 @@ fn Search.solve_with_ban(edit self, banned: Banned, stalls: [StallId], depth: Si
 // Finds a stall that's beside a competitor, and the product that they compete over.
 fn Search.find_clash(self) -> (StallId, ProductId)? {
   for _, vendor in reverse @moved {
-    stall = @plan.stall_of[vendor] else panic("everyone is seated before clashes are settled")
+    stall = @plan.pitch_of[vendor] else panic("everyone is seated before clashes are settled")
     rival = @plan.rival_beside(@site, vendor, stall) else continue
     return (stall, @site.contested_product(vendor, rival) else panic("rivals share a product"))
   }
@@ -354,7 +414,7 @@ fn Search.move_along(edit self, taker: [VendorId?], empty: StallId) {
     vendor = taker[stall] else panic("every stall in a chain has a taker")
     @plan.vendor_at[stall] = vendor
     @moved.push(vendor)
-    vacancy = replace(edit @plan.stall_of[vendor], stall)
+    vacancy = replace(edit @plan.pitch_of[vendor], stall)
   }
 }
 

@@ -17,7 +17,9 @@ pub type Site {
   pub readonly plainest_first: List<StallId>,
   pub readonly pitches: List<Pitch>,
   pub readonly plainest_pitches: List<PitchId>,
-  pub readonly has_power: List<Bool>,
+  pub readonly pitches_at: List<List<PitchId>>,  // By stall, those that include it, plainest first.
+  pub readonly wide_vendors: List<VendorId>,     // Those whom some pitch of several stalls suits.
+  pub readonly has_power: List<Bool>,            // By pitch.
   pub readonly neighbors: List<List<StallId>>,   // In both directions.
   pub readonly products: List<List<ProductId>>,  // By vendor.
   pub readonly families: List<List<VendorId>>,   // The vendors in a family all compete.
@@ -61,16 +63,26 @@ pub fn Site.new(market: Market) -> Site {
     )
   })
 
+  var pitches_at = List.filled(stalls.size, List<PitchId>())
+  for id in plainest_pitches {
+    for stall in pitches[id] { pitches_at[stall].push(id) }
+  }
+
+  suitable = market.vendors.map(vendor => pitches.map(pitch => market.suits(pitch, vendor)))
   (borders, border_count) = number_borders(neighbors, pitches)
   Site {
     plainest_first: plainest_pitches.filter(id => id < stalls.size),
     pitches,
     plainest_pitches,
-    has_power: stalls.map(stall => stall.has_power),
+    pitches_at,
+    wide_vendors: List
+      .filled_by(suitable.size, id => VendorId(id))
+      .filter(id => { suitable[id][stalls.size..].has(true) }),
+    has_power: pitches.map(pitch => pitch.any(stall => stalls[stall].has_power)),
     neighbors,
     products,
     families,
-    suitable: market.vendors.map(vendor => pitches.map(pitch => market.suits(pitch, vendor))),
+    suitable,
     opposed: products.map(sold => compete.map(rivals => sold.any(product => rivals[product]))),
     memberships,
     borders,
@@ -112,6 +124,22 @@ pub fn Site.stall_count(self) -> Size { @neighbors.size }
 pub fn Site.vendor_count(self) -> Size { @products.size }
 pub fn Site.suits(self, vendor: VendorId, pitch: PitchId) -> Bool { @suitable[vendor][pitch] }
 pub fn Site.resource_count(self) -> Size { @stall_count() + @families.size * @border_count }
+
+pub fn Site.includes(self, pitch: PitchId, stall: StallId) -> Bool {
+  if pitch < @stall_count() { pitch == stall } else { @pitches[pitch].has(stall) }
+}
+
+// Whether the holder of a pitch would have the stall, or compete with the vendor from next to it.
+pub fn Site.shuts_out(
+  self,
+  holder: VendorId,
+  pitch: PitchId,
+  vendor: VendorId,
+  stall: StallId,
+) -> Bool {
+  @includes(pitch, stall)
+    or (@are_rivals(vendor, holder) and @neighbors[stall].any(other => @includes(pitch, other)))
+}
 
 // Visits each resource that the vendor would use in this pitch.
 pub fn Site.each_resource(self, vendor: VendorId, pitch: PitchId, visit: fn(ResourceId)) {
