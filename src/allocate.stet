@@ -108,7 +108,7 @@ fn Round.rewound(self, site: Site, vendor: VendorId) -> Round {
   kept = @plan.keeping(site, other => other < vendor or @guarantees.has(other))
   Round {
     guarantees: copy @guarantees,
-    plan: kept.loosened(other => other >= vendor or not kept.is_fixed(other)),
+    plan: kept.with_any_footprints().loosened(other => other >= vendor),
     turns: copy @turns[..vendor],
   }
 }
@@ -119,7 +119,7 @@ fn Allocator.run(edit self) -> List<Outcome> {
   var round = Round(@guarantee_power(Plan(@site), from: 0))
   loop {
     while round.turns.size < @vendors.size { @advance(edit round) }
-    @vacate_powered_stalls(edit round.plan)
+    for vendor in 0..@vendors.size { @shrink_footprint(edit round.plan, vendor) }
     round = @second_try(round) else break
   }
 
@@ -329,12 +329,25 @@ fn outcome_of(vendor: Vendor, turn: Turn, place: Pitch?) -> Outcome {
   }
 }
 
-// Keeps vendors out of powered stalls that they neither need nor chose, wherever that costs nobody
-// anything. It leaves those stalls free for late arrivals. Giving up here puts no reason in doubt.
-fn Allocator.vacate_powered_stalls(self, edit plan: Plan) {
-  for vendor in 0..@vendors.size {
-    if @vendors[vendor].needs_power or plan.promises[vendor] is not some(:anywhere) { continue }
-    attempt = plan.with_promise(@site, vendor, :unpowered, @max_branches[vendor])
-    if attempt is :fits(next) { plan = next }
+// Gives the vendor as few powered stalls as possible, and then as few stalls, wherever that breaks
+// no promise. It leaves those stalls free for late arrivals. Giving up here puts no reason in
+// doubt.
+fn Allocator.shrink_footprint(self, edit plan: Plan, vendor: VendorId) {
+  (some(promise), some(pitch)) = (plan.promises[vendor], plan.pitch_of[vendor]) else return
+  current = @site.footprints[pitch]
+
+  // One who already has no power asks again all the same, to move to the plainest pitch that's
+  // free.
+  worth_asking = plan.options(@site, vendor)
+    .map(option => @site.footprints[option])
+    .filter(footprint => footprint < current or (footprint == current and current.0 == 0))
+  for footprint in Set.of(worth_asking) {
+    smaller = Promise.at_most(footprint, promise.choice())
+    if plan.with_promise(@site, vendor, smaller, @max_branches[vendor]) is :fits(next) {
+      plan = next
+      break
+    }
   }
+
+  plan.keep_footprint(@site, vendor)
 }

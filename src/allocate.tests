@@ -1,7 +1,8 @@
 import ./input
 import ./model
 import ./samples {
-  Demand, any_stall_for, can_fit, every_pitch_for, owed, placed, sample_markets, small_market,
+  Demand, any_stall_for, can_fit, can_pick, every_pitch_for, owed, placed, sample_markets,
+  small_market,
 }
 
 // Stalls are "name,frontage,power,water,neighbors", and vendors, with the most senior first, are
@@ -327,6 +328,32 @@ test "nobody has a powered stall that they didn't need or choose, while a plain 
       }
     }
   }
+}
+
+fn footprint_of(market: Market, pitch: Pitch) -> (Int, Int) {
+  (pitch.count(stall => market.stalls[stall].has_power), pitch.size)
+}
+
+test "nobody could have fewer powered stalls, or then fewer stalls, but at a senior's expense" {
+  set_time_limit(120s)
+  var held_back = 0
+  for seed in 0..10_000 {
+    market = samples.joined_market(seed)
+    layout = layout_of(allocate(market))
+    var options = owed(market, layout, placed(layout))
+      .map(((vendor, choice)) => { (vendor, samples.pitches_meeting(market, (vendor, choice))) })
+
+    for at, vendor in placed(layout) {
+      got = footprint_of(market, layout[vendor] else panic("they're placed"))
+      pitches = copy options[at].1
+      options[at].1 = pitches.filter(pitch => footprint_of(market, pitch) < got)
+      if options[at].1.size > 0 { held_back += 1 }
+      expect not can_pick(market, options)
+      options[at].1 = pitches.filter(pitch => footprint_of(market, pitch) == got)
+    }
+  }
+
+  expect held_back > 1000
 }
 
 test "a search that gives up says so, and leaves no stall empty that a waiting vendor could use" {

@@ -700,3 +700,35 @@ test "a choice gives way for a wide vendor who needs power" with scenarios {
     expect run_on(stalls, vendors, "") == CommandResult { stdout: "{layout}\n" }
   })
 }
+
+test "each vendor by rank gets the fewest powered stalls, and then stalls" with scenarios {
+  stalls = """
+    stall,frontage,power,water,neighbors,joins
+    A1,6,yes,no,,
+    B1,3,no,no,,B2
+    B2,3,no,no,,
+    C1,6,no,no,,
+    """
+  vendors = """
+    vendor,sells,frontage,power,water,seniority,prefers
+    Rug World,rugs,6,no,no,9,
+    Hill Farm,vegetables,5,no,no,4,
+    """
+  layout = """
+    STALL ASSIGNMENT (2 of 2 placed)
+    Stall  Vendor     Sells       Got
+    A1     (empty)
+    B1     Hill Farm  vegetables  no preference
+    B2     Hill Farm  vegetables  no preference
+    C1     Rug World  rugs        no preference
+
+    MISSED FIRST CHOICES
+    (nobody)
+
+    WAITING LIST
+    (nobody)
+    """
+  with_tool(() => {
+    expect run_on(stalls, vendors, "") == CommandResult { stdout: "{layout}\n" }
+  })
+}

@@ -167,16 +167,15 @@ pub fn every_pitch_for(market: Market, vendor: VendorId) -> List<Pitch> {
   pitches
 }
 
+pub fn pitches_meeting(market: Market, demand: Demand) -> List<Pitch> {
+  (vendor, wanted) = demand
+  every_pitch_for(market, vendor).filter(pitch => wanted.map(stall => pitch.has(stall)) else true)
+}
+
 // Tries every arrangement. It relies only on `suits` and `allows`, which are proved to match the
 // rules.
 pub fn can_fit(market: Market, demands: [Demand]) -> Bool {
-  can_pick(market, demands.map(((vendor, wanted)) => {
-    (
-      vendor,
-      every_pitch_for(market, vendor)
-        .filter(pitch => { wanted.map(stall => pitch.has(stall)) else true }),
-    )
-  }))
+  can_pick(market, demands.map(demand => (demand.0, pitches_meeting(market, demand))))
 }
 
 // Whether each of these vendors can have one of the pitches that's listed with them.

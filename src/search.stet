@@ -12,13 +12,21 @@ import random
 import ./crowding
 import ./market { StallId, VendorId }
 import ./packing
-import ./site { PitchId, ProductId, Site }
+import ./site { Footprint, PitchId, ProductId, Site }
 
 // Most questions are settled within this many branches, which costs less than counting crowds.
 pub const quick_branches = 25
 
 // Where a vendor may be put. Within that, the search is free to move them.
-pub type Promise = anywhere | unpowered | including(StallId)
+pub type Promise = anywhere | including(StallId) | at_most(Footprint, choice: StallId?)
+
+pub fn Promise.choice(self) -> StallId? {
+  match self {
+    :anywhere => none
+    :including(stall) => stall
+    :at_most(_, choice) => choice
+  }
+}
 
 // Between searches, every vendor with a promise has a pitch that keeps it, and obeys the rules.
 pub type Plan {
@@ -43,7 +51,9 @@ pub fn Plan.new(site: Site) -> Plan {
 pub fn Plan.has(self, vendor: VendorId) -> Bool { @promises[vendor] is not none }
 
 // Whether they were granted a choice, which leaves a vendor with one stall nowhere to move.
-pub fn Plan.is_fixed(self, vendor: VendorId) -> Bool { @promises[vendor] is some(:including(_)) }
+pub fn Plan.is_fixed(self, vendor: VendorId) -> Bool {
+  @promises[vendor] is some(promise) and promise.choice() is not none
+}
 
 fn Plan.unseat(edit self, site: Site, vendor: VendorId) {
   pitch = @pitch_of[vendor].take() else return
@@ -77,19 +87,40 @@ pub fn Plan.loosened(self, should_free: fn(VendorId) -> Bool) -> Plan {
   plan
 }
 
+// The same plan, with only places and choices promised.
+pub fn Plan.with_any_footprints(self) -> Plan {
+  var plan = copy self
+  for edit promise in plan.promises {
+    some(:at_most(_, choice)) = promise else continue
+    promise = if choice is some(stall) { :including(stall) } else { :anywhere }
+  }
+
+  plan
+}
+
+// Promises a placed vendor no larger a footprint than they have now.
+pub fn Plan.keep_footprint(edit self, site: Site, vendor: VendorId) {
+  (some(promise), some(pitch)) =
+    (@promises[vendor], @pitch_of[vendor]) else panic("the vendor is placed")
+  @promises[vendor] = :at_most(site.footprints[pitch], promise.choice())
+}
+
 // Whether the pitch suits the vendor and keeps their promise, whoever else is around.
 fn Plan.may_use(self, site: Site, vendor: VendorId, pitch: PitchId) -> Bool {
   site.suits(vendor, pitch) and match @promises[vendor] else panic("only promised vendors move") {
     :anywhere => true
-    :unpowered => not site.has_power[pitch]
     :including(stall) => site.includes(pitch, stall)
+    :at_most(footprint, choice) => {
+      site.footprints[pitch] <= footprint
+        and (choice.map(stall => site.includes(pitch, stall)) else true)
+    }
   }
 }
 
 // The pitches that the vendor may use, with the plainest first.
 pub fn Plan.options(self, site: Site, vendor: VendorId) -> List<PitchId> {
   promise = @promises[vendor] else return []
-  pitches = if promise is :including(stall) {
+  pitches = if promise.choice() is some(stall) {
     site.pitches_at[stall][..]
   } else {
     site.plainest_pitches[..]

@@ -12,6 +12,9 @@ pub type ResourceId = Size
 
 type BorderId = Size
 
+// How many powered stalls a pitch has, and then how many stalls. A smaller one is better.
+pub type Footprint = (Int, Int)
+
 pub type Site {
   // Unpowered stalls come first, then dry ones, then narrow ones, and then the file's order.
   pub readonly plainest_first: List<StallId>,
@@ -19,7 +22,7 @@ pub type Site {
   pub readonly plainest_pitches: List<PitchId>,
   pub readonly pitches_at: List<List<PitchId>>,  // By stall, those that include it, plainest first.
   pub readonly wide_vendors: List<VendorId>,     // Those whom some pitch of several stalls suits.
-  pub readonly has_power: List<Bool>,            // By pitch.
+  pub readonly footprints: List<Footprint>,      // By pitch.
   pub readonly neighbors: List<List<StallId>>,   // In both directions.
   pub readonly products: List<List<ProductId>>,  // By vendor.
   pub readonly families: List<List<VendorId>>,   // The vendors in a family all compete.
@@ -54,10 +57,13 @@ pub fn Site.new(market: Market) -> Site {
   }
 
   pitches = market.pitches().sorted_by(pitch => pitch.size)
+  footprints: List<Footprint> = pitches.map(pitch => {
+    (Int(pitch.count(stall => stalls[stall].has_power)), Int(pitch.size))
+  })
+
   plainest_pitches = List.filled_by(pitches.size, id => PitchId(id)).sorted_by(id => {
     (
-      pitches[id].count(stall => stalls[stall].has_power),
-      pitches[id].size,
+      footprints[id],
       pitches[id].count(stall => stalls[stall].has_water),
       pitches[id].sum(stall => i128(stalls[stall].frontage.units)),
     )
@@ -78,7 +84,7 @@ pub fn Site.new(market: Market) -> Site {
     wide_vendors: List
       .filled_by(suitable.size, id => VendorId(id))
       .filter(id => { suitable[id][stalls.size..].has(true) }),
-    has_power: pitches.map(pitch => pitch.any(stall => stalls[stall].has_power)),
+    footprints,
     neighbors,
     products,
     families,
