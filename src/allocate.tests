@@ -186,17 +186,32 @@ fn leaves_room(market: Market, demands: [Demand], vendors: [VendorId]) -> Bool {
   can_fit(market, demands + any_stall_for(others))
 }
 
+// The senior got a choice, and no shifting of anyone's pitch would make room for the wish. If they
+// have just the stall that they chose, they're enough to rule it out.
+fn check_stands_in_the_way(market: Market, layout: [Pitch?], wish: Demand, senior: VendorId) {
+  [(_, some(choice))] = owed(market, layout, [senior]) else panic("they got a choice")
+  others: List<VendorId> = if layout[senior] == [choice] {
+    [senior]
+  } else {
+    placed(layout[..wish.0])
+  }
+
+  expect senior < wish.0 and not can_fit(market, owed(market, layout, others) + [wish])
+}
+
 fn check_obstacle(market: Market, layout: [Pitch?], wish: Demand, obstacle: Obstacle) {
   (vendor, wanted) = wish
   match obstacle {
     :undecided | :unconfirmed(_) => panic("a small market never reaches the search limit")
     :unsuitable => expect not can_fit(market, [wish])
-    :taken(holder) =>
-      expect holder < vendor and owed(market, layout, [holder]) == [(holder, wanted)]
+    :taken(holder) => {
+      expect layout[holder] is some(pitch) and wanted is some(stall) and pitch.has(stall)
+      check_stands_in_the_way(market, layout, wish, holder)
+    }
     :beside(rival) => {
-      expect rival < vendor and market.are_competitors(vendor, rival)
+      expect market.are_competitors(vendor, rival)
       expect layout[rival] is some(a) and wanted is some(b) and market.are_side_by_side(a, [b])
-      expect not can_fit(market, owed(market, layout, [rival]) + [wish])
+      check_stands_in_the_way(market, layout, wish, rival)
     }
     :seniors(others) => {
       expect others.size > 0 and others.all(other => other < vendor and layout[other] is not none)
@@ -216,6 +231,7 @@ fn check_obstacle(market: Market, layout: [Pitch?], wish: Demand, obstacle: Obst
 }
 
 test "every missed choice and every wait has a reason, which is true of the final layout" {
+  set_time_limit(120s)
   for market in sample_markets() {
     outcomes = allocate(market)
     layout = layout_of(outcomes)
@@ -244,6 +260,7 @@ test "who is placed, and which choice they get, is exactly what the README says"
 
 // This judges the final layout alone, so it doesn't share a mistake in how guarantees are made.
 test "a choice only gives way for power, or for someone whom a lost choice would have squeezed out" {
+  set_time_limit(120s)
   var for_power = 0, for_squeezed = 0
   for market in sample_markets() {
     layout = layout_of(allocate(market))
@@ -479,6 +496,7 @@ test "a search that gave up never changes a place or a choice unless some reason
 }
 
 test "a reason that doesn't admit to a limit is true, even if other searches gave up" {
+  set_time_limit(120s)
   for market in sample_markets() {
     outcomes = allocate(market, max_branches: 0)
     for vendor, outcome in outcomes {

@@ -1,7 +1,7 @@
 // Reads a printed report as the manager would, and holds each sentence against the market. It sees
 // only the text, and shares no code with src/report.stet.
 import ./market { Market, Pitch, Stall, StallId, Vendor, VendorId }
-import ./samples { Demand, any_stall_for, can_fit, owed, placed }
+import ./samples { Demand, any_stall_for, can_fit, every_pitch_for, owed, placed }
 
 const undecided = "might be possible, but the search reached its limit without finding a way"
 const unconfirmed = ", but that rests on a search that reached its limit"
@@ -86,8 +86,10 @@ fn Audit.check_missed_choices(self, section: [Str]) {
       line = lines.remove(0)
       reason = after("  Choice {rank + 1}: {@market.stalls[choice].name} ", line)
       faults = faults_of(@market.stalls[choice], details)
-      if faults.is_empty() {
+      if can_fit(@market, [(vendor, choice)]) {
         expect @is_true((vendor, choice), reason)
+      } else if @is_narrow_with_a_join(choice, details) {
+        expect reason == "is in no pitch with {needs_of(details)}."
       } else {
         expect reason.ends_with(".") and items_of(reason.trim_suffix("."), "and") == faults
       }
@@ -95,6 +97,17 @@ fn Audit.check_missed_choices(self, section: [Str]) {
   }
 
   expect lines.is_empty()
+}
+
+fn Audit.is_narrow_with_a_join(self, stall: StallId, vendor: Vendor) -> Bool {
+  @market.stalls[stall].frontage < vendor.frontage
+    and (@market.stalls[stall].joins.size > 0
+      or @market.stalls.any(other => other.joins.has(stall)))
+}
+
+fn needs_of(vendor: Vendor) -> Text {
+  "a frontage of {vendor.frontage.text().without_trailing_zeros()}"
+    + utilities(vendor.needs_power, vendor.needs_water)
 }
 
 fn faults_of(stall: Stall, vendor: Vendor) -> List<Text> {
@@ -112,18 +125,17 @@ fn Audit.check_waiting_list(self, section: [Str]) {
     position += 1
     expect lines.remove(0) == "{position}. {details.name}"
 
-    needs = "a frontage of {details.frontage.text().without_trailing_zeros()}"
-      + utilities(details.needs_power, details.needs_water)
-    suitable = List
-      .filled_by(@market.stalls.size, stall => StallId(stall))
-      .filter(stall => faults_of(@market.stalls[stall], details).is_empty())
+    needs = needs_of(details)
+    suitable = every_pitch_for(@market, vendor)
+    narrow = List.filled_by(@market.stalls.size, stall => @is_narrow_with_a_join(stall, details))
+    noun = if narrow.has(true) { "pitch" } else { "stall" }
     line = lines.remove(0)
     if suitable.is_empty() {
-      expect line == "  No stall has {needs}."
+      expect line == "  No {noun} has {needs}."
       continue
     }
 
-    @check_fates(vendor, suitable, after("  Every stall with {needs} is ", line))
+    @check_fates(vendor, suitable, after("  Every {noun} with {needs} is ", line))
     expect @is_true((vendor, none), after("  Making room ", lines.remove(0)))
   }
 
@@ -138,19 +150,19 @@ table utilities(needs_power: Bool, needs_water: Bool) -> Str {
 }
 
 // Checks a phrase such as "taken (A and C) or next to a competitor (B)."
-fn Audit.check_fates(self, vendor: VendorId, suitable: [StallId], fates: Str) {
+fn Audit.check_fates(self, vendor: VendorId, suitable: [Pitch], fates: Str) {
   var unexplained = copy suitable
   expect fates.ends_with(").")
   for fate in fates.trim_suffix(").").split_text(") or ") {
     (what, some(names)) = fate.cut_text(" (") else panic("a fate names its stalls")
-    stalls = unexplained.filter(stall => match what {
+    pitches = unexplained.filter(pitch => pitch.any(stall => match what {
       "taken" => placed(@layout).any(holder => @holds(holder, stall))
       "next to a competitor" => placed(@layout).any(rival => @is_beside(vendor, stall, rival))
       else => false
-    })
+    }))
 
-    expect lists(names, "and", stalls.map(stall => @market.stalls[stall].name))
-    unexplained.retain(stall => not stalls.has(stall))
+    expect lists(names, "and", pitches.map(pitch => @name_of(pitch)))
+    unexplained.retain(pitch => not pitches.has(pitch))
   }
 
   expect unexplained.is_empty()
@@ -158,6 +170,7 @@ fn Audit.check_fates(self, vendor: VendorId, suitable: [StallId], fates: Str) {
 
 fn Audit.is_beside(self, vendor: VendorId, stall: StallId, rival: VendorId) -> Bool {
   @layout[rival] is some(theirs)
+    and not theirs.has(stall)
     and theirs.any(other => @market.are_neighbors(stall, other))
     and @market.are_competitors(vendor, rival)
 }

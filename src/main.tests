@@ -115,6 +115,9 @@ test "every printed sentence is true of the files, whether or not searches give 
     "(needs power) or",
     "(outranks a vendor",
     "No stall has",
+    "No pitch has",
+    "Every pitch with",
+    "is in no pitch with",
     ") or next to a competitor",
     "Making room would cost",
     "Making room would strand",
@@ -731,4 +734,31 @@ test "each vendor by rank gets the fewest powered stalls, and then stalls" with 
   with_tool(() => {
     expect run_on(stalls, vendors, "") == CommandResult { stdout: "{layout}\n" }
   })
+}
+
+// Five stalls of 3 are joined in a row, and one of 6 stands apart. Each vendor
+// is "name,sells,frontage,prefers".
+fn report_on_a_row(vendors: [Str]) -> Text {
+  market = input.read_market(
+    "stall,frontage,power,water,neighbors,joins\nA,3,,,,B\nB,3,,,,C\nC,3,,,,D\nD,3,,,,E\nE,3,,,,\n"
+      + "F,6,,,,\n",
+    "seniority,power,water,vendor,sells,frontage,prefers\n{vendors.map(v => "1,,,{v}\n").join("")}",
+    "",
+  ).market
+
+  report.render(market, allocate.allocate(market))
+}
+
+test "a reason covers the whole of a senior's pitch, wherever it ends up" {
+  seniors: List<Str> = ["Al,rugs,6,B", "Bo,soap,3,A"]
+  expect report_on_a_row(seniors + ["Cy,{each("jam", "rugs")},3,C"]).contains("C went to Al (")
+  expect report_on_a_row(seniors + ["Cy,rugs,3,D"]).contains("D is next to a competitor, Al (")
+
+  // Al only shifts into C after Cy's turn.
+  expect report_on_a_row(["Al,rugs,6,B", "Cy,rugs,3,C", "Di,soap,3,A"]).contains("C went to Al (")
+}
+
+test "a stall isn't called taken or next to a competitor if only the rest of its pitch is" {
+  expect report_on_a_row([each("Al,jam,3,B", "Al,rugs,3,C"), "Bo,rugs,6,A"])
+    .contains("Choice 1: A would cost Al (")
 }

@@ -131,6 +131,7 @@ pub fn full_market(seed: Int, stall_count: Size) -> Market {
 pub fn sample_markets(count_of_each: Size = 10_000) -> List<Market> {
   List.filled_by(count_of_each, seed => small_market(seed))
     + List.filled_by(count_of_each, seed => tight_market(seed))
+    + List.filled_by(count_of_each, seed => joined_market(seed))
 }
 
 // A vendor who has to be placed, and the stall that their pitch has to include, if any.

@@ -111,7 +111,12 @@ pub fn files_of(market: Market, seed: Int) -> Files {
     flag(edit rng, stall.has_power),
     flag(edit rng, stall.has_water),
     list(edit rng, stall_names(market, stall.neighbors)),
+    list(edit rng, stall_names(market, stall.joins)),
   ])
+
+  // With no joins, the last column may be left out.
+  columns = ["stall", "frontage", "power", "water", "neighbors", "joins"]
+  kept = if market.stalls.any(stall => stall.joins.size > 0) { 6 } else { 5 + rng.below(2) }
 
   vendors: List<List<Text>> = out_of_rank(edit rng, market.vendors).map(vendor => [
     vendor.name,
@@ -125,7 +130,7 @@ pub fn files_of(market: Market, seed: Int) -> Files {
 
   competing = market.competing.map(group => group.map(product => lookalike(edit rng, product)))
   Files {
-    stalls: table_file(edit rng, ["stall", "frontage", "power", "water", "neighbors"], stalls),
+    stalls: table_file(edit rng, columns[..kept], stalls.map(row => copy row[..kept])),
     vendors: table_file(
       edit rng,
       ["vendor", "sells", "frontage", "power", "water", "seniority", "prefers"],
