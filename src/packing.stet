@@ -22,13 +22,13 @@ type Narrowed { options: Options, causes: List<Set<VendorId>> }
 type Packer {
   site: read Site,
   vendors: List<VendorId>,
-  pitch_of: List<PitchId?>,  // Those who have a pitch here break no rule among themselves.
+  pitch_of: List<PitchId?>,  // Where each vendor starts from in the next step.
   evictions: List<Int>,      // How often each vendor has been pushed out.
   passes_left: Size,
   rng: Rng,  // It breaks ties, in the same way on every run.
 }
 
-// Starts from the pitches that vendors have now, which have to obey the rules.
+// Starts from the pitches that vendors have now.
 pub fn pack(site: Site, take options: Options, pitch_of: [PitchId?], max_passes: Size) -> Packing {
   var packer = Packer {
     site,
@@ -49,8 +49,9 @@ fn Packer.solve(edit self, take narrowed: Narrowed) -> Packing {
   passes = min(@passes_left, passes_per_step)
   @passes_left -= passes
   if @push_in(narrowed.options, passes * @vendors.size / 4) { return :packed(@pitch_of) }
-  if find_shortage(@site, narrowed.options, @pitch_of, passes) is some(vendors) {
-    return narrowed.blame(vendors)
+  match find_shortage(@site, narrowed.options, @pitch_of, passes) {
+    :shortage(vendors) => return narrowed.blame(vendors)
+    :favorites(favorites) => @pitch_of = favorites
   }
 
   if @passes_left == 0 { :undecided } else { @branch(narrowed) }
@@ -62,12 +63,14 @@ fn Packer.branch(edit self, take narrowed: Narrowed) -> Packing {
   vendor = movable.max_by(each => F64(@evictions[each]) / F64(narrowed.options[each].size))
     else panic("vendors who each have one option left have been seated")
 
+  favorite = @pitch_of[vendor] else panic("everyone has a favorite")
   var settled = copy narrowed
-  settled.options[vendor] = [narrowed.options[vendor].remove(0)]
+  settled.options[vendor] = [favorite]
   first = @solve(settled)
   :blocked(blamed) = first else return first
   if not blamed.has(vendor) { return first }
 
+  narrowed.options[vendor].retain(pitch => pitch != favorite)
   second = @solve(narrowed)
   if second is :blocked(more) and more.has(vendor) { :blocked(blamed.union(more)) } else { second }
 }
@@ -138,7 +141,9 @@ fn Packer.push_in(edit self, options: Options, max_moves: Int) -> Bool {
   site = @site
   var users = List<VendorId?>.filled(site.resource_count(), none), unseated = List<VendorId>()
   for vendor in @vendors {
-    if @pitch_of[vendor] is some(pitch) and options[vendor].has(pitch) {
+    if @pitch_of[vendor] is some(pitch)
+        and options[vendor].has(pitch)
+        and other_user(site, users, vendor, pitch) is none {
       site.each_resource(vendor, pitch, resource => { users[resource] = vendor })
     } else {
       @pitch_of[vendor] = none

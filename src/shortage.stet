@@ -4,11 +4,11 @@
 // resources are worth, there's no room for them. Equal prices just count stalls. Others show that
 // power has run out, that five stalls in a row hold only two pairs, or that rivals are too many.
 //
-// To find such prices, vendors are let split themselves among pitches. A resource's price is how
-// far it's overbooked, and each vendor in turn shifts toward their cheapest pitch. Poor prices can
-// only miss a shortage, and never make one up.
+// To find such prices, vendors may split themselves among pitches. In each pass they shift toward
+// their cheapest, and a resource's price rises by as much as it's overbooked, or falls if it isn't.
+// Poor prices can only miss a shortage, and never make one up.
 import ./market { VendorId }
-import ./site { PitchId, Site }
+import ./site { PitchId, ResourceId, Site }
 
 // One whole vendor or resource, in the units that they're split into.
 const whole = 1 << 24
@@ -16,27 +16,32 @@ const whole = 1 << 24
 // The pitches that each vendor may have. A vendor with none isn't to be placed.
 pub type Options = List<List<PitchId>>
 
+pub type Finding =
+  | shortage(List<VendorId>)   // These can't all be placed.
+  | favorites(List<PitchId?>)  // None was found. Most of each vendor ended up in this pitch.
+
 type Share { pitch: PitchId, amount: Int }
 
 type Bookings {
   site: read Site,
   shares: List<List<Share>>,  // By vendor.
   booked: List<Int>,          // By resource.
+  last_prices: List<Int>,     // By resource, as the last pass left them.
 }
 
-// Returns vendors who can't all be placed. It starts from the pitches that vendors have now, and
-// each pass looks at every option twice.
+// Starts from the pitches that vendors have now. Each pass looks at every option twice.
 pub fn find_shortage(
   site: Site,
   options: Options,
   pitch_of: [PitchId?],
   max_passes: Size,
-) -> List<VendorId>? {
+) -> Finding {
   vendors = List.filled_by(options.size, id => VendorId(id)).filter(id => options[id].size > 0)
   var bookings = Bookings {
     site,
     shares: List.filled(options.size, List<Share>()),
     booked: List.filled(site.resource_count(), 0),
+    last_prices: List.filled(site.resource_count(), 0),
   }
 
   for vendor in vendors {
@@ -48,17 +53,22 @@ pub fn find_shortage(
   for _ in 0..max_passes {
     for vendor in vendors { bookings.shift(vendor, options[vendor]) }
 
-    worth = bookings.booked.sum(booked => price_of(booked))
+    prices = List.filled_by(site.resource_count(), resource => bookings.resource_price(resource))
+    worth = prices.sum()
     if worth == 0 { break }
     if vendors.sum(vendor => bookings.lowest_price(vendor, options[vendor])) > worth {
-      return vendors.filter(vendor => bookings.lowest_price(vendor, options[vendor]) > 0)
+      return :shortage(vendors.filter(vendor => bookings.lowest_price(vendor, options[vendor]) > 0))
     }
+
+    bookings.last_prices = prices
   }
 
-  none
+  :favorites(bookings.shares.map(shares => shares.max_by(share => share.amount)?.pitch))
 }
 
-fn price_of(booked: Int) -> Int { max(booked - whole, 0) }
+fn Bookings.resource_price(self, resource: ResourceId) -> Int {
+  max(@last_prices[resource] + @booked[resource] - whole, 0)
+}
 
 fn Bookings.book(edit self, vendor: VendorId, pitch: PitchId, amount: Int) {
   @site.each_resource(vendor, pitch, resource => { @booked[resource] += amount })
@@ -66,7 +76,7 @@ fn Bookings.book(edit self, vendor: VendorId, pitch: PitchId, amount: Int) {
 
 fn Bookings.price(self, vendor: VendorId, pitch: PitchId) -> Int {
   var total = 0
-  @site.each_resource(vendor, pitch, resource => { total += price_of(@booked[resource]) })
+  @site.each_resource(vendor, pitch, resource => { total += @resource_price(resource) })
   total
 }
 

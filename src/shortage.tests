@@ -8,7 +8,8 @@ fn shortage_in(market: Market) -> List<VendorId>? {
     site.plainest_pitches.filter(pitch => site.suits(vendor, pitch))
   })
 
-  find_shortage(site, options, List<PitchId?>.filled(options.size, none), 50)
+  finding = find_shortage(site, options, List<PitchId?>.filled(options.size, none), 50)
+  if finding is :shortage(vendors) { vendors } else { none }
 }
 
 test "two rows of three stalls hold only two pairs, and a vendor elsewhere isn't blamed" {
