@@ -47,11 +47,15 @@ All three are comma-separated UTF-8, as a spreadsheet saves them. example/ has o
 | | `frontage` | its width along the aisle, in any one unit, with up to two decimals |
 | | `power`, `water` | `yes` if it has the hookup, and otherwise `no` or nothing |
 | | `neighbors` | the stalls beside it, as in `A1;A3`. It's enough for one of two to list the other |
+| | `joins` | the stalls that it can be joined to along the aisle, written like `neighbors`. This column may be left out |
 | Vendors | `vendor` | their name |
 | | `sells` | one or more products, as in `vegetables;eggs` |
 | | `frontage`, `power`, `water` | what they need |
 | | `seniority` | years at the market, or any score in which more is senior |
 | | `prefers` | stalls, best first, or nothing |
+
+Joined stalls are also neighbors, listed or not. Neighbors aren't thereby joined, since a gangway may
+lie between. A stall can be joined to at most two others.
 
 You can add columns with headings of your own, such as `notes`, and they're ignored. So is a wholly
 blank column. But anything in a column with no heading is a mistake, since it's probably a list that
@@ -68,13 +72,20 @@ A vendor's misspelled product gets no warning, since that would be a guess. So a
 `cofee` can be put beside one who sells `coffee`.
 
 ## How it decides
-- A vendor gets one stall, and can't span two.
+- A vendor gets a pitch: one stall, or two or three joined in a row. Its frontage is the sum, and it
+  has power or water if any of its stalls does. Each of its stalls has a row in the assignment, and
+  elsewhere it's written as `A3+A4`.
+- Stalls are joined only for width, and never to reach a hookup. They aren't a pitch for a vendor if a
+  single stall or a joined pair among them is wide enough.
+- A choice is met by any pitch that includes that stall. The rest of the pitch isn't promised, and
+  shifts to either side to give a junior a place or a choice.
 - Vendors take turns by seniority, and a tie goes to whoever is listed first. Each gets a place if
   there's any way to fit them in, and then their best choice that costs no senior vendor a place or
   a choice. Those who didn't get a choice are moved around to make room.
 - A choice gives way to juniors exactly when the vendors who are guaranteed a place couldn't all be
   fitted in with it. So does the place of a vendor who has no guarantee.
-- Nobody gets a powered stall that they didn't need or choose, if a plain one would do.
+- Once places and choices are settled, each vendor by rank gets as few powered stalls as possible, and
+  then as few stalls. That costs nobody a place or a choice.
 
 A vendor is guaranteed a place in three cases. The first is settled before anyone's turn. The others
 come up at the vendor's own turn, and then the turns start again.
@@ -94,27 +105,34 @@ gets it and Bo waits, since then Bo loses to a senior's choice and not to a guar
 
 Keeping competitors apart can take an enormous search, so each search has a fixed limit. Even a market
 of 30 stalls may reach it, if its vendors fall into only a few groups of competitors. A vendor can then
-miss a place or a choice that was possible, which in trials was rare. They never miss a stall that
-they could simply walk into, because it's empty or held by a junior with no guarantee. Needs are still
+miss a place or a choice that was possible, which in trials was rare. They never miss a pitch that
+they could simply walk into, because it's empty or held by juniors with no guarantee. Needs are still
 met, and competitors are still apart.
 
 A reason that rests on a search that gave up says so. Any search for a place or a choice can affect
 the guarantees, so once one has given up, every reason that names a guaranteed vendor says so, as
-does the reason for any vendor who needs power and waits for lack of room. A search for a plain stall
-in place of a powered one gives up silently, since it costs nobody a place or a choice. Most markets
+does the reason for any vendor who needs power and waits for lack of room. A search for fewer powered
+stalls, or fewer stalls, gives up silently, since it costs nobody a place or a choice. Most markets
 take under a second. In trials with only a few groups of competitors, 100 stalls took up to 10
 seconds, 200 up to 30, and 500 about a minute. A harder one can take longer.
 
+With joins, the trials had too many vendors for equal stalls in rows of ten, twenty products, and a
+fifth of the vendors needing two stalls. One of 480 markets of 40 stalls reached the limit. Those of
+100 took under a second, and 500 with no need for power about 10 seconds. Mixed widths and hookups,
+with many wide vendors, are much harder. There, markets of 100 stalls all reached the limit, and took
+up to about a minute.
+
 ## What's proved, and what's tested
 **Checked on every run, by a check that's proved to match the rules:** every vendor is either placed
-or waiting, no stall is shared, each placed vendor has the frontage, power and water that they need,
-and no competitors are neighbors. If the search ever broke one of those rules, the program would stop
-and print no layout.
+or waiting, no stall is shared, each pitch is one joined row with no more stalls than its vendor's
+width calls for, it has the frontage, power and water that they need, and none of its stalls is next to
+a competitor's. If the search ever broke one of those rules, the program would stop and print no
+layout.
 
 **Proved,** from the files to the output:
 - The market is read from the three files that the command line names, each in its own role.
 - Each stall and vendor has the name, frontage, hookups or needs, and seniority that its row gives. No
-  neighbor, preference or product in its lists is dropped, and a word that's neither a yes nor a no
+  neighbor, join, preference or product in its lists is dropped, and a word that's neither a yes nor a no
   is refused. These proofs start from a row's cells and the items in them, and only cover rows that
   are accepted. That a good file is accepted is only tested. So are splitting it into cells and items,
   finding a cell by its heading, which names count as the same, gathering the rows into a market, the
@@ -126,37 +144,40 @@ and print no layout.
 - The report is made from a layout of that same market which obeys the checked rules. Each stall's row
   names the vendor who was given it, or says that it's empty. Everyone who waits has an entry with a
   reason, and everyone who's placed has a reason for each choice above what they got. These proofs
-  stop at the rows and entries. Joining them into text, the Sells and Got columns, and what a reason
-  says are only tested.
+  stop at the rows and entries. Joining them into text, the Sells and Got columns, how a pitch is
+  written and what a reason says are only tested.
 - A run that reads a market and exits with 0 has printed that report on standard output, and nothing
   else.
 
 The compiler also checks that turning the files' text into a report uses no clock or other outside
 input, so that the same files give the same layout.
 
-**Only tested,** on 20,000 small markets, by trying every arrangement:
+**Only tested,** on 30,000 small markets, a third of them drawn with joins, by trying every arrangement:
 - Who is placed, and which choice they get, agrees with a slow model of "How it decides".
 - Judged by the final layout alone, nobody who needs power waits if they'd fit among their placed
   seniors. A choice only gives way for vendors who need power, or for one whom it or an earlier lost
   choice would have squeezed out.
+- In that third, nobody could have fewer powered stalls, or then fewer stalls, without costing anyone
+  a place or a choice, or giving a senior more.
 - When searches are made to give up early, no place or choice changes unless a reason says so, and
-  the reasons that don't say so are still true. Nobody goes without a stall that's empty, or held by
-  a junior who can't have a guarantee against them.
+  the reasons that don't say so are still true. Nobody goes without a pitch that's empty, or held by
+  juniors who can't have a guarantee against them.
 
 **Only tested,** on 45 markets of 40 to 100 stalls that are built to have room for every vendor and
 every first choice: nobody is refused either.
 
-**Only tested,** from files to printed text: 3,000 markets read back the same from files that spell
-them in different ways. For 6,000, each printed row and sentence is read back and held against the
-market, and 200 of those go through the whole command.
+**Only tested,** from files to printed text: 4,500 markets read back the same from files that spell
+them in different ways. For 9,000, each printed row and sentence is read back and held against the
+market, and 300 of those go through the whole command.
 
-**Only tested,** for slips in the files: 200 drawn files of competing products get exactly the right
+**Only tested,** for slips in the files: 300 drawn files of competing products get exactly the right
 warnings, in order, and the same layout as without their lines of one product. In the stall and vendor
-files of 60 markets, a word that's added to any cell below the heading, or in a blank row above it,
+files of 90 markets, a word that's added to any cell below the heading, or in a blank row above it,
 changes the market or is refused, unless it's under a heading of your own.
 
 **Only tested,** by examples: the messages about mistakes, with their files and lines, the exit
 codes, and what happens to other guarantees when one is withdrawn. Five markets of 100 to 500 stalls
 go through the built program. That test checks the hard rules, that two runs agree, and that nobody
 goes without a stall that's empty or plainly a junior's. It doesn't check the rest of seniority, or
-the truth of the reasons.
+the truth of the reasons. Markets with joins like those of the trials go through it too: at most 3 of
+60 with 40 stalls may reach the limit, and each of 6 with 100 has 20 seconds.
