@@ -81,6 +81,8 @@ pub fn Market.are_neighbors(self, a: StallId, b: StallId) -> Bool {
 }
 
 pub fn Market.are_side_by_side(self, first: [StallId], second: [StallId]) -> Bool {
+  claim result == (lists_beside(self, first, second) or lists_beside(self, second, first))
+
   first.any(a => second.any(b => @are_neighbors(a, b)))
 }
 
@@ -142,6 +144,10 @@ pub fn Market.products_compete(self, a: Str, b: Str) -> Bool {
 }
 
 pub fn Market.are_competitors(self, a: VendorId, b: VendorId) -> Bool {
+  claim if a < @vendors.size and b < @vendors.size {
+    result == not sell_nothing_competing(self, @vendors[a], @vendors[b])
+  }
+
   @vendors[a].products.any(mine => {
     @vendors[b].products.any(theirs => @products_compete(mine, theirs))
   })
@@ -232,16 +238,20 @@ spec fn lists_beside(market: Market, first: [StallId], second: [StallId]) -> Boo
   }
 }
 
+spec fn sell_nothing_competing(market: Market, a: Vendor, b: Vendor) -> Bool {
+  every mine in a.products {
+    every theirs in b.products {
+      mine != theirs
+        and every group in market.competing { not (group.has(mine) and group.has(theirs)) }
+    }
+  }
+}
+
 pub spec fn keeps_competitors_apart(market: Market, layout: [Pitch?]) -> Bool {
   every v in 0..min(layout.size, market.vendors.size) {
     every w in 0..min(layout.size, market.vendors.size) {
       if v != w and layout[v] is some(p) and layout[w] is some(q) and lists_beside(market, p, q) {
-        every mine in market.vendors[v].products {
-          every theirs in market.vendors[w].products {
-            mine != theirs
-              and every group in market.competing { not (group.has(mine) and group.has(theirs)) }
-          }
-        }
+        sell_nothing_competing(market, market.vendors[v], market.vendors[w])
       }
     }
   }
