@@ -106,7 +106,8 @@ pub fn Plan.keep_footprint(edit self, site: Site, vendor: VendorId) {
 }
 
 // Whether the pitch suits the vendor and keeps their promise, whoever else is around.
-fn Plan.may_use(self, site: Site, vendor: VendorId, pitch: PitchId) -> Bool {
+// This and `Search.access` are the innermost loop, and are much faster when they're inlined.
+inline fn Plan.may_use(self, site: Site, vendor: VendorId, pitch: PitchId) -> Bool {
   site.suits(vendor, pitch) and match @promises[vendor] else panic("only promised vendors move") {
     :anywhere => true
     :including(stall) => site.includes(pitch, stall)
@@ -387,7 +388,7 @@ fn Search.find_clash(self) -> (StallId, ProductId)? {
 
 type Access = clear | beside_rival | beside_fixed(VendorId) | banned(depth: Size) | unsuitable
 
-fn Search.access(self, vendor: VendorId, stall: StallId) -> Access {
+inline fn Search.access(self, vendor: VendorId, stall: StallId) -> Access {
   if not @plan.may_use(@site, vendor, stall) { return :unsuitable }
   rival = @plan.rival_beside(@site, vendor, stall)
   if rival is some(other) and @plan.is_fixed(other) { return :beside_fixed(other) }
