@@ -117,7 +117,7 @@ take under a second. In trials with only a few groups of competitors, 100 stalls
 seconds, 200 up to 30, and 500 about a minute. A harder one can take longer.
 
 With joins, the trials had too many vendors for equal stalls in rows of ten, twenty products, and a
-fifth of the vendors needing two stalls. One of 480 markets of 40 stalls reached the limit. Those of
+fifth of the vendors needing two stalls. One of 440 markets of 40 stalls reached the limit. Those of
 100 took under a second, and 500 with no need for power about 10 seconds. Mixed widths and hookups,
 with many wide vendors, are much harder. There, markets of 100 stalls all reached the limit, and took
 up to about a minute.
