@@ -1,12 +1,9 @@
 # Notes
 
 ## Open questions about the spec
-- "Each vendor by rank gets as few powered stalls as possible, and then as few stalls." Is that both
-  for one vendor before the next? It's taken so. A senior therefore gets one plain stall and not two,
-  even if that puts a junior in a powered stall.
-- A chosen stall may be free and clear of competitors, while the rest of every pitch around it isn't.
-  Should that say "is next to a competitor" or "went to"? It says "would cost Al a place or a
-  choice", since the other two would be false of the stall that the sentence names.
+- Vendors are placed as in a market without a closed stall, but does it still count among their
+  choices in the report? It's taken so, because of rule 5. A vendor who prefers `A2;A3` while A2 is
+  closed gets "choice 2", and is told "Choice 1: A2 is closed."
 
 ## Rules that must always hold
 1. Every stall of my pitch is mine alone. Together they're wide enough, and have the power and water
@@ -25,6 +22,7 @@
    of their own.
 9. I never get more stalls than my width calls for, and those I get are joined in one row: at most
    three, with no single stall or smaller joined pair among them that's wide enough.
+10. I'm never given a closed stall, alone or as part of a pitch.
 
 Rules 3 and 4 hold as far as the search limit allows. README.md describes that, and says exactly who
 is guaranteed a place.
@@ -52,9 +50,9 @@ is guaranteed a place.
 - Names of stalls, vendors, products and columns are compared without regard to case, to invisible
   characters, to spaces at either end, or to the number and kind of spaces between words. Products
   are printed in lower case.
-- Every column has to be there once, in any order, though `joins` may be left out. Blank rows are
-  ignored, and any other row needs as many cells as the heading. A heading or a cell is blank if it
-  has only spaces and invisible characters.
+- Every column has to be there once, in any order, though `joins` and `closed` may be left out. Blank
+  rows are ignored, and any other row needs as many cells as the heading. A heading or a cell is blank
+  if it has only spaces and invisible characters.
 - Of the cells that hold something under a blank heading, the mistake names the leftmost in the
   first such row, counting columns from 1. If that row also has the wrong number of cells, it says
   that instead.
@@ -65,18 +63,27 @@ is guaranteed a place.
   join or preference that names no stall are mistakes. Only one mistake is reported, and no layout is
   printed.
 - A stall that's joined to more than two others is reported on the first such stall's own line, and
-  only if no row of the stall file has another mistake. A join that both stalls list counts once.
+  only if no row of the stall file has another mistake. A join that both stalls list counts once,
+  and so does one with a closed stall, so that reopening a stall never brings up a mistake.
 - Joins may form a ring. In a ring of three, every two of the stalls are a joined pair.
 - On a line of competing products, a repeated product counts once, and blank cells don't count.
 - The warnings about lines with one product come first, in the file's order. Then each product that
   nobody sells gets one warning, even if it was also alone on a line. If a file has a mistake, there
   are no warnings.
 - Competing isn't transitive: `coffee,tea` and `tea,juice` let coffee stand next to juice.
+- The last tie-break settles powered stalls and then stalls for one vendor before the next. So a senior
+  gets one plain stall and not two, even if that puts a junior in a powered stall.
 - The assignment is in the stall file's order. The missed choices and the waiting list are by rank.
 - A placed vendor gets a reason for each choice above the one that they got. A waiting vendor gets
   one reason, for having no stall at all.
 - A pitch is written in the stall file's order, as in `A3+A4`. Pitches are listed by first stall and
-  then by the next, and one is taken if any of its stalls is.
+  then by the next, and one is closed if any of its stalls is, or else taken if any is.
+- If a chosen stall is free and clear of competitors, and seniors block only the rest of every pitch
+  around it, the reason is "would cost Al a place or a choice".
+- A chosen stall that's closed "is closed", whatever else it lacks. An open one "is in no open pitch
+  with" the vendor's needs if some pitches around it would meet them, but those are all closed.
 - A chosen stall that has a join, is too narrow alone and is in no pitch that meets the vendor's needs
   "is in no pitch with" those needs. Any other unsuitable choice is told what that stall lacks.
+- A waiting vendor's reason names the closed stalls or pitches that would have met their needs, as in
+  "is taken (A1) or closed (A2)". "No stall has" means none at all, open or closed.
 - A waiting vendor's reason says "pitch" for "stall" if they're too wide for some stall with a join.
