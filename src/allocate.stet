@@ -14,7 +14,7 @@ import ./site { Site }
 
 // Why a vendor couldn't have a choice, or any pitch at all.
 pub type Obstacle =
-  | unsuitable               // Too narrow, or without a utility.
+  | unsuitable               // Too narrow, without a utility, or closed.
   | taken(VendorId)          // It's in the pitch that met a senior vendor's choice.
   | beside(VendorId)         // It's next to the pitch that met a senior competitor's choice.
   | seniors(List<VendorId>)  // One of these would lose their place or their choice.

@@ -202,6 +202,11 @@ fn read_stall(row: Row, stall_ids: Map<Text, Size>) -> Stall {
       and says(row.cell("water"), result.has_water)
       and names_just(split_list(row.cell("neighbors")), result.neighbors, stall_ids)
       and names_just(split_list(row.cell("joins")), result.joins, stall_ids)
+      and if looks_blank(row.cell("closed")) {
+        not result.is_closed
+      } else {
+        says(row.cell("closed"), result.is_closed)
+      }
   }
 
   name = row.cell("stall")
@@ -226,6 +231,7 @@ fn read_stall(row: Row, stall_ids: Map<Text, Size>) -> Stall {
     has_water: row.yes_or_no("water"),
     neighbors,
     joins,
+    is_closed: not looks_blank(row.cell("closed")) and row.yes_or_no("closed"),
   }
 }
 
@@ -284,7 +290,7 @@ fn lone_products(groups: [(Size, List<Text>)]) -> List<LoneProduct> {
 // Fails with the first Mistake that it finds.
 pub fn read_market(stalls_text: Str, vendors_text: Str, competing_text: Str) -> Reading
     uses nothing {
-  stall_rows = read_rows(:stalls, stalls_text, stall_columns, optional: ["joins"])
+  stall_rows = read_rows(:stalls, stalls_text, stall_columns, optional: ["joins", "closed"])
   stall_ids = index_names(stall_rows, "stall")
   stalls = stall_rows.map(row => read_stall(row, stall_ids))
   check_joins(stall_rows, stalls)

@@ -242,3 +242,22 @@ test "the first stall with more than two joins is named, whoever lists them" (li
   expected = first.map(a => "stalls {a + 2}: stall \"S{a}\" is joined to more than two others")
   expect complaint_of_files(joins_heading + rows.join("\n")) == (expected else "none")
 }
+
+const closed_heading = "stall,frontage,power,water,neighbors,joins,closed\n"
+
+test "a stall is open if its closed cell looks blank" {
+  blank = spelling.blanks[each(0..spelling.blanks.size)]
+  market = read_market("{closed_heading}A,3,,,,,{blank}\nB,3,,,,,1", vendor_heading, "").market
+  expect market.stalls.map(stall => stall.is_closed) == [false, true]
+}
+
+test "closing a stall hides no mistake" {
+  expect complaint_of_files("{closed_heading}A,0,,,,,yes")
+    == `stalls 2: frontage should be above 0, not "0"`
+  expect complaint_of_files("{closed_heading}A,3,,,,,yes\nA,3,,,,,")
+    == `stalls 3: stall "A" is already on line 2`
+
+  rows = "A,3,,,,B;C;D,{each("yes", "no")}\nB,3,,,,,yes\nC,3,,,,,\nD,3,,,,,"
+  expect complaint_of_files(closed_heading + rows)
+    == `stalls 2: stall "A" is joined to more than two others`
+}

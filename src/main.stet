@@ -11,7 +11,7 @@ import ./report
 
 // Assigns market vendors to stalls, and says why anyone waits or misses their first choice.
 data Options {
-  stalls: cli.File,  // CSV with the columns stall,frontage,power,water,neighbors and perhaps joins
+  stalls: cli.File,  // CSV with the columns stall,frontage,power,water,neighbors[,joins][,closed]
   vendors: cli.File,  // CSV with the columns vendor,sells,frontage,power,water,seniority,prefers
   competing: cli.File,  // a line for each group of products that compete, such as coffee,tea
 }

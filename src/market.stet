@@ -22,6 +22,7 @@ pub data Stall {
   has_water: Bool,
   neighbors: List<StallId>,
   joins: List<StallId> = [],
+  is_closed: Bool = false,
 }
 
 pub data Vendor {
@@ -115,7 +116,7 @@ fn Market.is_shortest_row(self, pitch: [StallId], vendor: Vendor) -> Bool {
   }
 }
 
-// Whether the stalls are a pitch for this vendor, and meet their needs.
+// Whether the stalls are a pitch for this vendor, and meet their needs. They may still be closed.
 pub fn Market.suits(self, pitch: [StallId], vendor: Vendor) -> Bool {
   claim result == (is_pitch_for(self, pitch, vendor) and has_enough(self, pitch, vendor))
 
@@ -124,6 +125,11 @@ pub fn Market.suits(self, pitch: [StallId], vendor: Vendor) -> Bool {
     and @is_wide_enough(pitch, vendor)
     and (not vendor.needs_power or pitch.any(stall => @stalls[stall].has_power))
     and (not vendor.needs_water or pitch.any(stall => @stalls[stall].has_water))
+}
+
+// A pitch is closed if any of its stalls is.
+pub fn Market.is_closed(self, pitch: [StallId]) -> Bool {
+  pitch.any(stall => @stalls[stall].is_closed)
 }
 
 // Each stall, and each two or three that are joined in a row, by first stall and then by the next.
@@ -219,6 +225,14 @@ pub spec fn meets_needs(market: Market, layout: [Pitch?]) -> Bool {
   }
 }
 
+pub spec fn gives_no_closed_stall(market: Market, layout: [Pitch?]) -> Bool {
+  every v in 0..layout.size {
+    if layout[v] is some(pitch) {
+      every s in pitch { s < market.stalls.size and not market.stalls[s].is_closed }
+    }
+  }
+}
+
 pub spec fn shares_no_stall(layout: [Pitch?]) -> Bool {
   every v in 0..layout.size {
     every w in 0..layout.size {
@@ -262,12 +276,14 @@ pub fn Market.allows(self, layout: [Pitch?]) -> Bool {
   claim result
     == (layout.size == @vendors.size
       and meets_needs(self, layout)
+      and gives_no_closed_stall(self, layout)
       and shares_no_stall(layout)
       and keeps_competitors_apart(self, layout))
 
   if layout.size != @vendors.size { return false }
   for vendor, place in layout {
-    if place is some(pitch) and not @suits(pitch, @vendors[vendor]) { return false }
+    pitch = place else continue
+    if not @suits(pitch, @vendors[vendor]) or @is_closed(pitch) { return false }
   }
 
   for vendor, place in layout {

@@ -108,3 +108,13 @@ test "each rule holds for every stall of a pitch" {
   expect not market.allows([[0, 1, 2], none, none])
   expect not market.allows([[], none, none])
 }
+
+test "a layout can't use a closed stall, alone or in a pitch" {
+  var stalls = row_of([3, 3, 3, 3])
+  stalls[1].is_closed = true
+  market = Market(stalls, [wide(6), seller("rugs")], [])
+  expect market.allows([[2, 3], [0]])
+  expect not market.allows([none, [1]])
+  expect not market.allows([[0, 1], none]) and not market.allows([[1, 2], none])
+  expect not market.allows([[0, 2], none])
+}

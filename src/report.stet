@@ -97,6 +97,7 @@ fn missed_reason(market: Market, vendor: VendorId, choice: StallId, obstacle: Ob
     return "{stall.name} {consequence(market, vendor, obstacle)}."
   }
 
+  if stall.is_closed { return "{stall.name} is closed." }
   if needing_joins(market, vendor).has(choice) {
     return "{stall.name} is in no pitch with {needs(market, vendor)}."
   }
@@ -148,6 +149,7 @@ fn choice_label(market: Market, vendor: VendorId, pitch: [StallId]) -> Text {
 
 fn assignment_row(market: Market, layout: [Pitch?], stall: StallId) -> List<Text> {
   name = market.stalls[stall].name
+  if market.stalls[stall].is_closed { return [name, "(closed)"] }
   vendor = holder_of(layout, stall) else return [name, "(empty)"]
   pitch = layout[vendor] else panic("a stall's holder has a pitch")
   details = market.vendors[vendor]
@@ -157,12 +159,16 @@ fn assignment_row(market: Market, layout: [Pitch?], stall: StallId) -> List<Text
 fn assignment_rows(market: Market, layout: [Pitch?]) -> List<List<Text>> {
   proved require market.allows(layout)
 
-  // Each stall has a row, which names the vendor who was given it, or else says that it's empty.
+  // Each stall has a row, which names the vendor who was given it, or says it's closed or empty.
   claim result.size == market.stalls.size
   claim every s, row in result {
     row.size >= 2
       and row[0] == market.stalls[s].name
-      and (layout.any(place => place is some(pitch) and pitch.has(s)) or row[1] == "(empty)")
+      and if market.stalls[s].is_closed {
+        row[1] == "(closed)"
+      } else {
+        layout.any(place => place is some(pitch) and pitch.has(s)) or row[1] == "(empty)"
+      }
   }
 
   claim every v, place in layout {

@@ -26,7 +26,7 @@ pub type Site {
   pub readonly neighbors: List<List<StallId>>,   // In both directions.
   pub readonly products: List<List<ProductId>>,  // By vendor.
   pub readonly families: List<List<VendorId>>,   // The vendors in a family all compete.
-  suitable: List<List<Bool>>,                    // By vendor and pitch.
+  suitable: List<List<Bool>>,                    // By vendor and pitch. A closed one suits nobody.
   opposed: List<List<Bool>>,                     // By vendor and product.
   memberships: List<List<Size>>,                 // By vendor, the positions of their families.
   borders: List<List<BorderId>>,                 // By pitch.
@@ -74,7 +74,10 @@ pub fn Site.new(market: Market) -> Site {
     for stall in pitches[id] { pitches_at[stall].push(id) }
   }
 
-  suitable = market.vendors.map(vendor => pitches.map(pitch => market.suits(pitch, vendor)))
+  suitable = market.vendors.map(vendor => {
+    pitches.map(pitch => market.suits(pitch, vendor) and not market.is_closed(pitch))
+  })
+
   (borders, border_count) = number_borders(neighbors, pitches)
   Site {
     plainest_first: plainest_pitches.filter(id => id < stalls.size),
