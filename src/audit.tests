@@ -8,6 +8,11 @@ const unconfirmed = ", but that rests on a search that reached its limit"
 
 type Audit { market: read Market, layout: List<Pitch?> }
 
+fn reopened(market: Market) -> Market {
+  stalls = market.stalls.map(stall => Stall { ..stall, is_closed: false })
+  Market(stalls, market.vendors, market.competing)
+}
+
 // Checks the whole report, and returns the layout that it shows.
 pub fn check_report(market: Market, report: Str) -> List<Pitch?> {
   [assignment, missed, waiting] = report.split_text("\n\n").list() else panic("three sections")
@@ -36,7 +41,8 @@ fn read_assignment(market: Market, lines: [Str]) -> List<Pitch?> {
   rows = lines[2..].map(line => cells_of(line))
   for stall, cells in rows {
     expect cells[0] == market.stalls[stall].name
-    if cells[1..] == ["(empty)"] { continue }
+    expect (cells[1..] == ["(closed)"]) == market.stalls[stall].is_closed
+    if cells[1..] == ["(empty)"] or cells[1..] == ["(closed)"] { continue }
 
     vendor = market.vendors.find_where(each => each.name == cells[1]) else panic("a real vendor")
     if edit layout[vendor] is some(pitch) { pitch.push(stall) } else { layout[vendor] = [stall] }
@@ -86,8 +92,12 @@ fn Audit.check_missed_choices(self, section: [Str]) {
       line = lines.remove(0)
       reason = after("  Choice {rank + 1}: {@market.stalls[choice].name} ", line)
       faults = faults_of(@market.stalls[choice], details)
-      if can_fit(@market, [(vendor, choice)]) {
+      if @market.stalls[choice].is_closed {
+        expect reason == "is closed."
+      } else if can_fit(@market, [(vendor, choice)]) {
         expect @is_true((vendor, choice), reason)
+      } else if can_fit(reopened(@market), [(vendor, choice)]) {
+        expect reason == "is in no open pitch with {needs_of(details)}."
       } else if @is_narrow_with_a_join(choice, details) {
         expect reason == "is in no pitch with {needs_of(details)}."
       } else {
@@ -126,7 +136,7 @@ fn Audit.check_waiting_list(self, section: [Str]) {
     expect lines.remove(0) == "{position}. {details.name}"
 
     needs = needs_of(details)
-    suitable = every_pitch_for(@market, vendor)
+    suitable = every_pitch_for(reopened(@market), vendor)
     narrow = List.filled_by(@market.stalls.size, stall => @is_narrow_with_a_join(stall, details))
     noun = if narrow.has(true) { "pitch" } else { "stall" }
     line = lines.remove(0)
@@ -136,6 +146,7 @@ fn Audit.check_waiting_list(self, section: [Str]) {
     }
 
     @check_fates(vendor, suitable, after("  Every {noun} with {needs} is ", line))
+    if not can_fit(@market, [(vendor, none)]) { continue }
     expect @is_true((vendor, none), after("  Making room ", lines.remove(0)))
   }
 
@@ -149,18 +160,23 @@ table utilities(needs_power: Bool, needs_water: Bool) -> Str {
   true  | true  => ", power and water"
 }
 
-// Checks a phrase such as "taken (A and C) or next to a competitor (B)."
+// Checks a phrase such as "taken (A and C), next to a competitor (B) or closed (D)."
 fn Audit.check_fates(self, vendor: VendorId, suitable: [Pitch], fates: Str) {
   var unexplained = copy suitable
   expect fates.ends_with(").")
-  for fate in fates.trim_suffix(").").split_text(") or ") {
+  for fate in fates.trim_suffix(").").replace("), ", ") or ").split_text(") or ") {
     (what, some(names)) = fate.cut_text(" (") else panic("a fate names its stalls")
-    pitches = unexplained.filter(pitch => pitch.any(stall => match what {
+    var pitches = unexplained.filter(pitch => pitch.any(stall => match what {
       "taken" => placed(@layout).any(holder => @holds(holder, stall))
       "next to a competitor" => placed(@layout).any(rival => @is_beside(vendor, stall, rival))
+      "closed" => @market.stalls[stall].is_closed
       else => false
     }))
 
+    // A closed pitch isn't blamed on any vendor.
+    pitches.retain(
+      pitch => what == "closed" or pitch.all(stall => not @market.stalls[stall].is_closed)
+    )
     expect lists(names, "and", pitches.map(pitch => @name_of(pitch)))
     unexplained.retain(pitch => not pitches.has(pitch))
   }

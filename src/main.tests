@@ -90,6 +90,7 @@ test "the command prints the README's layout of what the files say, with true re
 
 // This leaves out the simulated machine, so that it can try many more markets.
 test "every printed sentence is true of the files, whether or not searches give up" {
+  set_time_limit(120s)
   var reports = ""
   for seed, market in sample_markets(3000) {
     files = spelling.files_of(market, seed)
@@ -119,6 +120,11 @@ test "every printed sentence is true of the files, whether or not searches give 
     "Every pitch with",
     "is in no pitch with",
     ") or next to a competitor",
+    "is closed.",
+    "is in no open pitch with",
+    "is closed (",
+    ") or closed (",
+    "), next to a competitor",
     "Making room would cost",
     "Making room would strand",
     "might be possible",
@@ -940,5 +946,48 @@ test "a closed stall's row is still checked" with scenarios {
   message = `stalls: stalls.csv:2: neighbors lists "A9", but there's no such stall`
   with_tool(() => {
     expect run_on(stalls, vendors, "") == CommandResult { exit_code: 1, stderr: "{message}\n" }
+  })
+}
+
+test "whoever loses a choice or a place to a closed stall is told so" with scenarios {
+  stalls = """
+    stall,frontage,power,water,neighbors,joins,closed
+    A1,3,no,no,,A2,
+    A2,3,no,yes,,,yes
+    B1,6,no,no,A1,,
+    """
+  vendors = """
+    vendor,sells,frontage,power,water,seniority,prefers
+    Al,rugs,6,no,no,9,A2;A1;B1
+    Bo,rugs,3,no,no,5,
+    Cy,fish,3,no,yes,4,
+    Di,plants,5,no,yes,3,
+    Ed,pies,3,yes,no,2,
+    """
+  layout = """
+    STALL ASSIGNMENT (1 of 5 placed)
+    Stall  Vendor    Sells  Got
+    A1     (empty)
+    A2     (closed)
+    B1     Al        rugs   choice 3
+
+    MISSED FIRST CHOICES
+    Al has B1
+      Choice 1: A2 is closed.
+      Choice 2: A1 is in no open pitch with a frontage of 6.
+
+    WAITING LIST
+    1. Bo
+      Every stall with a frontage of 3 is taken (B1), next to a competitor (A1) or closed (A2).
+      Making room would cost Al (more senior) a place or a choice.
+    2. Cy
+      Every stall with a frontage of 3 and water is closed (A2).
+    3. Di
+      Every pitch with a frontage of 5 and water is closed (A1+A2).
+    4. Ed
+      No stall has a frontage of 3 and power.
+    """
+  with_tool(() => {
+    expect run_on(stalls, vendors, "") == CommandResult { stdout: "{layout}\n" }
   })
 }

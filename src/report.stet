@@ -70,6 +70,11 @@ fn needing_joins(market: Market, vendor: VendorId) -> List<StallId> {
   })
 }
 
+// The pitches that meet the vendor's needs, whether they're open or closed.
+fn suitable_pitches(market: Market, vendor: VendorId) -> List<Pitch> {
+  market.pitches().filter(pitch => market.suits(pitch, market.vendors[vendor]))
+}
+
 // What a waiting vendor's reason calls a place.
 fn place_noun(market: Market, vendor: VendorId) -> Str {
   if needing_joins(market, vendor).is_empty() { "stall" } else { "pitch" }
@@ -99,7 +104,9 @@ fn missed_reason(market: Market, vendor: VendorId, choice: StallId, obstacle: Ob
 
   if stall.is_closed { return "{stall.name} is closed." }
   if needing_joins(market, vendor).has(choice) {
-    return "{stall.name} is in no pitch with {needs(market, vendor)}."
+    has_closed_pitch = suitable_pitches(market, vendor).any(pitch => pitch.has(choice))
+    noun = if has_closed_pitch { "open pitch" } else { "pitch" }
+    return "{stall.name} is in no {noun} with {needs(market, vendor)}."
   }
 
   faults = Shortfall.all.filter(need => stall.lacks(need, market.vendors[vendor]))
@@ -108,12 +115,16 @@ fn missed_reason(market: Market, vendor: VendorId, choice: StallId, obstacle: Ob
 
 // Says what became of the pitches that would have suited a waiting vendor.
 fn lack_of_room(market: Market, layout: [Pitch?], vendor: VendorId) -> Text {
-  var taken = List<Text>(), empty = List<Text>()
-  for pitch in market.pitches() {
-    if not market.suits(pitch, market.vendors[vendor]) { continue }
-    is_taken = pitch.any(stall => holder_of(layout, stall) is not none)
+  var taken = List<Text>(), empty = List<Text>(), closed = List<Text>()
+  for pitch in suitable_pitches(market, vendor) {
     name = pitch_name(market, pitch)
-    if is_taken { taken.push(name) } else { empty.push(name) }
+    if market.is_closed(pitch) {
+      closed.push(name)
+    } else if pitch.any(stall => holder_of(layout, stall) is not none) {
+      taken.push(name)
+    } else {
+      empty.push(name)
+    }
   }
 
   var fates = List<Text>()
@@ -122,6 +133,7 @@ fn lack_of_room(market: Market, layout: [Pitch?], vendor: VendorId) -> Text {
     fates.push("next to a competitor ({shortlisted(empty, "and")})")
   }
 
+  if not closed.is_empty() { fates.push("closed ({shortlisted(closed, "and")})") }
   "Every {place_noun(market, vendor)} with {needs(market, vendor)} is {listed(fates, "or")}."
 }
 
@@ -133,10 +145,12 @@ fn waiting_reason(
 ) -> List<Text> {
   claim result.size > 0
 
-  if obstacle is :unsuitable {
+  if suitable_pitches(market, vendor).is_empty() {
     return ["No {place_noun(market, vendor)} has {needs(market, vendor)}."]
   }
 
+  // Nobody is in their way if all those pitches are closed.
+  if obstacle is :unsuitable { return [lack_of_room(market, layout, vendor)] }
   [lack_of_room(market, layout, vendor), "Making room {consequence(market, vendor, obstacle)}."]
 }
 

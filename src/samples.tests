@@ -99,6 +99,20 @@ pub fn joined_market(seed: Int) -> Market {
   }))
 }
 
+// One of those three kinds of market, with one or two of its stalls closed.
+pub fn partly_closed_market(seed: Int) -> Market {
+  var rng = random.new(-1 - seed)
+  market = match seed % 4 {
+    0 => small_market(seed)
+    1 => tight_market(seed)
+    else => joined_market(seed)
+  }
+
+  var stalls = copy market.stalls
+  for _ in 0..=rng.below(2) { stalls[rng.below(stalls.size)].is_closed = true }
+  Market(stalls, market.vendors, market.competing)
+}
+
 // Rows of ten stalls, and a vendor made to fit each, so that there's room for everyone at once. Any
 // choice that a vendor has is their own stall. They sell just three products, so many compete.
 pub fn full_market(seed: Int, stall_count: Size) -> Market {
@@ -132,6 +146,7 @@ pub fn sample_markets(count_of_each: Size = 10_000) -> List<Market> {
   List.filled_by(count_of_each, seed => small_market(seed))
     + List.filled_by(count_of_each, seed => tight_market(seed))
     + List.filled_by(count_of_each, seed => joined_market(seed))
+    + List.filled_by(count_of_each, seed => partly_closed_market(seed))
 }
 
 // A vendor who has to be placed, and the stall that their pitch has to include, if any.
@@ -151,7 +166,7 @@ pub fn placed(layout: [Pitch?]) -> List<VendorId> {
   List.filled_by(layout.size, id => VendorId(id)).filter(vendor => layout[vendor] is not none)
 }
 
-// Tries every one, two or three stalls, in the file's order.
+// Tries every one, two or three open stalls, in the file's order.
 pub fn every_pitch_for(market: Market, vendor: VendorId) -> List<Pitch> {
   details = market.vendors[vendor]
   var pitches = List<Pitch>()
@@ -165,7 +180,7 @@ pub fn every_pitch_for(market: Market, vendor: VendorId) -> List<Pitch> {
     }
   }
 
-  pitches
+  pitches.filter(pitch => pitch.all(stall => not market.stalls[stall].is_closed))
 }
 
 pub fn pitches_meeting(market: Market, demand: Demand) -> List<Pitch> {

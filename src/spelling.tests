@@ -112,11 +112,14 @@ pub fn files_of(market: Market, seed: Int) -> Files {
     flag(edit rng, stall.has_water),
     list(edit rng, stall_names(market, stall.neighbors)),
     list(edit rng, stall_names(market, stall.joins)),
+    flag(edit rng, stall.is_closed),
   ])
 
-  // With no joins, the last column may be left out.
-  columns = ["stall", "frontage", "power", "water", "neighbors", "joins"]
-  kept = if market.stalls.any(stall => stall.joins.size > 0) { 6 } else { 5 + rng.below(2) }
+  // Each of the last two columns may be left out if no stall uses it.
+  columns = ["stall", "frontage", "power", "water", "neighbors", "joins", "closed"]
+  var kept: List<Int> = [0, 1, 2, 3, 4]
+  if market.stalls.any(stall => stall.joins.size > 0) or rng.below(2) == 1 { kept.push(5) }
+  if market.stalls.any(stall => stall.is_closed) or rng.below(2) == 1 { kept.push(6) }
 
   vendors: List<List<Text>> = out_of_rank(edit rng, market.vendors).map(vendor => [
     vendor.name,
@@ -130,7 +133,11 @@ pub fn files_of(market: Market, seed: Int) -> Files {
 
   competing = market.competing.map(group => group.map(product => lookalike(edit rng, product)))
   Files {
-    stalls: table_file(edit rng, columns[..kept], stalls.map(row => copy row[..kept])),
+    stalls: table_file(
+      edit rng,
+      kept.map(at => columns[at]),
+      stalls.map(row => kept.map(at => row[at])),
+    ),
     vendors: table_file(
       edit rng,
       ["vendor", "sells", "frontage", "power", "water", "seniority", "prefers"],
