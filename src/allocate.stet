@@ -68,9 +68,9 @@ pub fn allocate(market: Market, max_branches: Size? = none) -> List<Outcome> use
 }
 
 // How far one search may go. Those that succeed seldom need more than a few branches. A branch may
-// compare every vendor with every stall, so a larger market gets fewer.
+// compare every vendor with every open stall, so a larger market gets fewer.
 fn branch_limit(market: Market) -> Size {
-  cost = max(1, market.vendors.size * market.stalls.size)
+  cost = max(1, market.vendors.size * market.stalls.count(stall => not stall.is_closed))
   (10_000_000 / cost).clamp(search.quick_branches, 5000)
 }
 

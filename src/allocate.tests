@@ -1,4 +1,5 @@
 import ./input
+import ./market { Stall }
 import ./model
 import ./samples {
   Demand, any_stall_for, can_fit, can_pick, every_pitch_for, owed, placed, sample_markets,
@@ -19,6 +20,10 @@ fn stalls_given(
     competing,
   ).market
 
+  pitch_names(market, max_branches)
+}
+
+fn pitch_names(market: Market, max_branches: Size?) -> Text {
   layout_of(allocate(market, max_branches))
     .map(place => place.map(pitch => pitch.map(id => market.stalls[id].name).join("+")) else "-")
     .join(" ")
@@ -533,4 +538,41 @@ test "a reason that doesn't admit to a limit doesn't rest on a guarantee that a 
   }
 
   expect unconfirmed > 10
+}
+
+// The market with each closed stall's row deleted, along with every mention of it.
+fn without_closed_stalls(market: Market) -> Market {
+  open_ids =
+    List.filled_by(market.stalls.size, id => id).filter(id => not market.stalls[id].is_closed)
+  new_ids = List.filled_by(market.stalls.size, id => open_ids.find(id))
+  stalls = market.stalls.filter(stall => not stall.is_closed).map(stall => Stall {
+    ..stall,
+    neighbors: stall.neighbors.filter_map(id => new_ids[id]),
+    joins: stall.joins.filter_map(id => new_ids[id]),
+  })
+
+  vendors = market.vendors.map(vendor => {
+    Vendor { ..vendor, choices: vendor.choices.filter_map(id => new_ids[id]) }
+  })
+
+  Market(stalls, vendors, market.competing)
+}
+
+test "closing a stall gives the same layout as deleting it, even if searches give up" {
+  set_time_limit(120s)
+  for seed in 0..10_000 {
+    market = samples.partly_closed_market(seed)
+    without = without_closed_stalls(market)
+    for max_branches in [none, some(Size(0)), some(Size(1)), some(Size(3))] {
+      expect pitch_names(market, max_branches) == pitch_names(without, max_branches)
+    }
+  }
+}
+
+test "a closed stall doesn't lower the search limit" {
+  full = samples.full_market(0, 100)
+  var stalls = copy full.stalls
+  stalls[7].is_closed = true
+  market = Market(stalls, full.vendors, [])
+  expect branch_limit(market) == branch_limit(without_closed_stalls(market))
 }

@@ -23,7 +23,7 @@ pub type Site {
   pub readonly pitches_at: List<List<PitchId>>,  // By stall, those that include it, plainest first.
   pub readonly wide_vendors: List<VendorId>,     // Those whom some pitch of several stalls suits.
   pub readonly footprints: List<Footprint>,      // By pitch.
-  pub readonly neighbors: List<List<StallId>>,   // In both directions.
+  pub readonly neighbors: List<List<StallId>>,   // In both directions, between open stalls.
   pub readonly products: List<List<ProductId>>,  // By vendor.
   pub readonly families: List<List<VendorId>>,   // The vendors in a family all compete.
   suitable: List<List<Bool>>,                    // By vendor and pitch. A closed one suits nobody.
@@ -47,6 +47,12 @@ pub fn Site.new(market: Market) -> Site {
       _ = neighbors[id].push_unique(other)
       _ = neighbors[other].push_unique(id)
     }
+  }
+
+  // A closed stall leaves a gap. A border with it would keep nobody apart, but would sway the
+  // search.
+  for id, edit beside in neighbors {
+    beside.retain(other => not stalls[id].is_closed and not stalls[other].is_closed)
   }
 
   compete = names.map(a => names.map(b => market.products_compete(a, b)))
