@@ -48,6 +48,7 @@ All three are comma-separated UTF-8, as a spreadsheet saves them. example/ has o
 | | `power`, `water` | `yes` if it has the hookup, and otherwise `no` or nothing |
 | | `neighbors` | the stalls beside it, as in `A1;A3`. It's enough for one of two to list the other |
 | | `joins` | the stalls that it can be joined to along the aisle, written like `neighbors`. This column may be left out |
+| | `closed` | `yes` if it can't be used today, and otherwise `no` or nothing. This column may be left out |
 | Vendors | `vendor` | their name |
 | | `sells` | one or more products, as in `vegetables;eggs` |
 | | `frontage`, `power`, `water` | what they need |
@@ -57,9 +58,18 @@ All three are comma-separated UTF-8, as a spreadsheet saves them. example/ has o
 Joined stalls are also neighbors, listed or not. Neighbors aren't thereby joined, since a gangway may
 lie between. A stall can be joined to at most two others.
 
+A closed stall goes to nobody, and vendors are placed as they would be in a market without it. It
+leaves a gap, so the stalls on either side don't become neighbors, or joined. Its row is still checked
+for mistakes, and any list in either file may still name it. The assignment shows it as `(closed)`, and
+a vendor who misses it as a choice is told that it's closed.
+
 You can add columns with headings of your own, such as `notes`, and they're ignored. So is a wholly
 blank column. But anything in a column with no heading is a mistake, since it's probably a list that
 ran into the next cell.
+
+**Check the spelling of the headings `joins` and `closed`.** A misspelled one, such as `join` or
+`close`, counts as your own, so its column is ignored with no warning. A stall that you meant to close
+can then be given out.
 
 Each line of the third file is a group of products that all compete, as in `coffee,tea`. It has no
 heading, and may be empty. Two vendors of the same product always compete.
@@ -125,54 +135,59 @@ up to about a minute.
 ## What's proved, and what's tested
 **Checked on every run, by a check that's proved to match the rules:** every vendor is either placed
 or waiting, no stall is shared, each pitch is one joined row with no more stalls than its vendor's
-width calls for, it has the frontage, power and water that they need, and none of its stalls is next to
-a competitor's. If the search ever broke one of those rules, the program would stop and print no
-layout.
+width calls for, it has the frontage, power and water that they need, and none of its stalls is closed
+or next to a competitor's. If the search ever broke one of those rules, the program would stop and
+print no layout.
 
 **Proved,** from the files to the output:
 - The market is read from the three files that the command line names, each in its own role.
-- Each stall and vendor has the name, frontage, hookups or needs, and seniority that its row gives. No
-  neighbor, join, preference or product in its lists is dropped, and a word that's neither a yes nor a no
-  is refused. These proofs start from a row's cells and the items in them, and only cover rows that
-  are accepted. That a good file is accepted is only tested. So are splitting it into cells and items,
-  finding a cell by its heading, which names count as the same, gathering the rows into a market, the
-  order of preferences and the file of competing products.
+- Each stall and vendor has the name, frontage, hookups or needs, and seniority that its row gives,
+  and a stall is closed exactly if its row says so. No neighbor, join, preference or product in its
+  lists is dropped, and a word that's neither a yes nor a no is refused. These proofs start from a
+  row's cells and the items in them, and only cover rows that are accepted. That a good file is
+  accepted is only tested. So are splitting it into cells and items, finding a cell by its heading,
+  which names count as the same, gathering the rows into a market, the order of preferences and the
+  file of competing products.
 - In the market that was read, the products that count as unsold are exactly those that are in a
   competing group and that no vendor lists. Printing a warning for each is only tested.
 - Ranking the vendors loses none, never puts one ahead of someone more senior, and keeps ties in
   their order.
 - The report is made from a layout of that same market which obeys the checked rules. Each stall's row
-  names the vendor who was given it, or says that it's empty. Everyone who waits has an entry with a
-  reason, and everyone who's placed has a reason for each choice above what they got. These proofs
-  stop at the rows and entries. Joining them into text, the Sells and Got columns, how a pitch is
-  written and what a reason says are only tested.
+  names the vendor who was given it, or says that it's closed or empty. Everyone who waits has an
+  entry with a reason, and everyone who's placed has a reason for each choice above what they got.
+  These proofs stop at the rows and entries. Joining them into text, the Sells and Got columns, how a
+  pitch is written and what a reason says are only tested.
 - A run that reads a market and exits with 0 has printed that report on standard output, and nothing
   else.
 
 The compiler also checks that turning the files' text into a report uses no clock or other outside
 input, so that the same files give the same layout.
 
-**Only tested,** on 30,000 small markets, a third of them drawn with joins, by trying every arrangement:
+**Only tested,** by trying every arrangement of 40,000 small markets. A quarter are drawn with joins,
+and another quarter with closed stalls, half of those with joins too:
 - Who is placed, and which choice they get, agrees with a slow model of "How it decides".
 - Judged by the final layout alone, nobody who needs power waits if they'd fit among their placed
   seniors. A choice only gives way for vendors who need power, or for one whom it or an earlier lost
   choice would have squeezed out.
-- In that third, nobody could have fewer powered stalls, or then fewer stalls, without costing anyone
-  a place or a choice, or giving a senior more.
+- In the quarter with joins, nobody could have fewer powered stalls, or then fewer stalls, without
+  costing anyone a place or a choice, or giving a senior more.
 - When searches are made to give up early, no place or choice changes unless a reason says so, and
   the reasons that don't say so are still true. Nobody goes without a pitch that's empty, or held by
   juniors who can't have a guarantee against them.
 
+**Only tested,** on 10,000 small markets and 33 of 40 or 100 stalls: closing stalls gives every vendor
+the same pitch as deleting them from both files.
+
 **Only tested,** on 45 markets of 40 to 100 stalls that are built to have room for every vendor and
 every first choice: nobody is refused either.
 
-**Only tested,** from files to printed text: 4,500 markets read back the same from files that spell
-them in different ways. For 9,000, each printed row and sentence is read back and held against the
-market, and 300 of those go through the whole command.
+**Only tested,** from files to printed text: 6,000 markets read back the same from files that spell
+them in different ways. For 12,000, each printed row and sentence is read back and held against the
+market, and 400 of those go through the whole command.
 
-**Only tested,** for slips in the files: 300 drawn files of competing products get exactly the right
+**Only tested,** for slips in the files: 400 drawn files of competing products get exactly the right
 warnings, in order, and the same layout as without their lines of one product. In the stall and vendor
-files of 90 markets, a word that's added to any cell below the heading, or in a blank row above it,
+files of 120 markets, a word that's added to any cell below the heading, or in a blank row above it,
 changes the market or is refused, unless it's under a heading of your own.
 
 **Only tested,** by examples: the messages about mistakes, with their files and lines, the exit
