@@ -133,32 +133,39 @@ with many wide vendors, are much harder. There, markets of 100 stalls all reache
 up to about a minute.
 
 ## What's proved, and what's tested
-**Checked on every run, by a check that's proved to match the rules:** every vendor is either placed
-or waiting, no stall is shared, each pitch is one joined row with no more stalls than its vendor's
-width calls for, it has the frontage, power and water that they need, and none of its stalls is closed
-or next to a competitor's. If the search ever broke one of those rules, the program would stop and
-print no layout.
+**Checked on every run,** by a check that's proved to match these rules. If the search ever broke one,
+the program would stop and print no layout.
+- Every vendor is either placed or waiting, and no stall is shared.
+- Each pitch has the frontage, power and water that its vendor needs.
+- Each pitch is one joined row, with no more stalls than its vendor's width calls for.
+- Nobody is given a closed stall, or one that's next to a competitor's.
 
-**Proved,** from the files to the output:
+The check doesn't say who should get a place or a choice. Serving seniors first and saving powered
+stalls are only tested.
+
+**Proved:**
 - The market is read from the three files that the command line names, each in its own role.
-- Each stall and vendor has the name, frontage, hookups or needs, and seniority that its row gives,
-  and a stall is closed exactly if its row says so. No neighbor, join, preference or product in its
-  lists is dropped, and a word that's neither a yes nor a no is refused. These proofs start from a
-  row's cells and the items in them, and only cover rows that are accepted. That a good file is
-  accepted is only tested. So are splitting it into cells and items, finding a cell by its heading,
-  which names count as the same, gathering the rows into a market, the order of preferences and the
-  file of competing products.
-- In the market that was read, the products that count as unsold are exactly those that are in a
-  competing group and that no vendor lists. Printing a warning for each is only tested.
+- A row that's accepted gives its stall or vendor the name, frontage, power, water and seniority that
+  it states, and closes a stall exactly if it says so. No neighbor, join, preference or product in
+  its lists is dropped. Where a yes or a no belongs, any other word is refused.
+- A product counts as unsold exactly if it's in a competing group and no vendor lists it. Printing
+  the warning is only tested.
 - Ranking the vendors loses none, never puts one ahead of someone more senior, and keeps ties in
   their order.
-- The report is made from a layout of that same market which obeys the checked rules. Each stall's row
-  names the vendor who was given it, or says that it's closed or empty. Everyone who waits has an
-  entry with a reason, and everyone who's placed has a reason for each choice above what they got.
-  These proofs stop at the rows and entries. Joining them into text, the Sells and Got columns, how a
-  pitch is written and what a reason says are only tested.
+- The report is made from a layout that obeys the rules above. Each stall's row names the vendor who
+  was given it, or says that it's closed or empty.
+- Everyone who waits has a line for their reason. Everyone who's placed has one for each choice above
+  what they got.
 - A run that reads a market and exits with 0 has printed that report on standard output, and nothing
   else.
+
+The check and the proofs leave out the first steps and the last, which are only tested:
+- **Reading the files.** That's accepting a good file, splitting it into rows, cells and lists, finding
+  each column by its heading, telling what's blank and which names are the same, keeping every row and
+  the order of preferences, and reading the competing products. The check can't see a slip there. If
+  two spellings of a product are read as two products, their sellers can end up side by side.
+- **Wording the report.** That's what a reason says and whether it's true, the Sells and Got columns,
+  how a pitch is written, and putting all the rows and lines together.
 
 The compiler also checks that turning the files' text into a report uses no clock or other outside
 input, so that the same files give the same layout.
