@@ -1,9 +1,7 @@
 # Notes
 
 ## Open questions about the spec
-- Vendors are placed as in a market without a closed stall, but does it still count among their
-  choices in the report? It's taken so, because of rule 5. A vendor who prefers `A2;A3` while A2 is
-  closed gets "choice 2", and is told "Choice 1: A2 is closed."
+None.
 
 ## Rules that must always hold
 1. Every stall of my pitch is mine alone. Together they're wide enough, and have the power and water
@@ -80,6 +78,8 @@ is guaranteed a place.
   then by the next, and one is closed if any of its stalls is, or else taken if any is.
 - If a chosen stall is free and clear of competitors, and seniors block only the rest of every pitch
   around it, the reason is "would cost Al a place or a choice".
+- A closed choice keeps its number. A vendor who prefers `A2;A3` while A2 is closed gets "choice 2",
+  and is told "Choice 1: A2 is closed."
 - A chosen stall that's closed "is closed", whatever else it lacks. An open one "is in no open pitch
   with" the vendor's needs if some pitches around it would meet them, but those are all closed.
 - A chosen stall that has a join, is too narrow alone and is in no pitch that meets the vendor's needs
