@@ -991,3 +991,88 @@ test "whoever loses a choice or a place to a closed stall is told so" with scena
     expect run_on(stalls, vendors, "") == CommandResult { stdout: "{layout}\n" }
   })
 }
+
+const b_beside_a = "stall,frontage,power,water,neighbors\nA,3,,,B\nB,3,,,\nC,3,,,\n"
+const vendor_heading = "vendor,sells,frontage,power,water,seniority,prefers\n"
+
+// Al wants A, and Bo wants the stall next door.
+fn al_and_bo(al_sells: Str, bo_sells: Str) -> Text {
+  "{vendor_heading}Al,{al_sells},3,,,2,A\nBo,{bo_sells},3,,,1,B\n"
+}
+
+// The report that has this table, and keeps Bo away from Al.
+fn bo_kept_away(rows: Str) -> Text {
+  """
+    STALL ASSIGNMENT (2 of 2 placed)
+    {rows}
+
+    MISSED FIRST CHOICES
+    Bo has C
+      Choice 1: B is next to a competitor, Al (more senior).
+
+    WAITING LIST
+    (nobody)
+
+    """
+}
+
+test "a Chinese comma separates two products" with scenarios {
+  rows = """
+    Stall  Vendor   Sells     Got
+    A      Al       咖啡, 茶  choice 1
+    B      (empty)
+    C      Bo       咖啡      none of their choices
+    """
+  with_tool(() => {
+    expect run_on(b_beside_a, al_and_bo("咖啡，茶", "咖啡"), "")
+      == CommandResult { stdout: bo_kept_away(rows) }
+  })
+}
+
+test "Chinese and Arabic separators work in every list, but don't separate cells" with scenarios {
+  stalls = """
+    stall,frontage,power,water,neighbors,joins
+    A,3,,,B؛C,
+    B,3,,,,
+    C,3,,,,
+    D,3,,,,
+    E,3,,,,D،F
+    F,3,,,,
+    """
+  vendors = """
+    vendor,sells,frontage,power,water,seniority,prefers
+    Al,tea،jam,3,,,3,A
+    Bo,coffee,3,,,2,B；C、D
+    Cy，Sons,rugs,6,,,1,
+    """
+  layout = """
+    STALL ASSIGNMENT (3 of 3 placed)
+    Stall  Vendor    Sells     Got
+    A      Al        tea, jam  choice 1
+    B      (empty)
+    C      (empty)
+    D      Bo        coffee    choice 3
+    E      Cy，Sons  rugs      no preference
+    F      Cy，Sons  rugs      no preference
+
+    MISSED FIRST CHOICES
+    Bo has D
+      Choice 1: B is next to a competitor, Al (more senior).
+      Choice 2: C is next to a competitor, Al (more senior).
+
+    WAITING LIST
+    (nobody)
+    """
+  with_tool(() => {
+    expect run_on(stalls, vendors, "tea、coffee\n") == CommandResult { stdout: "{layout}\n" }
+  })
+}
+
+test "a stall's name can't contain a Chinese list comma" with scenarios {
+  stalls = "stall,frontage,power,water,neighbors\nA,3,,,\nB、1,3,,,\n"
+  message = `stalls: stalls.csv:3: stall should be one name, with no comma or semicolon, not "B、1"`
+  with_tool(() => {
+    expect run_on(stalls, "{vendor_heading}Al,tea,3,,,1,\n", "")
+      == CommandResult { exit_code: 1, stderr: "{message}\n" }
+  })
+}
