@@ -56,7 +56,7 @@ fn awkward(sample: Market) -> Market {
 
   vendors = sample.vendors.map(vendor => Vendor {
     ..vendor,
-    name: "{vendor.name}; Sons, Ltd",
+    name: "{vendor.name}{spelling.list_marks} Ltd",
     products: awkward_products(vendor.products),
     frontage: Frontage(Number.units(vendor.frontage.units + 50)),
     seniority: Seniority(Number.units(vendor.seniority.units / 4)),
@@ -83,6 +83,29 @@ test "two vendors compete if their products only differ in ways that can't be se
   ).market
 
   expect market.are_competitors(0, 1)
+}
+
+fn chars_where(is_wanted: fn(Char) -> Bool) -> List<Char> {
+  var chars = List<Char>()
+  for code in 0..0x110000 {
+    if Char.of(u32(code)) is some(c) and is_wanted(c) { chars.push(c) }
+  }
+
+  chars
+}
+
+test "just the README's separators split a list, in every file, and no stall's name has one" {
+  separators = (spelling.list_marks + spelling.line_breaks).char_list()
+  for c in chars_where(c => c != '"' and (c.is_space() or unicode.is_punctuation_or_symbol(c))) {
+    cell = "\"a{c}b\""
+    market = read_market(stall_heading, "{vendor_heading}Al,{cell},3,,,1,", cell).market
+    is_separator = separators.has(c)
+    expect (market.vendors[0].products == ["a", "b"]) == is_separator
+    expect (market.competing == [["a", "b"]]) == is_separator
+    expect (complaint("a,3,,,\nb,3,,,\nc,3,,,{cell}", "Al,jam,3,,,1,{cell}") == "none")
+      == is_separator
+    expect (complaint("{cell},3,,,") != "none") == is_separator
+  }
 }
 
 test "a market may have no stalls and no vendors" { expect complaint("") == "none" }

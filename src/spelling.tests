@@ -8,7 +8,15 @@ pub data Files { stalls: Text, vendors: Text, competing: Text }
 pub const own_headings: List<Text> = ["notes", "Notes", "phone"]
 pub const blanks: List<Text> = ["", " ", "\u{a0}", "\u{200b}", "\u{200e}"]
 
+// What may stand between the items of a list.
+pub const list_marks = ";,，；、،؛"
+pub const line_breaks = "\n\r\u{b}\u{c}\u{85}\u{2028}\u{2029}"
+
 fn pick(edit rng: Rng, options: [Str]) -> Text { copy options[rng.below(options.size)] }
+
+fn pick_char(edit rng: Rng, options: Str) -> Char {
+  options.char_list()[rng.below(options.char_count())]
+}
 
 fn blank(edit rng: Rng) -> Text { blanks[rng.below(blanks.size)] }
 
@@ -40,9 +48,9 @@ fn number(edit rng: Rng, value: Number) -> Text {
 fn list(edit rng: Rng, items: [Text]) -> Text {
   repeated = items + items.first_items(rng.below(2))
   words = repeated.map(item => lookalike(edit rng, item))
-  line_break =
-    pick(edit rng, ["\n", "\r\n", "\r", "\u{b}", "\u{c}", "\u{85}", "\u{2028}", "\u{2029}"])
-  words.join(pick(edit rng, [";", "; ", ",", " , ", ";\u{200b};", line_break, line_break]))
+  mark = pick_char(edit rng, list_marks)
+  line_break = pick(edit rng, ["\r\n", "{pick_char(edit rng, line_breaks)}"])
+  words.join(pick(edit rng, ["{mark}", " {mark} ", "{mark}\u{200b}{mark}", line_break]))
 }
 
 fn cell(edit rng: Rng, content: Str) -> Text {
