@@ -6,7 +6,8 @@ None.
 ## Rules that must always hold
 1. Every stall of my pitch is mine alone. Together they're wide enough, and have the power and water
    that I need.
-2. No stall of mine is ever next to, or joined to, a stall of a competitor's.
+2. No stall of mine is ever next to, or joined to, a stall of a competitor's, whichever of README.md's
+   separators are typed.
 3. I get my preferences ahead of vendors who are junior to me, unless those who are guaranteed a
    place couldn't then all be fitted in. They need power, or else they'd have lost their place to a
    junior's guarantee when there was room for all. A guarantee holds against each of my choices, so
@@ -54,8 +55,7 @@ is guaranteed a place.
 - Of the cells that hold something under a blank heading, the mistake names the leftmost in the
   first such row, counting columns from 1. If that row also has the wrong number of cells, it says
   that instead.
-- A list in a cell may be separated by semicolons, commas or line breaks, so a stall's name can't
-  contain one. An item that's repeated counts once.
+- An item that's repeated in a list counts once.
 - `y`, `true` and `1` also mean yes, and `n`, `false` and `0` mean no.
 - A repeated stall or vendor, a stall that's its own neighbor or is joined to itself, and a neighbor,
   join or preference that names no stall are mistakes. Only one mistake is reported, and no layout is

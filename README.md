@@ -55,6 +55,19 @@ All three are comma-separated UTF-8, as a spreadsheet saves them. example/ has o
 | | `seniority` | years at the market, or any score in which more is senior |
 | | `prefers` | stalls, best first, or nothing |
 
+In all three files, the items of a list are separated by a line break or by any of these, so a stall's
+name can't contain one:
+
+| | Semicolon | Comma | List comma |
+|-|-|-|-|
+| Plain | `;` | `,` | |
+| Chinese | `；` | `，` | `、` |
+| Arabic | `؛` | `،` | |
+
+Only the plain comma separates cells, so a cell that holds one, or a line break, needs quotes, which a
+spreadsheet adds. **Nothing else separates products.** `coffee/tea` and `cakes and coffee` are each one
+product, whose seller can be put beside a seller of `coffee` with no warning.
+
 Joined stalls are also neighbors, listed or not. Neighbors aren't thereby joined, since a gangway may
 lie between. A stall can be joined to at most two others.
 

@@ -29,7 +29,10 @@ fn name_key(name: Str) -> Text {
 fn looks_blank(text: Str) -> Bool { name_key(text).is_empty() }
 
 fn is_list_separator(c: Char) -> Bool {
-  c is ';' | ',' | '\n' | '\r' | '\u{b}' | '\u{c}' | '\u{85}' | '\u{2028}' | '\u{2029}'
+  c is ';' | ','
+    or c is '\u{ff1b}' | '\u{ff0c}' | '\u{3001}'  // The Chinese semicolon, comma and list comma.
+    or c is '\u{61b}' | '\u{60c}'                 // The Arabic semicolon and comma.
+    or c is '\n' | '\r' | '\u{b}' | '\u{c}' | '\u{85}' | '\u{2028}' | '\u{2029}'
 }
 
 fn csv_mistake(source: Source, problem: csv.ParseError) -> Mistake {
