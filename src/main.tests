@@ -1076,3 +1076,48 @@ test "a stall's name can't contain a Chinese list comma" with scenarios {
       == CommandResult { exit_code: 1, stderr: "{message}\n" }
   })
 }
+
+test "a Turkish capital doesn't make a product another one" with scenarios {
+  drinks = """
+    Stall  Vendor   Sells   Got
+    A      Al       içecek  choice 1
+    B      (empty)
+    C      Bo       içecek  none of their choices
+    """
+  fish = """
+    Stall  Vendor   Sells  Got
+    A      Al       balık  choice 1
+    B      (empty)
+    C      Bo       balik  none of their choices
+    """
+  with_tool(() => {
+    expect run_on(b_beside_a, al_and_bo("İçecek", "içecek"), "")
+      == CommandResult { stdout: bo_kept_away(drinks) }
+    expect run_on(b_beside_a, al_and_bo("balık", "BALIK"), "")
+      == CommandResult { stdout: bo_kept_away(fish) }
+  })
+}
+
+test "a Turkish capital doesn't make a vendor another one" with scenarios {
+  message = `stalls: vendors.csv:3: vendor "ışık" is already on line 2`
+  with_tool(() => {
+    expect run_on(b_beside_a, "{vendor_heading}IŞIK,tea,3,,,2,\nışık,jam,3,,,1,\n", "")
+      == CommandResult { exit_code: 1, stderr: "{message}\n" }
+  })
+}
+
+test "a product keeps its sharp s or final sigma when it's printed" with scenarios {
+  rows = """
+    Stall  Vendor   Sells            Got
+    A      Al       süßwaren, καφές  choice 1
+    B      (empty)
+    C      Bo       süsswaren        none of their choices
+    """
+  vendors = al_and_bo("Süßwaren;καφές;SÜSSWAREN", "SÜSSWAREN")
+  with_tool(() => {
+    expect run_on(b_beside_a, vendors, "Klöße,süsswaren\nKLÖSSE,καφές\n") == CommandResult {
+      stdout: bo_kept_away(rows),
+      stderr: "stalls: competing.csv: warning: no vendor sells \"klöße\"\n",
+    }
+  })
+}
