@@ -85,18 +85,11 @@ test "two vendors compete if their products only differ in ways that can't be se
   expect market.are_competitors(0, 1)
 }
 
-fn chars_where(is_wanted: fn(Char) -> Bool) -> List<Char> {
-  var chars = List<Char>()
-  for code in 0..0x110000 {
-    if Char.of(u32(code)) is some(c) and is_wanted(c) { chars.push(c) }
-  }
-
-  chars
-}
-
 test "just the README's separators split a list, in every file, and no stall's name has one" {
   separators = (spelling.list_marks + spelling.line_breaks).char_list()
-  for c in chars_where(c => c != '"' and (c.is_space() or unicode.is_punctuation_or_symbol(c))) {
+  for c in spelling.chars_where(
+    c => c != '"' and (c.is_space() or unicode.is_punctuation_or_symbol(c))
+  ) {
     cell = "\"a{c}b\""
     market = read_market(stall_heading, "{vendor_heading}Al,{cell},3,,,1,", cell).market
     is_separator = separators.has(c)
@@ -106,6 +99,45 @@ test "just the README's separators split a list, in every file, and no stall's n
       == is_separator
     expect (complaint("{cell},3,,,") != "none") == is_separator
   }
+}
+
+// Whether the two are taken for one name. Every place where names are compared has to agree.
+fn are_one_name(a: Str, b: Str) -> Bool {
+  vendors = "{vendor_heading}Al,{a},3,,,1,\nBo,{b},3,,,1,\nCy,jam,3,,,1,"
+  market = read_market(stall_heading, vendors, "jam,{a}").market
+  are_one = market.are_competitors(0, 1)
+  expect market.are_competitors(1, 2) == are_one
+  expect (complaint("{a},3,,,\n{b},3,,,") != "none") == are_one
+  expect (complaint("", "{a},jam,3,,,1,\n{b},jam,3,,,1,") != "none") == are_one
+  expect (complaint("{a},3,,,\nZZ,3,,,{b}", "Al,jam,3,,,1,{b}") == "none") == are_one
+  are_one
+}
+
+test "every letter makes the same name as its capital and its lower case" {
+  for c in spelling.chars_where(c => unicode.is_upper(c) or unicode.is_lower(c)) {
+    expect are_one_name("{c}", unicode.upper("{c}")) and are_one_name("{c}", unicode.lower("{c}"))
+  }
+}
+
+// The last two are İ and its usual lower case, with the dot as a character of its own.
+const kinds_of_i: List<Text> = ["I", "İ", "i", "ı", "I\u{307}", "i\u{307}"]
+
+test "the kinds of i are one letter, with or without an accent, but other accents count" {
+  (first, second) = (kinds_of_i[each(0..6)], kinds_of_i[each(0..6)])
+  accents = ["", "\u{300}", "\u{301}", "\u{302}", "\u{308}", "\u{323}", "\u{328}"]
+  for a in accents {
+    for b in accents {
+      expect are_one_name(unicode.nfc("p{first}{a}z"), "p{second}{b}z") == (a == b)
+    }
+  }
+
+  expect not are_one_name("p{first}ż", "p{second}z")
+}
+
+test "any kind of i will do in a heading" {
+  i = kinds_of_i[each(0..6)]
+  stalls = "stall,frontage,power,water,ne{i}ghbors,jo{i}ns\nA,3,,,,B\nB,3,,,,"
+  expect read_market(stalls, vendor_heading.replace("i", i), "").market.are_joined(0, 1)
 }
 
 test "a market may have no stalls and no vendors" { expect complaint("") == "none" }

@@ -1,6 +1,7 @@
 // These tests run the real main on a simulated machine.
 import random
 import tasks
+import unicode
 import server/scenarios { CommandResult, run_command, start_command, write_file }
 import ./audit
 import ./model
@@ -1118,6 +1119,67 @@ test "a product keeps its sharp s or final sigma when it's printed" with scenari
     expect run_on(b_beside_a, vendors, "Klöße,süsswaren\nKLÖSSE,καφές\n") == CommandResult {
       stdout: bo_kept_away(rows),
       stderr: "stalls: competing.csv: warning: no vendor sells \"klöße\"\n",
+    }
+  })
+}
+
+test "every lower-case letter of a product is printed as it is, and every capital in lower case" {
+  for c in spelling.chars_where(c => unicode.is_upper(c) or unicode.is_lower(c)) {
+    market = input.read_market(b_beside_a, "{vendor_heading}Al,x{c}x,3,,,1,", "").market
+    small = if c is 'İ' { 'i' } else if unicode.is_lower(c) { c } else { unicode.lower_char(c) }
+    expect report.render(market, allocate.allocate(market)).contains(unicode.nfc(" x{small}x "))
+  }
+}
+
+// For each product, some ways to type it, and how each of those is printed.
+const respellings: List<List<(Text, Text)>> = [
+  [("Süßwaren", "süßwaren"), ("SÜSSWAREN", "süsswaren"), ("SU\u{308}ẞWAREN", "süßwaren")],
+  [("καφές", "καφές"), ("ΚΑΦΈΣ", "καφές"), ("Καφέσ", "καφέσ")],
+  [("Balık", "balık"), ("BALIK", "balik"), ("BALİK", "balik"), ("BALI\u{307}K", "balik")],
+  [("ﬁg  Jam", "ﬁg jam"), ("\u{200b} FIG\u{a0}JAM", "fig jam")],
+]
+
+type Mention { product: Int, typed: Text, printed: Text }
+
+fn draw_mentions(edit rng: random.Rng) -> List<Mention> {
+  List.filled_by(1 + rng.below(3), _ => {
+    product = rng.below(respellings.size)
+    (typed, printed) = respellings[product][rng.below(respellings[product].size)]
+    Mention { product, typed, printed }
+  })
+}
+
+fn as_typed(mentions: [Mention]) -> Text { mentions.map(mention => mention.typed).join(";") }
+
+// How the first mention of each product is printed.
+fn first_spellings(mentions: [Mention]) -> List<Text> {
+  Set.of(mentions.map(mention => mention.product)).keys().filter_map(product => {
+    mentions.first_where(mention => mention.product == product)?.printed
+  })
+}
+
+test "a product is printed as that vendor, that line or the third file first spelled it"
+    with scenarios {
+  with_tool(() => {
+    for seed in 0..300 {
+      var rng = random.new(seed), warnings = ""
+      (al, bo) = (draw_mentions(edit rng), draw_mentions(edit rng))
+      lines = List.filled_by(3, _ => draw_mentions(edit rng))
+      for at, line in lines {
+        if first_spellings(line) is [lone] { warnings.add(alone_warning(at + 1, lone)) }
+      }
+
+      sold = (al + bo).map(mention => mention.product)
+      unsold = lines.flat_map(line => line).filter(mention => not sold.has(mention.product))
+      for product in first_spellings(unsold) {
+        warnings.add("stalls: competing.csv: warning: no vendor sells \"{product}\"\n")
+      }
+
+      competing = lines.map(line => as_typed(line)).join("\n")
+      run = run_on(b_beside_a, al_and_bo(as_typed(al), as_typed(bo)), competing)
+      expect run.stderr == warnings
+      expect run.stdout.contains(" Al       {first_spellings(al).join(", ")}  ")
+      expect run.stdout.contains(" Bo       {first_spellings(bo).join(", ")}  ")
     }
   })
 }

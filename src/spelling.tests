@@ -12,6 +12,15 @@ pub const blanks: List<Text> = ["", " ", "\u{a0}", "\u{200b}", "\u{200e}"]
 pub const list_marks = ";,，；、،؛"
 pub const line_breaks = "\n\r\u{b}\u{c}\u{85}\u{2028}\u{2029}"
 
+pub fn chars_where(is_wanted: fn(Char) -> Bool) -> List<Char> {
+  var chars = List<Char>()
+  for code in 0..0x110000 {
+    if Char.of(u32(code)) is some(c) and is_wanted(c) { chars.push(c) }
+  }
+
+  chars
+}
+
 fn pick(edit rng: Rng, options: [Str]) -> Text { copy options[rng.below(options.size)] }
 
 fn pick_char(edit rng: Rng, options: Str) -> Char {
