@@ -7,7 +7,7 @@ None.
 1. Every stall of my pitch is mine alone. Together they're wide enough, and have the power and water
    that I need.
 2. No stall of mine is ever next to, or joined to, a stall of a competitor's, whichever of README.md's
-   separators are typed.
+   separators and capitals are typed.
 3. I get my preferences ahead of vendors who are junior to me, unless those who are guaranteed a
    place couldn't then all be fitted in. They need power, or else they'd have lost their place to a
    junior's guarantee when there was room for all. A guarantee holds against each of my choices, so
@@ -47,8 +47,10 @@ is guaranteed a place.
   and Cy is placed, even if two others then wait, one of them senior to Cy.
 - A vendor's product that's in no competing group gets no warning, even if it's misspelled.
 - Names of stalls, vendors, products and columns are compared without regard to case, to invisible
-  characters, to spaces at either end, or to the number and kind of spaces between words. Products
-  are printed in lower case.
+  characters, to spaces at either end, or to the number and kind of spaces between words. A dot
+  above an `i` or an `I` doesn't count, even if it's typed as a character of its own.
+- A product is printed without its invisible characters, and with one space between words. A capital
+  `Σ` at the end of a word becomes `ς`.
 - Every column has to be there once, in any order, though `joins` and `closed` may be left out. Blank
   rows are ignored, and any other row needs as many cells as the heading. A heading or a cell is blank
   if it has only spaces and invisible characters.

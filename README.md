@@ -68,6 +68,15 @@ Only the plain comma separates cells, so a cell that holds one, or a line break,
 spreadsheet adds. **Nothing else separates products.** `coffee/tea` and `cakes and coffee` are each one
 product, whose seller can be put beside a seller of `coffee` with no warning.
 
+Capitals don't matter in any name. The files don't give a language, so `I`, `İ`, `i` and `ı` are one
+letter. That makes `BALIK` and `balık` one product, but also `kır` and `kir`, and vendors or stalls whose
+names differ only in that way are refused as repeats. Other accents count, so `cafe` isn't `café`.
+
+Each product is printed as that vendor first spelled it, in lower case. Letters that are already lower
+case stay, as in `süßwaren` and `καφές`. `İ` and `I` both become a plain `i`, so `BALIK` is printed as
+`balik`, and one product can be printed differently for two vendors. A warning uses the third file's
+spelling, in lower case too: that line's for a lone product, and the first for an unsold one.
+
 Joined stalls are also neighbors, listed or not. Neighbors aren't thereby joined, since a gangway may
 lie between. A stall can be joined to at most two others.
 

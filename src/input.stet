@@ -9,7 +9,11 @@ pub data Mistake { source: Source, line: Int, message: Text }
 // A line of competing products that names only one, and so keeps nobody apart.
 pub data LoneProduct { line: Size, product: Text }
 
-pub data Reading { market: Market, lone_products: List<LoneProduct> }
+// The warnings name products by their labels, as the file of competing products spells them.
+pub data Reading { market: Market, lone_products: List<LoneProduct>, unsold_products: List<Text> }
+
+// Each product's key, with the label of its first spelling.
+type Products = Map<Text, Text>
 
 // A line of a file, with its cells in the order that the columns were asked for.
 type Row { source: Source, line: Int, columns: List<Text>, cells: List<Text> }
@@ -20,13 +24,34 @@ const vendor_columns: List<Text> = [
   "vendor", "sells", "frontage", "power", "water", "seniority", "prefers",
 ]
 
-// Names that differ only in case, in spacing or in invisible characters have the same key.
-fn name_key(name: Str) -> Text {
-  visible = unicode.split_where(name, c => unicode.is_default_ignorable(c)).join("")
-  unicode.name_key(unicode.words(visible).join(" "))
+const dot_above = '\u{307}'
+
+// The text without its invisible characters, and with one space between words.
+fn tidied(text: Str) -> Text {
+  visible = unicode.split_where(text, c => unicode.is_default_ignorable(c)).join("")
+  unicode.words(visible).join(" ")
 }
 
-fn looks_blank(text: Str) -> Bool { name_key(text).is_empty() }
+fn looks_blank(text: Str) -> Bool { tidied(text).is_empty() }
+
+// Names that differ only in case, in spacing or in invisible characters have the same key. Which i
+// goes with which capital depends on the language, so I, İ, i and ı are all one letter.
+fn name_key(name: Str) -> Text {
+  var key = "", is_on_i = false
+  for c in unicode.nfd(unicode.name_key(tidied(name))).chars {
+    if unicode.category(c) is not :nonspacing_mark { is_on_i = c is 'i' | 'ı' }
+    if not (is_on_i and c == dot_above) {
+      key.push_char(if c == 'ı' { 'i' } else { c })
+    }
+  }
+
+  unicode.nfc(key)
+}
+
+// How a product is printed. Its key won't do, since that respells letters such as ß and ς.
+fn product_label(name: Str) -> Text {
+  unicode.nfc(unicode.lower(tidied(name).replace("İ", "i").replace("I{dot_above}", "i")))
+}
 
 fn is_list_separator(c: Char) -> Bool {
   c is ';' | ','
@@ -247,18 +272,23 @@ fn check_joins(rows: [Row], stalls: [Stall]) {
   }
 }
 
-fn read_products(cell: Str) -> List<Text> {
+fn read_products(cell: Str) -> Products {
   // No product is dropped, since that could put competitors side by side.
   claim every product in split_list(cell) { result.has(name_key(product)) }
 
-  Set.of(split_list(cell).map(product => name_key(product))).keys()
+  var products = Products()
+  for name in split_list(cell) {
+    _ = products.get_or_insert(name_key(name), product_label(name))
+  }
+
+  products
 }
 
 fn read_vendor(row: Row, stall_ids: Map<Text, Size>) -> Vendor {
   // The vendor has what their row says, column for column.
   claim if succeeds {
     result.name == row.cell("vendor")
-      and result.products == read_products(row.cell("sells"))
+      and result.products == read_products(row.cell("sells")).keys()
       and Number.read(row.cell("frontage")) == result.frontage
       and says(row.cell("power"), result.needs_power)
       and says(row.cell("water"), result.needs_water)
@@ -270,7 +300,8 @@ fn read_vendor(row: Row, stall_ids: Map<Text, Size>) -> Vendor {
   if products.is_empty() { fail row.bad_cell("sells", "at least one product") }
   Vendor {
     name: row.cell("vendor"),
-    products,
+    products: products.keys(),
+    product_labels: products.values(),
     frontage: row.frontage(),
     needs_power: row.yes_or_no("power"),
     needs_water: row.yes_or_no("water"),
@@ -280,14 +311,22 @@ fn read_vendor(row: Row, stall_ids: Map<Text, Size>) -> Vendor {
 }
 
 // Each line is a group of products, and there's no heading.
-fn read_competing(text: Str) -> List<(Size, List<Text>)> {
+fn read_competing(text: Str) -> List<(Size, Products)> {
   filled_rows(:competing, text).map(((line, cells)) => (line, read_products(cells.join(","))))
 }
 
-fn lone_products(groups: [(Size, List<Text>)]) -> List<LoneProduct> {
+fn lone_products(groups: [(Size, Products)]) -> List<LoneProduct> {
   groups.filter_map(((line, group)) => {
-    if group is [product] { LoneProduct { line, product } } else { none }
+    if group.values() is [product] { LoneProduct { line, product } } else { none }
   })
+}
+
+fn first_label(groups: [(Size, Products)], product: Str) -> Text {
+  for (_, group) in groups {
+    if group.get(product) is some(label) { return label }
+  }
+
+  panic("an unsold product is in some group")
 }
 
 // Fails with the first Mistake that it finds.
@@ -303,8 +342,7 @@ pub fn read_market(stalls_text: Str, vendors_text: Str, competing_text: Str) -> 
   vendors = vendor_rows.map(row => read_vendor(row, stall_ids))
 
   groups = read_competing(competing_text)
-  Reading {
-    market: Market(stalls, vendors, groups.map(((_, group)) => group)),
-    lone_products: lone_products(groups),
-  }
+  market = Market(stalls, vendors, groups.map(((_, group)) => group.keys()))
+  unsold_products = market.unsold_products().map(product => first_label(groups, product))
+  Reading { market, lone_products: lone_products(groups), unsold_products }
 }

@@ -32,6 +32,7 @@ test "reads a spreadsheet's export, whatever its case, spacing and order of colu
     Vendor {
       name: "Bo, Ltd",
       products: ["tea", "café"],
+      product_labels: ["tea", "café"],
       frontage: 2.25,
       needs_power: false,
       needs_water: true,
@@ -58,6 +59,7 @@ fn awkward(sample: Market) -> Market {
     ..vendor,
     name: "{vendor.name}{spelling.list_marks} Ltd",
     products: awkward_products(vendor.products),
+    product_labels: awkward_products(vendor.products),
     frontage: Frontage(Number.units(vendor.frontage.units + 50)),
     seniority: Seniority(Number.units(vendor.seniority.units / 4)),
   })

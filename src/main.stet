@@ -82,7 +82,7 @@ fn main() -> u8 {
   }
 
   // Its seller may only be away today, but a misspelling would put competitors side by side.
-  for product in reading.market.unsold_products() {
+  for product in reading.unsold_products {
     print_message("{options.competing.text()}: warning: no vendor sells \"{product}\"")
   }
 

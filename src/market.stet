@@ -27,7 +27,8 @@ pub data Stall {
 
 pub data Vendor {
   name: Text,
-  products: List<Text>,
+  products: List<Text>,        // Keys, which are the same however a product is spelled.
+  product_labels: List<Text>,  // The same products, as they're printed for this vendor.
   frontage: Frontage,
   needs_power: Bool,
   needs_water: Bool,

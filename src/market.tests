@@ -4,6 +4,7 @@ fn seller(product: Str, seniority: Seniority = 1) -> Vendor {
   Vendor {
     name: product,
     products: [product],
+    product_labels: [product],
     frontage: 3,
     needs_power: false,
     needs_water: false,

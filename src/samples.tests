@@ -4,6 +4,9 @@ import ./market { Frontage, Market, Number, Pitch, Seniority, Stall, StallId, Ve
 
 fn whole(n: Int) -> Number { Number.units(100 * n) }
 
+// The samples leave out the labels of their products. Whatever prints one reads it from files
+// first.
+
 // Up to 7 stalls and 8 vendors, with needs, competitors and ties that often collide.
 pub fn small_market(seed: Int) -> Market {
   var rng = random.new(seed)
@@ -21,6 +24,7 @@ pub fn small_market(seed: Int) -> Market {
   vendors = List.filled_by(1 + rng.below(8), id => Vendor {
     name: "V{id}",
     products: List.filled_by(if rng.below(4) == 0 { 2 } else { 1 }, _ => "p{rng.below(7)}"),
+    product_labels: [],
     frontage: Frontage(whole(if rng.below(3) == 0 { 3 } else { 2 })),
     needs_power: rng.below(3) == 0,
     needs_water: rng.below(4) == 0,
@@ -49,6 +53,7 @@ pub fn tight_market(seed: Int) -> Market {
   vendors = List.filled_by(stall_count + 1 + rng.below(2), id => Vendor {
     name: "V{id}",
     products: ["p{rng.below(if id < 3 { 2 } else { 4 })}"],
+    product_labels: [],
     frontage: Frontage(whole(if rng.below(4) == 0 { 3 } else { 2 })),
     needs_power: id >= 2 and rng.below(3) > 0,
     needs_water: rng.below(4) == 0,
@@ -87,6 +92,7 @@ pub fn joined_market(seed: Int) -> Market {
   vendors = List.filled_by(2 + rng.below(5), id => Vendor {
     name: "V{id}",
     products: List.filled_by(if rng.below(4) == 0 { 2 } else { 1 }, _ => "p{rng.below(6)}"),
+    product_labels: [],
     frontage: Frontage(whole([2, 2, 3, 3, 4, 5, 6, 8][rng.below(8)])),
     needs_power: rng.below(3) == 0,
     needs_water: rng.below(5) == 0,
@@ -131,6 +137,7 @@ pub fn full_market(seed: Int, stall_count: Size) -> Market {
     vendors.push(Vendor {
       name: "V{id}",
       products: ["p{product}"],
+      product_labels: [],
       frontage: if rng.below(2) == 0 { stall.frontage } else { 2 },
       needs_power: stall.has_power and rng.below(3) > 0,
       needs_water: stall.has_water and rng.below(2) == 0,
