@@ -1183,3 +1183,34 @@ test "a product is printed as that vendor, that line or the third file first spe
     }
   })
 }
+
+test "an invisible character doesn't spoil a yes, a no or a number" with scenarios {
+  stalls = """
+    stall,frontage,power,water,neighbors,closed
+    A,3\u{200b},\u{200b},no\u{200b},,
+    B,3,yes\u{200b},\u{200b} ,,
+    C,3,yes,,,yes\u{200b}
+    """
+  vendors = """
+    vendor,sells,frontage,power,water,seniority,prefers
+    Al,tea,3,\u{200b},\u{200b},\u{200e}2,A
+    Bo,jam,\u{200b}3,\u{200b}yes,,1,C;B
+    """
+  layout = """
+    STALL ASSIGNMENT (2 of 2 placed)
+    Stall  Vendor    Sells  Got
+    A      Al        tea    choice 1
+    B      Bo        jam    choice 2
+    C      (closed)
+
+    MISSED FIRST CHOICES
+    Bo has B
+      Choice 1: C is closed.
+
+    WAITING LIST
+    (nobody)
+    """
+  with_tool(() => {
+    expect run_on(stalls, vendors, "") == CommandResult { stdout: "{layout}\n" }
+  })
+}
