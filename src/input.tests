@@ -318,3 +318,24 @@ test "closing a stall hides no mistake" {
   expect complaint_of_files(closed_heading + rows)
     == `stalls 2: stall "A" is joined to more than two others`
 }
+
+// Fills in the eight cells that hold a yes, a no or a number.
+fn market_or_complaint(cells: [Text]) -> Text {
+  stalls = "stall,neighbors,frontage,power,water,closed\nA,,{cells[..4].join(",")}"
+  vendors = "vendor,sells,prefers,frontage,power,water,seniority\nAl,jam,,{cells[4..].join(",")}"
+  market = read_market(stalls, vendors, "").market catch e { return e.message }
+  "{market.stalls} {market.vendors}"
+}
+
+test "a yes, a no or a number means what it looks like, and so does a blank or a slip there" {
+  word = each("yes", "No", "", "2.5", "0", "1 0", "maybe")
+  column = each(0..8)
+  var cells = List<Text>.filled(8, "1")
+  cells[column] = word
+  expected = market_or_complaint(cells)
+  for at, c in spelling.chars_where(c => unicode.is_default_ignorable(c)) {
+    middle = at % (word.size + 1)
+    cells[column] = "{c} {word[..middle]}{c}{word[middle..]} {c}"
+    expect market_or_complaint(cells) == expected
+  }
+}

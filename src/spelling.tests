@@ -41,16 +41,25 @@ fn lookalike(edit rng: Rng, name: Str) -> Text {
   pick(edit rng, unseen) + respelled + pick(edit rng, unseen)
 }
 
+// The word, with invisible characters anywhere in it, and any that look blank on either side.
+fn pasted(edit rng: Rng, word: Str) -> Text {
+  unseen = ["", "", "", "\u{ad}", "\u{200b}", "\u{2060}", "\u{feff}"]
+  inside = word.char_list().map(c => "{c}{pick(edit rng, unseen)}").join("")
+  blank(edit rng) + blank(edit rng) + inside + blank(edit rng) + blank(edit rng)
+}
+
 fn flag(edit rng: Rng, is_set: Bool) -> Text {
   word = pick(
     edit rng,
     if is_set { ["yes", "y", "true", "1", "Yes"] } else { ["no", "n", "false", "0", ""] },
   )
-  any_case(edit rng, word)
+  typed = any_case(edit rng, word)
+  pasted(edit rng, typed)
 }
 
 fn number(edit rng: Rng, value: Number) -> Text {
-  pick(edit rng, [value.text(), value.text().without_trailing_zeros()])
+  typed = pick(edit rng, [value.text(), value.text().without_trailing_zeros()])
+  pasted(edit rng, typed)
 }
 
 // A list in one cell, which may repeat its first item.
