@@ -17,8 +17,8 @@ None.
 5. If I'm left out or miss my first choice, I'm told why, and the reason is true.
 6. The same files always give the same layout.
 7. A line of competing products that names only one always gets a warning.
-8. Nothing that the manager types in the stall or vendor file is ignored, unless it's under a heading
-   of their own.
+8. Nothing that the manager types in the stall or vendor file is ignored, unless it's invisible or
+   under a heading of their own.
 9. I never get more stalls than my width calls for, and those I get are joined in one row: at most
    three, with no single stall or smaller joined pair among them that's wide enough.
 10. I'm never given a closed stall, alone or as part of a pitch.

@@ -77,6 +77,9 @@ case stay, as in `süßwaren` and `καφές`. `İ` and `I` both become a plain
 `balik`, and one product can be printed differently for two vendors. A warning uses the third file's
 spelling, in lower case too: that line's for a lone product, and the first for an unsold one.
 
+Invisible characters, such as a pasted zero-width space, are ignored in a name, a yes, a no or a number.
+A cell with only those and spaces is blank, so it means no, or is a mistake where a number is needed.
+
 Joined stalls are also neighbors, listed or not. Neighbors aren't thereby joined, since a gangway may
 lie between. A stall can be joined to at most two others.
 

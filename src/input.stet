@@ -26,13 +26,14 @@ const vendor_columns: List<Text> = [
 
 const dot_above = '\u{307}'
 
-// The text without its invisible characters, and with one space between words.
-fn tidied(text: Str) -> Text {
-  visible = unicode.split_where(text, c => unicode.is_default_ignorable(c)).join("")
-  unicode.words(visible).join(" ")
+// The text without its invisible characters, or any spaces at its ends.
+fn visible(text: Str) -> Text {
+  unicode.trim(unicode.split_where(text, c => unicode.is_default_ignorable(c)).join(""))
 }
 
-fn looks_blank(text: Str) -> Bool { tidied(text).is_empty() }
+fn looks_blank(text: Str) -> Bool { visible(text).is_empty() }
+
+fn tidied(name: Str) -> Text { unicode.words(visible(name)).join(" ") }
 
 // Names that differ only in case, in spacing or in invisible characters have the same key. Which i
 // goes with which capital depends on the language, so I, İ, i and ı are all one letter.
@@ -131,7 +132,7 @@ fn Row.cell(self, column: Str) -> Str {
 fn Row.mistake(self, message: Str) -> Mistake { Mistake { source: @source, line: @line, message } }
 
 fn Row.bad_cell(self, column: Str, expected: Str) -> Mistake {
-  @mistake("{column} should be {expected}, not \"{@cell(column)}\"")
+  @mistake("{column} should be {expected}, not \"{visible(@cell(column))}\"")
 }
 
 spec fn says_yes(word: Str) -> Bool {
@@ -144,15 +145,16 @@ spec fn says_no(word: Str) -> Bool {
 
 // A word that isn't understood says neither.
 spec fn says(cell: Str, answer: Bool) -> Bool {
-  if answer { says_yes(cell.lower_ascii()) } else { says_no(cell.lower_ascii()) }
+  word = visible(cell).lower_ascii()
+  if answer { says_yes(word) } else { says_no(word) }
 }
 
 fn Row.yes_or_no(self, column: Str) -> Bool {
   // A word that isn't understood is never taken for a no.
-  spec word = @cell(column).lower_ascii()
+  spec word = visible(@cell(column)).lower_ascii()
   claim if says_yes(word) or says_no(word) { succeeds and result == says_yes(word) } else { fails }
 
-  match @cell(column).lower_ascii() {
+  match visible(@cell(column)).lower_ascii() {
     "yes" | "y" | "true" | "1" => true
     "no" | "n" | "false" | "0" | "" => false
     else => fail @bad_cell(column, "yes or no")
@@ -160,7 +162,8 @@ fn Row.yes_or_no(self, column: Str) -> Bool {
 }
 
 fn Row.number(self, column: Str) -> Number {
-  Number.read(@cell(column)) else fail @bad_cell(column, "a number with at most two decimals")
+  Number.read(visible(@cell(column)))
+    else fail @bad_cell(column, "a number with at most two decimals")
 }
 
 fn Row.frontage(self) -> Frontage {
@@ -225,16 +228,12 @@ fn read_stall(row: Row, stall_ids: Map<Text, Size>) -> Stall {
   // The stall has what its row says, column for column.
   claim if succeeds {
     result.name == row.cell("stall")
-      and Number.read(row.cell("frontage")) == result.frontage
+      and Number.read(visible(row.cell("frontage"))) == result.frontage
       and says(row.cell("power"), result.has_power)
       and says(row.cell("water"), result.has_water)
       and names_just(split_list(row.cell("neighbors")), result.neighbors, stall_ids)
       and names_just(split_list(row.cell("joins")), result.joins, stall_ids)
-      and if looks_blank(row.cell("closed")) {
-        not result.is_closed
-      } else {
-        says(row.cell("closed"), result.is_closed)
-      }
+      and says(row.cell("closed"), result.is_closed)
   }
 
   name = row.cell("stall")
@@ -259,7 +258,7 @@ fn read_stall(row: Row, stall_ids: Map<Text, Size>) -> Stall {
     has_water: row.yes_or_no("water"),
     neighbors,
     joins,
-    is_closed: not looks_blank(row.cell("closed")) and row.yes_or_no("closed"),
+    is_closed: row.yes_or_no("closed"),
   }
 }
 
@@ -289,10 +288,10 @@ fn read_vendor(row: Row, stall_ids: Map<Text, Size>) -> Vendor {
   claim if succeeds {
     result.name == row.cell("vendor")
       and result.products == read_products(row.cell("sells")).keys()
-      and Number.read(row.cell("frontage")) == result.frontage
+      and Number.read(visible(row.cell("frontage"))) == result.frontage
       and says(row.cell("power"), result.needs_power)
       and says(row.cell("water"), result.needs_water)
-      and Number.read(row.cell("seniority")) == result.seniority
+      and Number.read(visible(row.cell("seniority"))) == result.seniority
       and names_just(split_list(row.cell("prefers")), result.choices, stall_ids)
   }
 
