@@ -576,3 +576,44 @@ test "a closed stall doesn't lower the search limit" {
   market = Market(stalls, full.vendors, [])
   expect branch_limit(market) == branch_limit(without_closed_stalls(market))
 }
+
+test "a vendor who needs power keeps their place against a junior in a crowded market of 15" {
+  stalls = """
+    stall,frontage,power,water,neighbors,joins
+    S1,3,no,no,,
+    S2,3,no,no,,S1
+    S3,3,no,no,,S2
+    S4,3,yes,no,,S3
+    S5,3,yes,no,,S4
+    S6,3,yes,no,,S5
+    S7,3,yes,no,S1,
+    S8,3,no,no,S2,S7
+    S9,3,no,no,S3,S8
+    S10,3,yes,no,S4,S9
+    S11,3,no,no,S5,S10
+    S12,3,yes,no,S6,S11
+    S13,3,no,no,,
+    S14,3,no,no,,S13
+    S15,3,yes,no,,S14
+    """
+  vendors = """
+    vendor,sells,frontage,power,water,seniority,prefers
+    V1,p8,3,no,no,14,
+    V2,p8,3,no,no,13,
+    V3,p6,3,no,no,12,
+    V4,p4,3,yes,no,11,
+    V5,p0,6,yes,no,10,
+    V6,p9,3,yes,no,9,
+    V7,p4,3,no,no,8,
+    V8,p8,3,no,no,7,
+    V9,p7,6,yes,no,6,
+    V10,p2,6,no,no,5,
+    V11,p3;p9,3,no,no,4,
+    V12,p7;p9,3,yes,no,3,
+    V13,p9,3,yes,no,2,
+    """
+  competing = "p6,p7\np4,p8\np8,p9\np7,p3\np0,p9\np8,p3\n"
+  outcomes = allocate(input.read_market(stalls, vendors, competing).market)
+  expect outcomes[..12].all(outcome => outcome is :placed(_, _))
+  expect outcomes[12] is :waiting(:seniors(_))
+}
