@@ -138,11 +138,11 @@ junior, needs power. With Al in A, Cy would take B from Bo, so Bo is guaranteed 
 up A. Taking B would undo that, so Al gets C, and all three fit. If Al lists B first or alone, Al
 gets it and Bo waits, since then Bo loses to a senior's choice and not to a guarantee.
 
-Keeping competitors apart can take an enormous search, so each search has a fixed limit. Even a market
-of 30 stalls may reach it, if its vendors fall into only a few groups of competitors. A vendor can then
-miss a place or a choice that was possible, which in trials was rare. They never miss a pitch that
-they could simply walk into, because it's empty or held by juniors with no guarantee. Needs are still
-met, and competitors are still apart.
+Keeping competitors apart can take an enormous search, so each search has a fixed limit. A market of up
+to 32 open stalls then gets about five seconds more in all, to try every arrangement. If a search still
+gives up, a vendor can miss a place or a choice that was possible. They never miss a pitch that they
+could simply walk into, because it's empty or held by juniors with no guarantee. Needs are still met,
+and competitors are still apart.
 
 A reason that rests on a search that gave up says so. Any search for a place or a choice can affect
 the guarantees, so once one has given up, every reason that names a guaranteed vendor says so, as

@@ -8,6 +8,7 @@
 //
 // A search that gave up gets a second try from the finished layout. If that helps, the juniors take
 // their turns again. Each time, someone gains and no senior of theirs loses, so that ends too.
+import ./exhaustive
 import ./market { Market, Pitch, StallId, Vendor, VendorId }
 import ./search { Attempt, Plan, Promise }
 import ./site { Site }
@@ -51,7 +52,8 @@ pub spec fn explains_all_misses(vendors: [Vendor], outcomes: [Outcome]) -> Bool 
     and every v in 0..outcomes.size { explains_each_miss(vendors[v], outcomes[v]) }
 }
 
-// Returns an outcome for each of the market's vendors.
+// Returns an outcome for each of the market's vendors. A test can make searches give up sooner, by
+// a limit of its own, which also leaves out the exhaustive ones.
 pub fn allocate(market: Market, max_branches: Size? = none) -> List<Outcome> uses nothing {
   claim market.allows(layout_of(result))
   claim explains_all_misses(market.vendors, result)
@@ -60,6 +62,7 @@ pub fn allocate(market: Market, max_branches: Size? = none) -> List<Outcome> use
     vendors: market.vendors,
     site: Site(market),
     max_branches: List.filled(market.vendors.size, max_branches else branch_limit(market)),
+    steps_left: if max_branches is none { step_limit(market) } else { 0 },
   }
 
   outcomes = allocator.run()
@@ -70,14 +73,21 @@ pub fn allocate(market: Market, max_branches: Size? = none) -> List<Outcome> use
 // How far one search may go. Those that succeed seldom need more than a few branches. A branch may
 // compare every vendor with every open stall, so a larger market gets fewer.
 fn branch_limit(market: Market) -> Size {
-  cost = max(1, market.vendors.size * market.stalls.count(stall => not stall.is_closed))
+  cost = max(1, market.vendors.size * market.open_stall_count())
   (10_000_000 / cost).clamp(search.quick_branches, 5000)
+}
+
+// How far all of a market's exhaustive searches may go together, which takes a few seconds.
+fn step_limit(market: Market) -> Size {
+  if market.open_stall_count() <= exhaustive.max_stalls { 4_000_000 } else { 0 }
 }
 
 type Allocator {
   vendors: [Vendor],
   site: Site,
   max_branches: List<Size>,    // By vendor.
+  steps_left: Size,            // For exhaustive searches.
+  is_hard: Bool = false,       // Whether one of those has been needed.
   has_given_up: Bool = false,  // Whether any search so far has reached its limit.
 }
 
@@ -180,10 +190,28 @@ fn doubted(vendor: Vendor, turn: Turn) -> Turn {
   }
 }
 
+// In a small market, what the usual search gives up on is settled by trying every arrangement.
+// That's usually far quicker than a long search that fails, so the later questions there get a
+// short one.
+fn Allocator.search(edit self, plan: Plan, vendor: VendorId, promise: Promise) -> Attempt {
+  if @steps_left > 0 {
+    var max_branches = @max_branches[vendor]
+    if @is_hard { max_branches = min(max_branches, search.quick_branches) }
+    usual = plan.with_promise(@site, vendor, promise, max_branches)
+    if usual is not :undecided { return usual }
+
+    @is_hard = true
+    thorough = plan.with_promise_exhaustively(@site, vendor, promise, edit @steps_left)
+    if thorough is not :undecided { return thorough }
+  }
+
+  plan.with_promise(@site, vendor, promise, @max_branches[vendor])
+}
+
 // A vendor's limit halves whenever a search for them reaches it, since each round asks much the
 // same questions again.
 fn Allocator.attempt(edit self, plan: Plan, vendor: VendorId, promise: Promise) -> Attempt {
-  attempt = plan.with_promise(@site, vendor, promise, @max_branches[vendor])
+  attempt = @search(plan, vendor, promise)
   if attempt is :undecided {
     @has_given_up = true
     if @max_branches[vendor] >= 2 * search.quick_branches { @max_branches[vendor] /= 2 }
@@ -332,7 +360,7 @@ fn outcome_of(vendor: Vendor, turn: Turn, place: Pitch?) -> Outcome {
 // Gives the vendor as few powered stalls as possible, and then as few stalls, wherever that breaks
 // no promise. It leaves those stalls free for late arrivals. Giving up here puts no reason in
 // doubt.
-fn Allocator.shrink_footprint(self, edit plan: Plan, vendor: VendorId) {
+fn Allocator.shrink_footprint(edit self, edit plan: Plan, vendor: VendorId) {
   (some(promise), some(pitch)) = (plan.promises[vendor], plan.pitch_of[vendor]) else return
   current = @site.footprints[pitch]
 
@@ -343,7 +371,7 @@ fn Allocator.shrink_footprint(self, edit plan: Plan, vendor: VendorId) {
     .filter(footprint => footprint < current or (footprint == current and current.0 == 0))
   for footprint in Set.of(worth_asking) {
     smaller = Promise.at_most(footprint, promise.choice())
-    if plan.with_promise(@site, vendor, smaller, @max_branches[vendor]) is :fits(next) {
+    if @search(plan, vendor, smaller) is :fits(next) {
       plan = next
       break
     }

@@ -617,3 +617,43 @@ test "a vendor who needs power keeps their place against a junior in a crowded m
   expect outcomes[..12].all(outcome => outcome is :placed(_, _))
   expect outcomes[12] is :waiting(:seniors(_))
 }
+
+// The usual search gets no branches here, so it gives up on all but the plainest questions.
+test "exhaustive searches give the README's places and choices, or say that they gave up" {
+  set_time_limit(120s)
+  max_steps = Size(each(10, 1_000_000))
+  var needed = 0
+  for market in sample_markets(2000) {
+    var allocator = Allocator {
+      vendors: market.vendors,
+      site: Site(market),
+      max_branches: List.filled(market.vendors.size, Size(0)),
+      steps_left: max_steps,
+    }
+
+    outcomes = allocator.run()
+    if not allocator.is_hard { continue }
+    needed += 1
+    layout = layout_of(outcomes)
+    expect market.allows(layout)
+    if outcomes.flat_map(outcome => obstacles_of(outcome)).any(each => admits_limit(each)) {
+      expect max_steps == 10
+      continue
+    }
+
+    expect owed(market, layout, placed(layout)) == model.expected_grants(market)
+    for vendor, outcome in outcomes {
+      for rank, obstacle in obstacles_of(outcome) {
+        wanted = if outcome is :waiting(_) {
+          none
+        } else {
+          market.vendors[vendor].choices.get(rank)
+        }
+
+        check_obstacle(market, layout, (vendor, wanted), obstacle)
+      }
+    }
+  }
+
+  expect needed > 500
+}

@@ -128,6 +128,8 @@ pub fn Market.suits(self, pitch: [StallId], vendor: Vendor) -> Bool {
     and (not vendor.needs_water or pitch.any(stall => @stalls[stall].has_water))
 }
 
+pub fn Market.open_stall_count(self) -> Size { @stalls.count(stall => not stall.is_closed) }
+
 // A pitch is closed if any of its stalls is.
 pub fn Market.is_closed(self, pitch: [StallId]) -> Bool {
   pitch.any(stall => @stalls[stall].is_closed)

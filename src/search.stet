@@ -8,10 +8,12 @@
 // before a long search, vendors are swapped about, which usually finds room if there is any.
 //
 // All that is for vendors who take one stall each. If any may take more, src/packing.stet answers.
+// In a small market, src/exhaustive.stet can settle what either gives up on.
 import random
 import ./crowding
+import ./exhaustive
 import ./market { StallId, VendorId }
-import ./packing
+import ./packing { Packing }
 import ./site { Footprint, PitchId, ProductId, Site }
 
 // Most questions are settled within this many branches, which costs less than counting crowds.
@@ -185,10 +187,7 @@ pub fn Plan.with_promise(
   promise: Promise,
   max_branches: Size,
 ) -> Attempt {
-  var plan = self
-  plan.promises[vendor] = promise
-  plan.unseat(site, vendor)
-
+  plan = @promising(site, vendor, promise)
   if site.wide_vendors.any(other => plan.has(other)) {
     return plan.pack(site, vendor, max_branches)
   }
@@ -198,6 +197,27 @@ pub fn Plan.with_promise(
   if plan.find_crowd(site, vendor) is some(crowd) { return blocked_by(crowd, vendor) }
   if plan.swap_apart(site, vendor, max_branches) is some(apart) { return :fits(apart) }
   if max_branches <= quick_branches { :undecided } else { plan.search(site, vendor, max_branches) }
+}
+
+// The same question, for a small market. It uses up some of the steps, or all if it gives up.
+pub fn Plan.with_promise_exhaustively(
+  self,
+  site: Site,
+  vendor: VendorId,
+  promise: Promise,
+  edit steps_left: Size,
+) -> Attempt {
+  plan = @promising(site, vendor, promise)
+  if plan.options(site, vendor).is_empty() { return :blocked([]) }
+  plan.repacked(site, vendor, exhaustive.try_all(site, plan.all_options(site), edit steps_left))
+}
+
+// The plan that a search starts from, in which the vendor has this promise but no pitch.
+fn Plan.promising(self, site: Site, vendor: VendorId, promise: Promise) -> Plan {
+  var plan = self
+  plan.promises[vendor] = promise
+  plan.unseat(site, vendor)
+  plan
 }
 
 fn blocked_by(vendors: Set<VendorId>, newcomer: VendorId) -> Attempt {
@@ -215,11 +235,19 @@ fn Plan.pack(self, site: Site, newcomer: VendorId, max_branches: Size) -> Attemp
     return :fits(plan)
   }
 
-  options = List.filled_by(site.vendor_count(), vendor => @options(site, vendor))
-  match packing.pack(site, options, @pitch_of, max_branches) {
+  @repacked(site, newcomer, packing.pack(site, @all_options(site), @pitch_of, max_branches))
+}
+
+fn Plan.all_options(self, site: Site) -> List<List<PitchId>> {
+  List.filled_by(site.vendor_count(), vendor => @options(site, vendor))
+}
+
+fn Plan.repacked(self, site: Site, newcomer: VendorId, found: Packing) -> Attempt {
+  match found {
     :undecided => :undecided
     :blocked(vendors) => blocked_by(vendors, newcomer)
     :packed(pitch_of) => {
+      var plan = copy self
       for vendor in 0..pitch_of.size { plan.unseat(site, vendor) }
       for vendor, place in pitch_of {
         if place is some(pitch) { plan.put(site, vendor, pitch) }

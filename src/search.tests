@@ -5,16 +5,17 @@ fn demand(vendor: VendorId, promise: Promise) -> Demand {
   (vendor, if promise is :including(stall) { stall } else { none })
 }
 
-// Each vendor asks for any pitch, and then for each of their choices.
-fn check_against_every_arrangement(market: Market, max_branches: Size) {
+// Each vendor asks for any pitch, and then for each of their choices. Returns whether every
+// question was settled.
+fn check_answers(market: Market, answer: fn(Plan, Site, VendorId, Promise) -> Attempt) -> Bool {
   site = Site(market)
-  var plan = Plan(site), demands = List<Demand>()
+  var plan = Plan(site), demands = List<Demand>(), is_settled = true
   for vendor, details in market.vendors {
     for promise in [Promise.anywhere] + details.choices.map(stall => Promise.including(stall)) {
       others = demands.filter(((other, _)) => other != vendor)
       asked = others + [demand(vendor, promise)]
-      match plan.with_promise(site, vendor, promise, max_branches) {
-        :undecided => expect max_branches <= 1
+      match answer(plan, site, vendor, promise) {
+        :undecided => is_settled = false
         :fits(next) => {
           layout = next.pitch_of.map(place => place.map(id => site.pitches[id]))
           expect market.allows(layout)
@@ -32,6 +33,16 @@ fn check_against_every_arrangement(market: Market, max_branches: Size) {
       }
     }
   }
+
+  is_settled
+}
+
+fn check_against_every_arrangement(market: Market, max_branches: Size) {
+  is_settled = check_answers(market, (plan, site, vendor, promise) => {
+    plan.with_promise(site, vendor, promise, max_branches)
+  })
+
+  expect is_settled or max_branches <= 1
 }
 
 test "a plan obeys the rules, and the vendors who are blamed really leave no room" {
@@ -50,5 +61,19 @@ test "the same holds where stalls are joined" {
   max_branches = Size(each(0, 1, 1000))
   for seed in 0..3000 {
     check_against_every_arrangement(joined_market(seed), max_branches)
+  }
+}
+
+test "the same holds of an exhaustive search, which only gives up when its steps run out" {
+  max_steps = Size(each(3, 100_000))
+  for market in samples.sample_markets(1500) {
+    is_settled = check_answers(market, (plan, site, vendor, promise) => {
+      var steps_left = max_steps
+      attempt = plan.with_promise_exhaustively(site, vendor, promise, edit steps_left)
+      expect attempt is not :undecided or steps_left == 0
+      attempt
+    })
+
+    expect is_settled or max_steps == 3
   }
 }
