@@ -1,6 +1,7 @@
 #!/usr/bin/env python3
 """Checks that one wide vendor doesn't make an easy market of 500 joined stalls slow."""
 import os
+import random
 import re
 import subprocess
 
@@ -38,3 +39,43 @@ report = run(
 )
 assert re.findall(r"^(S\d+) +Rugs", report, re.M) == ["S0", "S1"]
 assert waiting_list(report) == [f"V{v}" for v in range(498, 700)]
+
+
+def check_against_one_stall(seed):
+    """Rugs gets the start of a row. With those stalls written as one, nobody is wide, and that
+    market has to give everyone the same place and choice."""
+    rng = random.Random(seed)
+    first = 10 * rng.randrange(50)
+    pitch = range(first, first + rng.choice([2, 3]))
+    others = [s for s in range(500) if s not in pitch]
+    kind = ["no preference", "power", "choices", "one product"][seed % 4]
+
+    def vendors(rugs_prefers):
+        return [f"Rugs,rugs,{3 * len(pitch)},,,9,{rugs_prefers}"] + rest
+
+    def stall(s, frontage, neighbors, joins):
+        return f"S{s},{frontage},{int(s % 10 >= 7)},,{neighbors},{joins}"
+
+    def places_and_choices(report):
+        return set(re.findall(r"^S\d+ +(V\d+) .*  (\w.*)$", report, re.M))
+
+    rest = [
+        f"V{v},p{0 if kind == 'one product' else rng.randrange(100)},3,"
+        + f"{int(kind == 'power' and rng.random() < 0.3)},,1,"
+        + (f"S{rng.choice(others)}" if kind == "choices" else "")
+        for v in range(290 if kind == "one product" else 700)
+    ]
+    competing = PAIRS if seed < 4 else [",".join(f"p{p + i}" for i in range(10)) for p in range(0, 100, 10)]
+
+    joined = [stall(s, 3, "", left_of(s)) for s in range(500)]
+    merged = [stall(first, 3 * len(pitch), "", "")] + [
+        stall(s, 3, f"S{first}" if s == pitch.stop else left_of(s), "") for s in others
+    ]
+    wide = run(joined, vendors("" if kind == "no preference" else f"S{first}"), competing, timeout=20)
+    narrow = run(merged, vendors(f"S{first}"), competing, timeout=None)
+    assert waiting_list(wide) == waiting_list(narrow) != [], f"seed {seed}"
+    assert places_and_choices(wide) == places_and_choices(narrow), f"seed {seed}"
+
+
+for seed in range(8):
+    check_against_one_stall(seed)
