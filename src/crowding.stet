@@ -18,6 +18,8 @@ pub fn find_crowd(site: Site, family: [Member]) -> List<VendorId>? {
       site.plainest_first.all(stall => area[stall] or not member.usable[stall])
     })
 
+    // `room_in` is slow, and never gives less than half the area.
+    if 2 * confined.size <= area.count(is_in => is_in) { continue }
     if confined.size > room_in(site, area) { return confined.map(member => member.vendor) }
   }
 

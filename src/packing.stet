@@ -3,13 +3,21 @@
 // That isn't a matching, since one vendor can displace several. So each step rules out the options
 // that plainly can't work, then lets vendors push each other out in the hope of finding room, and
 // then looks for a shortage. If nothing is settled, it branches on one vendor having one pitch.
+//
+// A step is slow in a large market, where most who wait are plainly one too many. So there, the
+// vendors are counted first.
 import random { Rng }
+import ./crowding { Member, find_crowd }
 import ./market { VendorId }
+import ./matching { find_overflow }
 import ./shortage { Options, find_shortage }
 import ./site { PitchId, ResourceId, Site }
 
 // A pass looks at everyone's options, so it costs about as much as a branch in src/search.stet.
 const passes_per_step = 25
+
+// With more options than this in all, a step is slow enough that it's worth counting heads first.
+const many_options = 2000
 
 pub type Packing =
   | packed(pitch_of: List<PitchId?>)
@@ -40,12 +48,44 @@ pub fn pack(site: Site, take options: Options, pitch_of: [PitchId?], max_passes:
   }
 
   causes = List.filled(options.size, Set<VendorId>())
-  packer.solve(Narrowed { options, causes })
+  var narrowed = Narrowed { options, causes }
+  if narrowed.rule_out(site, packer.vendors) is some(vendor) { return narrowed.blame([vendor]) }
+  if narrowed.options.sum(pitches => pitches.size) > many_options
+      and counted_out(site, narrowed.options, pitch_of) is some(vendors) {
+    return narrowed.blame(vendors)
+  }
+
+  packer.step(narrowed)
+}
+
+// Returns vendors who are too many for their stalls, or competitors who are too many to keep apart.
+fn counted_out(site: Site, options: Options, pitch_of: [PitchId?]) -> List<VendorId>? {
+  if find_overflow(site, options, pitch_of) is some(vendors) { return vendors }
+  for family in site.families {
+    members = family.filter(vendor => options[vendor].size > 0)
+    if members.all(vendor => pitch_of[vendor] is not none) { continue }
+    crowd = find_crowd(site, members.map(vendor => {
+      var usable = List.filled(site.stall_count(), false)
+      for pitch in options[vendor] {
+        for stall in site.pitches[pitch] { usable[stall] = true }
+      }
+
+      Member { vendor, usable }
+    }))
+
+    if crowd is not none { return crowd }
+  }
+
+  none
 }
 
 fn Packer.solve(edit self, take narrowed: Narrowed) -> Packing {
   if narrowed.rule_out(@site, @vendors) is some(vendor) { return narrowed.blame([vendor]) }
+  @step(narrowed)
+}
 
+// Goes on from options that nothing more can be ruled out of.
+fn Packer.step(edit self, take narrowed: Narrowed) -> Packing {
   passes = min(@passes_left, passes_per_step)
   @passes_left -= passes
   if @push_in(narrowed.options, passes * @vendors.size / 4) { return :packed(@pitch_of) }
@@ -79,18 +119,28 @@ fn Packer.branch(edit self, take narrowed: Narrowed) -> Packing {
 // use one, and returns any vendor who is left with none.
 fn Narrowed.rule_out(edit self, site: Site, vendors: [VendorId]) -> VendorId? {
   var owners = List<VendorId?>.filled(site.resource_count(), none), has_changed = true
+
+  // Only a pitch on or beside an owner's can use their resource, and that's far quicker to look up.
+  var is_near_owner = List.filled(site.pitches.size, false)
   while has_changed {
     has_changed = false
     for vendor in vendors {
       @options[vendor].retain(pitch => {
+        if not is_near_owner[pitch] { return true }
         owner = other_user(site, owners, vendor, pitch) else return true
         _ = @causes[vendor].add(owner)
         false
       })
 
       if @options[vendor].is_empty() { return vendor }
+      var has_gained = false
       for resource in always_used(site, vendor, @options[vendor]) {
-        if replace(edit owners[resource], vendor) is none { has_changed = true }
+        if replace(edit owners[resource], vendor) is none { has_gained = true }
+      }
+
+      if has_gained {
+        has_changed = true
+        site.each_pitch_near(@options[vendor][0], pitch => { is_near_owner[pitch] = true })
       }
     }
   }

@@ -1,14 +1,18 @@
 import ./samples { can_pick, joined_market }
 
-// Each vendor has a drawn part of the pitches that suit them. Returns whether it was settled.
+// Each vendor has a drawn part of the pitches that suit them.
+fn drawn_options(site: Site, seed: Int) -> Options {
+  var rng = random.new(seed)
+  List.filled_by(site.vendor_count(), vendor => {
+    site.plainest_pitches.filter(pitch => site.suits(vendor, pitch) and rng.below(5) > 0)
+  })
+}
+
+// Returns whether it was settled.
 fn check_against_every_arrangement(seed: Int, max_passes: Size) -> Bool {
   market = joined_market(seed)
   site = Site(market)
-  var rng = random.new(seed)
-  options = List.filled_by(site.vendor_count(), vendor => {
-    site.plainest_pitches.filter(pitch => site.suits(vendor, pitch) and rng.below(5) > 0)
-  })
-
+  options = drawn_options(site, seed)
   match pack(site, options, List<PitchId?>.filled(options.size, none), max_passes) {
     :undecided => return false
     :packed(pitch_of) => {
@@ -34,4 +38,28 @@ test "a packing obeys the rules, and the vendors who are blamed really can't all
 test "the same holds of what's settled with hardly any work" {
   max_passes = Size(each(0, 1, 26))
   for seed in 0..5000 { _ = check_against_every_arrangement(seed, max_passes) }
+}
+
+// `pack` only counts in markets that are too large to try every arrangement of.
+test "vendors who are counted out really can't all be placed, wherever their seniors are now" {
+  var overflows = 0, crowds = 0
+  for seed in 0..20_000 {
+    market = joined_market(seed)
+    site = Site(market)
+    options = drawn_options(site, seed)
+    var seniors = copy options
+    for id, edit pitches in seniors {
+      if id >= seed % 5 { pitches.clear() }
+    }
+
+    nowhere = List<PitchId?>.filled(options.size, none)
+    :packed(pitch_of) = pack(site, seniors, nowhere, 100) else continue
+
+    vendors = counted_out(site, options, pitch_of) else continue
+    if find_overflow(site, options, pitch_of) is none { crowds += 1 } else { overflows += 1 }
+    expect not can_pick(market, Set.of(vendors)
+      .map(vendor => { (vendor, options[vendor].map(id => site.pitches[id])) }))
+  }
+
+  expect overflows > 1000 and crowds > 100
 }

@@ -165,6 +165,16 @@ pub fn Site.each_resource(self, vendor: VendorId, pitch: PitchId, visit: fn(Reso
   }
 }
 
+// Visits each pitch that shares a stall or a border with this one, maybe more than once.
+pub fn Site.each_pitch_near(self, pitch: PitchId, visit: fn(PitchId)) {
+  for stall in @pitches[pitch] {
+    for other in @pitches_at[stall] { visit(other) }
+    for neighbor in @neighbors[stall] {
+      for other in @pitches_at[neighbor] { visit(other) }
+    }
+  }
+}
+
 // Whether the vendor competes with anyone who sells the product.
 pub fn Site.opposes(self, vendor: VendorId, product: ProductId) -> Bool {
   @opposed[vendor][product]

@@ -28,3 +28,17 @@ test "two vendors use the same resource exactly if they'd break a rule" {
     }
   }
 }
+
+test "only the pitches that are near one can share a resource with it" {
+  for seed in 0..2000 {
+    site = Site(joined_market(seed))
+    for first in site.suitable_pitches(0) {
+      var near = List<PitchId>(), used = List<ResourceId>()
+      site.each_pitch_near(first, pitch => near.push(pitch))
+      site.each_resource(0, first, resource => used.push(resource))
+      for second in site.suitable_pitches(1).filter(pitch => not near.has(pitch)) {
+        site.each_resource(1, second, resource => { expect not used.has(resource) })
+      }
+    }
+  }
+}

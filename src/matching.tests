@@ -1,0 +1,41 @@
+import ./input
+import ./market { Market }
+import ./samples { any_stall_for, can_fit, joined_market }
+
+fn overflow_in(market: Market) -> List<VendorId>? {
+  site = Site(market)
+  options = List.filled_by(site.vendor_count(), vendor => {
+    site.plainest_pitches.filter(pitch => site.suits(vendor, pitch))
+  })
+
+  find_overflow(site, options, List<PitchId?>.filled(options.size, none))
+}
+
+test "a wide vendor uses up a powered stall, and a vendor who needs none isn't blamed" {
+  stalls = """
+    stall,frontage,power,water,neighbors,joins
+    A1,3,,,,
+    A2,3,yes,,,A1;A3
+    A3,3,,,,
+    B1,3,,,,
+    """
+  vendors = """
+    vendor,sells,frontage,power,water,seniority,prefers
+    Al,jam,3,,,1,
+    Bo,pies,6,yes,,1,
+    Cy,tea,3,yes,,1,
+    """
+  expect overflow_in(input.read_market(stalls, vendors, "").market)?.sorted() == [1, 2]
+}
+
+test "an overflow that's found is real" {
+  var found = 0
+  for seed in 0..5000 {
+    market = joined_market(seed)
+    vendors = overflow_in(market) else continue
+    found += 1
+    expect not can_fit(market, any_stall_for(Set.of(vendors).keys()))
+  }
+
+  expect found > 1500
+}
