@@ -82,6 +82,9 @@ fn step_limit(market: Market) -> Size {
   if market.open_stall_count() <= exhaustive.max_stalls { 4_000_000 } else { 0 }
 }
 
+// How many of those are left for the last tie-break, which isn't worth a wait.
+const tie_break_steps = 200_000
+
 type Allocator {
   vendors: [Vendor],
   site: Site,
@@ -129,6 +132,7 @@ fn Allocator.run(edit self) -> List<Outcome> {
   var round = Round(@guarantee_power(Plan(@site), from: 0))
   loop {
     while round.turns.size < @vendors.size { @advance(edit round) }
+    @steps_left = min(@steps_left, tie_break_steps)
     for vendor in 0..@vendors.size { @shrink_footprint(edit round.plan, vendor) }
     round = @second_try(round) else break
   }
