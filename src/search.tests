@@ -1,4 +1,4 @@
-import ./market { Market }
+import ./market { Market, Vendor }
 import ./samples { Demand, can_fit, joined_market, small_market }
 
 fn demand(vendor: VendorId, promise: Promise) -> Demand {
@@ -76,4 +76,27 @@ test "the same holds of an exhaustive search, which only gives up when its steps
 
     expect is_settled or max_steps == 3
   }
+}
+
+test "an exhaustive search fills as many stalls as it may have, however many others are closed" {
+  full = samples.full_market(0, 40)
+  var stalls = copy full.stalls
+  for edit stall in stalls[..40 - exhaustive.max_stalls] { stall.is_closed = true }
+  vendors = List.filled_by(40, id => Vendor {
+    ..full.vendors[id],
+    products: ["p{id}"],
+    frontage: 2,
+    needs_power: false,
+    needs_water: false,
+  })
+
+  site = Site(Market(stalls, vendors, []))
+  var plan = Plan(site), steps_left: Size = 10_000
+  for vendor in 0..exhaustive.max_stalls {
+    :fits(next) = plan.with_promise_exhaustively(site, vendor, :anywhere, edit steps_left)
+      else panic("there's a stall for each")
+    plan = next
+  }
+
+  expect plan.with_promise_exhaustively(site, 39, :anywhere, edit steps_left) is :blocked(_)
 }
