@@ -147,15 +147,39 @@ and competitors are still apart.
 A reason that rests on a search that gave up says so. Any search for a place or a choice can affect
 the guarantees, so once one has given up, every reason that names a guaranteed vendor says so, as
 does the reason for any vendor who needs power and waits for lack of room. A search for fewer powered
-stalls, or fewer stalls, gives up silently, since it costs nobody a place or a choice. Most markets
-take under a second. In trials with only a few groups of competitors, 100 stalls took up to 10
-seconds, 200 up to 30, and 500 about a minute. A harder one can take longer.
+stalls, or fewer stalls, gives up silently, since it costs nobody a place or a choice.
 
-With joins, the trials had too many vendors for equal stalls in rows of ten, twenty products, and a
-fifth of the vendors needing two stalls. One of 440 markets of 40 stalls reached the limit. Those of
-100 took under a second, and 500 with no need for power about 10 seconds. Mixed widths and hookups,
-with many wide vendors, are much harder. There, markets of 100 stalls all reached the limit, and took
-up to about a minute.
+### How often the limit costs a place or a choice
+These figures are from drawn markets.
+- **Ordinary** ones have equal stalls, joined in rows of ten, with power at three in each row. There are
+  five vendors for every four stalls, and 15 to 40 products in groups of five. One vendor, or a fifth
+  of them, needs two stalls.
+- **Crowded** ones have rows of 4 to 8 that face each other, most of them joined. There are 4 to 16
+  products, in groups that overlap, and up to 15 more vendors than stalls. Up to three in ten are wide.
+
+| Kind | Stalls | Markets | Reached the limit | Had a miss | Slowest |
+|-|-|-:|-:|-:|-:|
+| Crowded | 12 to 15 | 6,000 | 0 | 0 | 1 s |
+| Crowded | 16 to 20 | 400 | 1 | at least 1 | 4 s |
+| Crowded | 21 to 32 | 200 | 29 | at least 11 | 8 s |
+| Crowded | 40 | 100 | 67 | at least 30 | 17 s |
+| Ordinary | 30 | 400 | 3 | at least 1 | 5 s |
+| Ordinary | 40 | 400 | 5 | none found | 1 s |
+| Ordinary | 100 | 400 | 3 | none found | 1 s |
+
+The first row was held against a separate exact solver. In the others, a miss was counted if reversing
+the stall file's rows changed someone's place or choice, which shows that one of the two runs was wrong.
+That can't find every miss.
+
+Even 15 stalls can be too hard. Of 1,200 such markets with up to 60 vendors, whose products competed in
+up to some 260 pairs drawn at random, 2 reached the limit. Six took over five seconds, and one took 30.
+
+### How long it takes
+Most markets take under a second. With 500 joined stalls and up to 700 vendors, of whom one or a fifth
+were wide, trials took 1 to 4 seconds, and one of 2,000 stalls took 50. With only a few groups of
+competitors, 100 stalls took up to 10 seconds, 200 up to 30, and 500 about a minute. Mixed widths and
+hookups, with many wide vendors, are much harder. There, markets of 100 stalls often reach the limit,
+and took up to about a minute. A harder one can take longer.
 
 ## What's proved, and what's tested
 **Checked on every run,** by a check that's proved to match these rules. If the search ever broke one,
@@ -186,9 +210,9 @@ stalls are only tested.
 
 The check and the proofs leave out the first steps and the last, which are only tested:
 - **Reading the files.** That's accepting a good file, splitting it into rows, cells and lists, finding
-  each column by its heading, telling what's blank and which names are the same, keeping every row and
-  the order of preferences, and reading the competing products. The check can't see a slip there. If
-  two spellings of a product are read as two products, their sellers can end up side by side.
+  each column by its heading, telling what's invisible or blank and which names are the same, keeping
+  every row and the order of preferences, and reading the competing products. The check can't see a slip
+  there. If two spellings of a product are read as two products, their sellers can end up side by side.
 - **Wording the report.** That's what a reason says and whether it's true, the Sells and Got columns,
   how a pitch is written, and putting all the rows and lines together.
 
@@ -207,6 +231,10 @@ and another quarter with closed stalls, half of those with joins too:
   the reasons that don't say so are still true. Nobody goes without a pitch that's empty, or held by
   juniors who can't have a guarantee against them.
 
+**Only tested,** on 8,000 of those with the usual search cut short: trying every arrangement gives the
+slow model's places and choices, with true reasons. In 150 crowded markets of 12 to 15 stalls, no search
+for a place or a choice gives up, and the order of the stall file changes neither.
+
 **Only tested,** on 10,000 small markets and 33 of 40 or 100 stalls: closing stalls gives every vendor
 the same pitch as deleting them from both files.
 
@@ -217,6 +245,10 @@ every first choice: nobody is refused either.
 them in different ways. For 12,000, each printed row and sentence is read back and held against the
 market, and 400 of those go through the whole command.
 
+**Only tested,** character by character: which punctuation marks, symbols and spaces separate a list,
+that each letter makes the same name as its capital, how each is printed, and that no invisible
+character changes a yes, a no or a number.
+
 **Only tested,** for slips in the files: 400 drawn files of competing products get exactly the right
 warnings, in order, and the same layout as without their lines of one product. In the stall and vendor
 files of 120 markets, a word that's added to any cell below the heading, or in a blank row above it,
@@ -226,5 +258,6 @@ changes the market or is refused, unless it's under a heading of your own.
 codes, and what happens to other guarantees when one is withdrawn. Five markets of 100 to 500 stalls
 go through the built program. That test checks the hard rules, that two runs agree, and that nobody
 goes without a stall that's empty or plainly a junior's. It doesn't check the rest of seniority, or
-the truth of the reasons. Markets with joins like those of the trials go through it too: at most 3 of
-60 with 40 stalls may reach the limit, and each of 6 with 100 has 20 seconds.
+the truth of the reasons. Markets with joins, in which a fifth of the vendors are wide, go through it
+too: at most 3 of 60 with 40 stalls may reach the limit, and each of 6 with 100 has 20 seconds. Nine
+of 500 stalls with one wide vendor have 10 or 20 seconds each, and mustn't reach it.
