@@ -176,7 +176,7 @@ up to some 260 pairs drawn at random, 2 reached the limit. Six took over five se
 
 ### How long it takes
 Most markets take under a second. With 500 joined stalls and up to 700 vendors, of whom one or a fifth
-were wide, trials took 1 to 4 seconds, and one of 2,000 stalls took 50. With only a few groups of
+were wide, trials took 1 to 4 seconds, and one four times that size took 50. With only a few groups of
 competitors, 100 stalls took up to 10 seconds, 200 up to 30, and 500 about a minute. Mixed widths and
 hookups, with many wide vendors, are much harder. There, markets of 100 stalls often reach the limit,
 and took up to about a minute. A harder one can take longer.
@@ -231,9 +231,9 @@ and another quarter with closed stalls, half of those with joins too:
   the reasons that don't say so are still true. Nobody goes without a pitch that's empty, or held by
   juniors who can't have a guarantee against them.
 
-**Only tested,** on 8,000 of those with the usual search cut short: trying every arrangement gives the
-slow model's places and choices, with true reasons. In 150 crowded markets of 12 to 15 stalls, no search
-for a place or a choice gives up, and the order of the stall file changes neither.
+**Only tested,** on over 500 small markets in which the usual search is made to give up: trying every
+arrangement gives the slow model's places and choices, with true reasons. In 150 crowded markets of 12
+to 15 stalls, no search for a place or a choice gives up, and reversing the stall file changes neither.
 
 **Only tested,** on 10,000 small markets and 33 of 40 or 100 stalls: closing stalls gives every vendor
 the same pitch as deleting them from both files.
