@@ -11,6 +11,7 @@
 import ./exhaustive
 import ./market { Market, Pitch, StallId, Vendor, VendorId }
 import ./search { Attempt, Plan, Promise }
+import ./single_stalls { quick_branches }
 import ./site { Site }
 
 // Why a vendor couldn't have a choice, or any pitch at all.
@@ -74,7 +75,7 @@ pub fn allocate(market: Market, max_branches: Size? = none) -> List<Outcome> use
 // compare every vendor with every open stall, so a larger market gets fewer.
 fn branch_limit(market: Market) -> Size {
   cost = max(1, market.vendors.size * market.open_stall_count())
-  (10_000_000 / cost).clamp(search.quick_branches, 5000)
+  (10_000_000 / cost).clamp(quick_branches, 5000)
 }
 
 // How far all of a market's exhaustive searches may go together, which takes a few seconds.
@@ -200,7 +201,7 @@ fn doubted(vendor: Vendor, turn: Turn) -> Turn {
 fn Allocator.search(edit self, plan: Plan, vendor: VendorId, promise: Promise) -> Attempt {
   if @steps_left > 0 {
     var max_branches = @max_branches[vendor]
-    if @is_hard { max_branches = min(max_branches, search.quick_branches) }
+    if @is_hard { max_branches = min(max_branches, quick_branches) }
     usual = plan.with_promise(@site, vendor, promise, max_branches)
     if usual is not :undecided { return usual }
 
@@ -218,7 +219,7 @@ fn Allocator.attempt(edit self, plan: Plan, vendor: VendorId, promise: Promise) 
   attempt = @search(plan, vendor, promise)
   if attempt is :undecided {
     @has_given_up = true
-    if @max_branches[vendor] >= 2 * search.quick_branches { @max_branches[vendor] /= 2 }
+    if @max_branches[vendor] >= 2 * quick_branches { @max_branches[vendor] /= 2 }
   }
 
   attempt

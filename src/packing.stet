@@ -13,7 +13,8 @@ import ./matching { find_overflow }
 import ./shortage { Options, find_shortage }
 import ./site { PitchId, ResourceId, Site }
 
-// A pass looks at everyone's options, so it costs about as much as a branch in src/search.stet.
+// A pass looks at everyone's options, so it costs about as much as a branch in
+// src/single_stalls.stet.
 const passes_per_step = 25
 
 // With more options than this in all, a step is slow enough that it's worth counting heads first.
