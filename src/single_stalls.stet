@@ -132,51 +132,59 @@ inline fn Search.access(self, vendor: VendorId, stall: StallId) -> Access {
   if rival is none { :clear } else { :beside_rival }
 }
 
+// The chains of moves that lead away from a newcomer.
+type Chains {
+  takers: List<VendorId?>,  // By stall, who would move into it.
+  movers: List<VendorId>,   // The newcomer, and then each vendor whom a taker would displace.
+}
+
 // Seats the vendor by a chain of moves that ends at an empty stall, found breadth first. A move
 // next to a competitor is only considered once the other moves have run out.
 fn Search.seat(edit self, newcomer: VendorId) -> DeadEnd? {
-  var taker = List<VendorId?>.filled(@site.stall_count(), none)
+  var chains = Chains {
+    takers: List<VendorId?>.filled(@site.stall_count(), none),
+    movers: [newcomer],
+  }
+
   var last_resorts = Map<StallId, VendorId>()
-  var unreached = copy @site.plainest_first
-  var movers: List<VendorId> = [newcomer], next = 0
+  var unreached = copy @site.plainest_first, next = 0
 
   loop {
-    if movers.get(next) is some(mover) {
+    if chains.movers.get(next) is some(mover) {
       next += 1
       for stall in unreached {
         access = @access(mover, stall)
         if access is :beside_rival { _ = last_resorts.get_or_insert(stall, mover) }
-        if access is not :clear { continue }
-        taker[stall] = mover
-        occupant = @plan.vendor_at[stall] else {
-          @move_along(taker, stall)
-          return none
-        }
-
-        movers.push(occupant)
+        if access is :clear and @extend(edit chains, mover, stall) { return none }
       }
     } else {
-      last_resorts.retain((stall, _) => taker[stall] is none)
+      last_resorts.retain((stall, _) => chains.takers[stall] is none)
       stall = last_resorts.keys().min_by(stall => @plan.vendor_at[stall] is not none)
-        else return @explain(movers, unreached)
-      taker[stall] = last_resorts.get(stall)
-      occupant = @plan.vendor_at[stall] else {
-        @move_along(taker, stall)
-        return none
-      }
-
-      movers.push(occupant)
+        else return @explain(chains.movers, unreached)
+      if @extend(edit chains, last_resorts[stall], stall) { return none }
     }
 
-    unreached.retain(stall => taker[stall] is none)
+    unreached.retain(stall => chains.takers[stall] is none)
   }
 }
 
+// Adds a move to a chain. If the stall is empty, it makes that chain's moves and returns true.
+fn Search.extend(edit self, edit chains: Chains, mover: VendorId, stall: StallId) -> Bool {
+  chains.takers[stall] = mover
+  if @plan.vendor_at[stall] is some(occupant) {
+    chains.movers.push(occupant)
+    return false
+  }
+
+  @move_along(chains.takers, stall)
+  true
+}
+
 // Fills the empty stall with its taker, and then the stall that they left, back to the newcomer.
-fn Search.move_along(edit self, taker: [VendorId?], empty: StallId) {
+fn Search.move_along(edit self, takers: [VendorId?], empty: StallId) {
   var vacancy: StallId? = empty
   while vacancy is some(stall) {
-    vendor = taker[stall] else panic("every stall in a chain has a taker")
+    vendor = takers[stall] else panic("every stall in a chain has a taker")
     vacancy = @plan.pitch_of[vendor]
     @plan.unseat(@site, vendor)
     @plan.put(@site, vendor, stall)
