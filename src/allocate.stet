@@ -10,7 +10,8 @@
 // their turns again. Each time, someone gains and no senior of theirs loses, so that ends too.
 import ./exhaustive
 import ./market { Market, Pitch, StallId, Vendor, VendorId }
-import ./search { Attempt, Plan, Promise }
+import ./plan { Attempt, Plan, Promise }
+import ./search
 import ./single_stalls { quick_branches }
 import ./site { Site }
 
@@ -202,15 +203,15 @@ fn Allocator.search(edit self, plan: Plan, vendor: VendorId, promise: Promise) -
   if @steps_left > 0 {
     var max_branches = @max_branches[vendor]
     if @is_hard { max_branches = min(max_branches, quick_branches) }
-    usual = plan.with_promise(@site, vendor, promise, max_branches)
+    usual = search.usual_search(@site, plan, vendor, promise, max_branches)
     if usual is not :undecided { return usual }
 
     @is_hard = true
-    thorough = plan.with_promise_exhaustively(@site, vendor, promise, edit @steps_left)
+    thorough = search.exhaustive_search(@site, plan, vendor, promise, edit @steps_left)
     if thorough is not :undecided { return thorough }
   }
 
-  plan.with_promise(@site, vendor, promise, @max_branches[vendor])
+  search.usual_search(@site, plan, vendor, promise, @max_branches[vendor])
 }
 
 // A vendor's limit halves whenever a search for them reaches it, since each round asks much the

@@ -3,229 +3,63 @@
 // If nobody in the plan is wide, src/single_stalls.stet answers, and otherwise src/packing.stet. In
 // a small market, src/exhaustive.stet can settle what either gives up on.
 import ./exhaustive
-import ./market { StallId, VendorId }
+import ./market { VendorId }
 import ./packing { Packing }
+import ./plan { Attempt, Plan, Promise, blocked_by }
 import ./single_stalls
-import ./site { Footprint, PitchId, Site }
-
-// Where a vendor may be put. Within that, the search is free to move them.
-pub type Promise = anywhere | including(StallId) | at_most(Footprint, choice: StallId?)
-
-pub fn Promise.choice(self) -> StallId? {
-  match self {
-    :anywhere => none
-    :including(stall) => stall
-    :at_most(_, choice) => choice
-  }
-}
-
-// Between searches, every vendor with a promise has a pitch that keeps it, and obeys the rules.
-pub type Plan {
-  pub readonly promises: List<Promise?>,
-  pub readonly pitch_of: List<PitchId?>,
-  pub readonly vendor_at: List<VendorId?>,
-}
-
-pub type Attempt =
-  | fits(Plan)
-  | blocked(List<VendorId>)  // These others, by rank, are enough to leave no room.
-  | undecided                // The search ran out of branches.
-
-pub fn Plan.new(site: Site) -> Plan {
-  Plan {
-    promises: List<Promise?>.filled(site.vendor_count(), none),
-    pitch_of: List<PitchId?>.filled(site.vendor_count(), none),
-    vendor_at: List<VendorId?>.filled(site.stall_count(), none),
-  }
-}
-
-pub fn Plan.has(self, vendor: VendorId) -> Bool { @promises[vendor] is not none }
-
-// Whether anyone in it could take more than one stall.
-pub fn Plan.has_wide_vendor(self, site: Site) -> Bool {
-  site.wide_vendors.any(vendor => @has(vendor))
-}
-
-// Whether they were granted a choice, which leaves a vendor with one stall nowhere to move.
-pub fn Plan.is_fixed(self, vendor: VendorId) -> Bool {
-  @promises[vendor] is some(promise) and promise.choice() is not none
-}
-
-pub fn Plan.unseat(edit self, site: Site, vendor: VendorId) {
-  pitch = @pitch_of[vendor].take() else return
-  for stall in site.pitches[pitch] { @vendor_at[stall] = none }
-}
-
-pub fn Plan.put(edit self, site: Site, vendor: VendorId, pitch: PitchId) {
-  @pitch_of[vendor] = pitch
-  for stall in site.pitches[pitch] { @vendor_at[stall] = vendor }
-}
-
-// The same plan, with everyone in these pitches.
-pub fn Plan.rearranged(self, site: Site, pitch_of: [PitchId?]) -> Plan {
-  var plan = copy self
-  for vendor in 0..pitch_of.size { plan.unseat(site, vendor) }
-  for vendor, place in pitch_of {
-    if place is some(pitch) { plan.put(site, vendor, pitch) }
-  }
-
-  plan
-}
-
-// The same plan, with only some of its vendors.
-pub fn Plan.keeping(self, site: Site, should_keep: fn(VendorId) -> Bool) -> Plan {
-  var plan = copy self
-  for vendor in 0..@promises.size {
-    if should_keep(vendor) { continue }
-    plan.unseat(site, vendor)
-    plan.promises[vendor] = none
-  }
-
-  plan
-}
-
-// The same plan, with some of its vendors free to move.
-pub fn Plan.loosened(self, should_free: fn(VendorId) -> Bool) -> Plan {
-  var plan = copy self
-  for vendor in 0..@promises.size {
-    if @has(vendor) and should_free(vendor) { plan.promises[vendor] = :anywhere }
-  }
-
-  plan
-}
-
-// The same plan, with only places and choices promised.
-pub fn Plan.with_any_footprints(self) -> Plan {
-  var plan = copy self
-  for edit promise in plan.promises {
-    some(:at_most(_, choice)) = promise else continue
-    promise = if choice is some(stall) { :including(stall) } else { :anywhere }
-  }
-
-  plan
-}
-
-// Promises a placed vendor no larger a footprint than they have now.
-pub fn Plan.keep_footprint(edit self, site: Site, vendor: VendorId) {
-  (some(promise), some(pitch)) =
-    (@promises[vendor], @pitch_of[vendor]) else panic("the vendor is placed")
-  @promises[vendor] = :at_most(site.footprints[pitch], promise.choice())
-}
-
-// Whether the pitch suits the vendor and keeps their promise, whoever else is around.
-// This and `Search.access` are the innermost loop, and are much faster when they're inlined.
-pub inline fn Plan.may_use(self, site: Site, vendor: VendorId, pitch: PitchId) -> Bool {
-  site.suits(vendor, pitch) and match @promises[vendor] else panic("only promised vendors move") {
-    :anywhere => true
-    :including(stall) => site.includes(pitch, stall)
-    :at_most(footprint, choice) => {
-      site.footprints[pitch] <= footprint
-        and (choice.map(stall => site.includes(pitch, stall)) else true)
-    }
-  }
-}
-
-// The pitches that the vendor may use, with the plainest first.
-pub fn Plan.options(self, site: Site, vendor: VendorId) -> List<PitchId> {
-  promise = @promises[vendor] else return []
-  pitches = if promise.choice() is some(stall) {
-    site.pitches_at[stall][..]
-  } else {
-    site.plainest_pitches[..]
-  }
-
-  pitches.filter(pitch => @may_use(site, vendor, pitch))
-}
-
-// Returns a competitor next to the stall, and one who can't move if there is such a one.
-pub fn Plan.rival_beside(self, site: Site, vendor: VendorId, stall: StallId) -> VendorId? {
-  var found: VendorId? = none
-  for neighbor in site.neighbors[stall] {
-    other = @vendor_at[neighbor] else continue
-    if not site.are_rivals(vendor, other) { continue }
-    if @is_fixed(other) { return other }
-    found = other
-  }
-
-  found
-}
-
-// Returns a vendor who was granted a choice, and either has the stall or competes from next to it.
-pub fn Plan.fixed_obstacle(self, site: Site, vendor: VendorId, stall: StallId) -> VendorId? {
-  if @vendor_at[stall] is some(holder) and @is_fixed(holder) { return holder }
-  rival = try @rival_beside(site, vendor, stall)
-  if @is_fixed(rival) { rival } else { none }
-}
+import ./site { Site }
 
 // Tries to make the vendor this promise, while keeping the promises to everyone else. The problem
 // is NP-hard, so the work is limited, by a count and not a clock so that every run gives the same
 // answer.
-pub fn Plan.with_promise(
-  self,
+pub fn usual_search(
   site: Site,
+  plan: Plan,
   vendor: VendorId,
   promise: Promise,
   max_branches: Size,
 ) -> Attempt {
-  plan = @promising(site, vendor, promise)
-  if plan.has_wide_vendor(site) { return plan.pack(site, vendor, max_branches) }
-  single_stalls.find_room(site, plan, vendor, max_branches)
+  start = plan.promising(site, vendor, promise)
+  if start.has_wide_vendor(site) { return pack(site, start, vendor, max_branches) }
+  single_stalls.find_room(site, start, vendor, max_branches)
 }
 
 // The same question, for a small market. It uses up some of the steps, or all if it gives up.
-pub fn Plan.with_promise_exhaustively(
-  self,
+pub fn exhaustive_search(
   site: Site,
+  plan: Plan,
   vendor: VendorId,
   promise: Promise,
   edit steps_left: Size,
 ) -> Attempt {
-  plan = @promising(site, vendor, promise)
-  if plan.options(site, vendor).is_empty() { return :blocked([]) }
-  plan.repacked(site, vendor, exhaustive.try_all(site, plan.all_options(site), edit steps_left))
+  start = plan.promising(site, vendor, promise)
+  if start.options(site, vendor).is_empty() { return :blocked([]) }
+  attempt_of(
+    site,
+    start,
+    vendor,
+    exhaustive.try_all(site, start.all_options(site), edit steps_left),
+  )
 }
 
-// The plan that a search starts from, in which the vendor has this promise but no pitch.
-fn Plan.promising(self, site: Site, vendor: VendorId, promise: Promise) -> Plan {
-  var plan = self
-  plan.promises[vendor] = promise
-  plan.unseat(site, vendor)
-  plan
-}
-
-pub fn blocked_by(vendors: Set<VendorId>, newcomer: VendorId) -> Attempt {
-  :blocked(vendors.keys().filter(other => other != newcomer).sorted())
-}
-
-fn Plan.pack(self, site: Site, newcomer: VendorId, max_branches: Size) -> Attempt {
-  var plan = copy self
-  wanted = @options(site, newcomer)
+fn pack(site: Site, take plan: Plan, newcomer: VendorId, max_branches: Size) -> Attempt {
+  wanted = plan.options(site, newcomer)
   if wanted.is_empty() { return :blocked([]) }
 
   // However low the limit, nobody misses a pitch that they could simply walk into.
-  if wanted.first_where(pitch => @is_open(site, newcomer, pitch)) is some(pitch) {
+  if wanted.first_where(pitch => plan.is_open(site, newcomer, pitch)) is some(pitch) {
     plan.put(site, newcomer, pitch)
     return :fits(plan)
   }
 
-  @repacked(site, newcomer, packing.pack(site, @all_options(site), @pitch_of, max_branches))
+  found = packing.pack(site, plan.all_options(site), plan.pitch_of, max_branches)
+  attempt_of(site, plan, newcomer, found)
 }
 
-fn Plan.all_options(self, site: Site) -> List<List<PitchId>> {
-  List.filled_by(site.vendor_count(), vendor => @options(site, vendor))
-}
-
-fn Plan.repacked(self, site: Site, newcomer: VendorId, found: Packing) -> Attempt {
+fn attempt_of(site: Site, plan: Plan, newcomer: VendorId, found: Packing) -> Attempt {
   match found {
-    :undecided => :undecided
+    :packed(pitch_of) => :fits(plan.rearranged(site, pitch_of))
     :blocked(vendors) => blocked_by(vendors, newcomer)
-    :packed(pitch_of) => :fits(@rearranged(site, pitch_of))
+    :undecided => :undecided
   }
-}
-
-// Whether the pitch is empty, with no competitor beside it.
-fn Plan.is_open(self, site: Site, vendor: VendorId, pitch: PitchId) -> Bool {
-  site.pitches[pitch].all(stall => {
-    @vendor_at[stall] is none and @rival_beside(site, vendor, stall) is none
-  })
 }

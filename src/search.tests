@@ -39,7 +39,7 @@ fn check_answers(market: Market, answer: fn(Plan, Site, VendorId, Promise) -> At
 
 fn check_against_every_arrangement(market: Market, max_branches: Size) {
   is_settled = check_answers(market, (plan, site, vendor, promise) => {
-    plan.with_promise(site, vendor, promise, max_branches)
+    usual_search(site, plan, vendor, promise, max_branches)
   })
 
   expect is_settled or max_branches <= 1
@@ -69,7 +69,7 @@ test "the same holds of an exhaustive search, which only gives up when its steps
   for market in samples.sample_markets(1500) {
     is_settled = check_answers(market, (plan, site, vendor, promise) => {
       var steps_left = max_steps
-      attempt = plan.with_promise_exhaustively(site, vendor, promise, edit steps_left)
+      attempt = exhaustive_search(site, plan, vendor, promise, edit steps_left)
       expect attempt is not :undecided or steps_left == 0
       attempt
     })
@@ -93,10 +93,10 @@ test "an exhaustive search fills as many stalls as it may have, however many oth
   site = Site(Market(stalls, vendors, []))
   var plan = Plan(site), steps_left: Size = 10_000
   for vendor in 0..exhaustive.max_stalls {
-    :fits(next) = plan.with_promise_exhaustively(site, vendor, :anywhere, edit steps_left)
+    :fits(next) = exhaustive_search(site, plan, vendor, :anywhere, edit steps_left)
       else panic("there's a stall for each")
     plan = next
   }
 
-  expect plan.with_promise_exhaustively(site, 39, :anywhere, edit steps_left) is :blocked(_)
+  expect exhaustive_search(site, plan, 39, :anywhere, edit steps_left) is :blocked(_)
 }

@@ -10,7 +10,7 @@
 import random
 import ./crowding
 import ./market { StallId, VendorId }
-import ./search { Attempt, Plan, blocked_by }
+import ./plan { Attempt, Plan, blocked_by }
 import ./site { ProductId, Site }
 
 // Most questions are settled within this many branches, which costs less than counting crowds.
@@ -121,6 +121,7 @@ fn Search.find_clash(self) -> (StallId, ProductId)? {
 
 type Access = clear | beside_rival | beside_fixed(VendorId) | banned(depth: Size) | unsuitable
 
+// This is the innermost loop, and is much faster when it's inlined.
 inline fn Search.access(self, vendor: VendorId, stall: StallId) -> Access {
   if not @plan.may_use(@site, vendor, stall) { return :unsuitable }
   rival = @plan.rival_beside(@site, vendor, stall)
