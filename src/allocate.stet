@@ -8,11 +8,9 @@
 //
 // A search that gave up gets a second try from the finished layout. If that helps, the juniors take
 // their turns again. Each time, someone gains and no senior of theirs loses, so that ends too.
-import ./exhaustive
 import ./market { Market, Pitch, StallId, Vendor, VendorId }
 import ./plan { Attempt, Plan, Promise }
-import ./search
-import ./single_stalls { quick_branches }
+import ./search { Limits, Searcher }
 import ./site { Site }
 
 // Why a vendor couldn't have a choice, or any pitch at all.
@@ -54,47 +52,20 @@ pub spec fn explains_all_misses(vendors: [Vendor], outcomes: [Outcome]) -> Bool 
     and every v in 0..outcomes.size { explains_each_miss(vendors[v], outcomes[v]) }
 }
 
-// Returns an outcome for each of the market's vendors. A test can make searches give up sooner, by
-// a limit of its own, which also leaves out the exhaustive ones.
-pub fn allocate(market: Market, max_branches: Size? = none) -> List<Outcome> uses nothing {
+// Returns an outcome for each of the market's vendors. A test can pass limits of its own.
+pub fn allocate(market: Market, limits: Limits? = none) -> List<Outcome> uses nothing {
   claim market.allows(layout_of(result))
   claim explains_all_misses(market.vendors, result)
 
-  var allocator = Allocator {
-    vendors: market.vendors,
-    site: Site(market),
-    max_branches: List.filled(market.vendors.size, max_branches else branch_limit(market)),
-    steps_left: if max_branches is none { step_limit(market) } else { 0 },
-  }
-
+  site = Site(market)
+  searcher = Searcher(site, limits else Limits(market))
+  var allocator = Allocator { vendors: market.vendors, site, searcher }
   outcomes = allocator.run()
   if not market.allows(layout_of(outcomes)) { panic("the search broke one of the market's rules") }
   outcomes
 }
 
-// How far one search may go. Those that succeed seldom need more than a few branches. A branch may
-// compare every vendor with every open stall, so a larger market gets fewer.
-fn branch_limit(market: Market) -> Size {
-  cost = max(1, market.vendors.size * market.open_stall_count())
-  (10_000_000 / cost).clamp(quick_branches, 5000)
-}
-
-// How far all of a market's exhaustive searches may go together, which takes a few seconds.
-fn step_limit(market: Market) -> Size {
-  if market.open_stall_count() <= exhaustive.max_stalls { 4_000_000 } else { 0 }
-}
-
-// How many of those are left for the last tie-break, which isn't worth a wait.
-const tie_break_steps = 200_000
-
-type Allocator {
-  vendors: [Vendor],
-  site: Site,
-  max_branches: List<Size>,    // By vendor.
-  steps_left: Size,            // For exhaustive searches.
-  is_hard: Bool = false,       // Whether one of those has been needed.
-  has_given_up: Bool = false,  // Whether any search so far has reached its limit.
-}
+type Allocator { vendors: [Vendor], site: read Site, searcher: Searcher }
 
 // What a vendor was told at their turn. Their pitch isn't settled until everyone has had one.
 type Turn = admitted(missed: List<Obstacle>) | refused(Obstacle)
@@ -134,7 +105,6 @@ fn Allocator.run(edit self) -> List<Outcome> {
   var round = Round(@guarantee_power(Plan(@site), from: 0))
   loop {
     while round.turns.size < @vendors.size { @advance(edit round) }
-    @steps_left = min(@steps_left, tie_break_steps)
     for vendor in 0..@vendors.size { @shrink_footprint(edit round.plan, vendor) }
     round = @second_try(round) else break
   }
@@ -142,7 +112,7 @@ fn Allocator.run(edit self) -> List<Outcome> {
   // Any search so far, even in this round, could have changed who is guaranteed a place.
   List.filled_by(@vendors.size, id => {
     told = @restated(round.plan, id, round.turns[id])
-    turn = if @has_given_up { doubted(@vendors[id], told) } else { told }
+    turn = if @searcher.has_given_up { doubted(@vendors[id], told) } else { told }
     outcome_of(@vendors[id], turn, round.plan.pitch_of[id].map(pitch => @site.pitches[pitch]))
   })
 }
@@ -196,43 +166,13 @@ fn doubted(vendor: Vendor, turn: Turn) -> Turn {
   }
 }
 
-// In a small market, what the usual search gives up on is settled by trying every arrangement.
-// That's usually far quicker than a long search that fails, so the later questions there get a
-// short one.
-fn Allocator.search(edit self, plan: Plan, vendor: VendorId, promise: Promise) -> Attempt {
-  if @steps_left > 0 {
-    var max_branches = @max_branches[vendor]
-    if @is_hard { max_branches = min(max_branches, quick_branches) }
-    usual = search.usual_search(@site, plan, vendor, promise, max_branches)
-    if usual is not :undecided { return usual }
-
-    @is_hard = true
-    thorough = search.exhaustive_search(@site, plan, vendor, promise, edit @steps_left)
-    if thorough is not :undecided { return thorough }
-  }
-
-  search.usual_search(@site, plan, vendor, promise, @max_branches[vendor])
-}
-
-// A vendor's limit halves whenever a search for them reaches it, since each round asks much the
-// same questions again.
-fn Allocator.attempt(edit self, plan: Plan, vendor: VendorId, promise: Promise) -> Attempt {
-  attempt = @search(plan, vendor, promise)
-  if attempt is :undecided {
-    @has_given_up = true
-    if @max_branches[vendor] >= 2 * quick_branches { @max_branches[vendor] /= 2 }
-  }
-
-  attempt
-}
-
 // Adds the vendors from this rank on to the plan, as if nobody had a preference. Returns the places
 // of those in it who need power.
 fn Allocator.guarantee_power(edit self, take plan: Plan, from: VendorId) -> Plan {
   // A search for anyone later can't change the answer, but could put it in doubt by giving up.
   end = @vendors.find_last_where(vendor => vendor.needs_power).map(last => last + 1) else 0
   for vendor in from..end {
-    if @attempt(plan, vendor, :anywhere) is :fits(next) { plan = next }
+    if @searcher.make_room(plan, vendor, :anywhere) is :fits(next) { plan = next }
   }
 
   plan.keeping(@site, vendor => @vendors[vendor].needs_power)
@@ -274,7 +214,7 @@ fn Allocator.add_guarantee(
   guarantees = round.guarantees
   places = round.plan.loosened(_ => true)
   is_guaranteed = List.filled_by(@vendors.size, other => other == vendor or guarantees.has(other))
-  attempt = @attempt(places, vendor, :anywhere)
+  attempt = @searcher.make_room(places, vendor, :anywhere)
   may_wait_for_junior = match attempt {
     :fits(rearranged) => return :fits(rearranged.keeping(@site, other => is_guaranteed[other]))
     :blocked(others) => others.any(other => other > vendor)
@@ -287,29 +227,30 @@ fn Allocator.add_guarantee(
 
   // The juniors' guarantees are worked out afresh. Those of vendors who don't need power were made
   // for their sake, so they lapse, and a later round gives back any that are still owed.
-  among_seniors = @attempt(places.keeping(@site, other => other < vendor), vendor, :anywhere)
+  among_seniors =
+    @searcher.make_room(places.keeping(@site, other => other < vendor), vendor, :anywhere)
   :fits(seniors) = among_seniors else return among_seniors
   powered = @guarantee_power(seniors, from: vendor + 1)
   :fits(powered.keeping(@site, other => other > vendor or is_guaranteed[other]))
 }
 
 fn Allocator.take_turn(edit self, edit plan: Plan, vendor: VendorId) -> Turn {
-  if not plan.has(vendor) and @ask(edit plan, vendor, :anywhere) is some(obstacle) {
+  if not plan.has(vendor) and @grant(edit plan, vendor, :anywhere) is some(obstacle) {
     return :refused(obstacle)
   }
 
   var missed = List<Obstacle>()
   for stall in copy @vendors[vendor].choices {
-    missed.push(@ask(edit plan, vendor, :including(stall)) else break)
+    missed.push(@grant(edit plan, vendor, :including(stall)) else break)
   }
 
   :admitted(missed)
 }
 
 // Adds the promise to the plan, or else returns what's in the way.
-fn Allocator.ask(edit self, edit plan: Plan, vendor: VendorId, promise: Promise) -> Obstacle? {
+fn Allocator.grant(edit self, edit plan: Plan, vendor: VendorId, promise: Promise) -> Obstacle? {
   if plain_obstacle(@site, plan, vendor, promise) is some(obstacle) { return obstacle }
-  match take @attempt(plan, vendor, promise) {
+  match take @searcher.make_room(plan, vendor, promise) {
     :fits(next) => {
       plan = next
       none
@@ -343,7 +284,7 @@ fn Allocator.blame(
 ) -> Obstacle {
   juniors = others.filter(other => other > vendor)
   if juniors.is_empty() { return :seniors(others) }
-  match @attempt(plan.keeping(@site, other => other <= vendor), vendor, promise) {
+  match @searcher.make_room(plan.keeping(@site, other => other <= vendor), vendor, promise) {
     :fits(_) | :undecided => :reserved(juniors)
     :blocked(seniors) => :seniors(seniors)
   }
@@ -364,8 +305,7 @@ fn outcome_of(vendor: Vendor, turn: Turn, place: Pitch?) -> Outcome {
 }
 
 // Gives the vendor as few powered stalls as possible, and then as few stalls, wherever that breaks
-// no promise. It leaves those stalls free for late arrivals. Giving up here puts no reason in
-// doubt.
+// no promise. It leaves those stalls free for late arrivals.
 fn Allocator.shrink_footprint(edit self, edit plan: Plan, vendor: VendorId) {
   (some(promise), some(pitch)) = (plan.promises[vendor], plan.pitch_of[vendor]) else return
   current = @site.footprints[pitch]
@@ -377,7 +317,7 @@ fn Allocator.shrink_footprint(edit self, edit plan: Plan, vendor: VendorId) {
     .filter(footprint => footprint < current or (footprint == current and current.0 == 0))
   for footprint in Set.of(worth_asking) {
     smaller = Promise.at_most(footprint, promise.choice())
-    if @search(plan, vendor, smaller) is :fits(next) {
+    if @searcher.break_tie(plan, vendor, smaller) is :fits(next) {
       plan = next
       break
     }

@@ -5,6 +5,7 @@ import ./samples {
   Demand, any_stall_for, can_fit, can_pick, every_pitch_for, owed, placed, sample_markets,
   small_market,
 }
+import ./search { low_limits }
 
 // Stalls are "name,frontage,power,water,neighbors", and vendors, with the most senior first, are
 // "name,sells,frontage,power,water,prefers". Returns each vendor's pitch, or "-" if they wait.
@@ -12,7 +13,7 @@ fn stalls_given(
   stalls: [Str],
   vendors: [Str],
   competing: Str = "",
-  max_branches: Size? = none,
+  limits: Limits? = none,
 ) -> Text {
   market = input.read_market(
     "stall,frontage,power,water,neighbors\n{stalls.join("\n")}",
@@ -20,11 +21,11 @@ fn stalls_given(
     competing,
   ).market
 
-  pitch_names(market, max_branches)
+  pitch_names(market, limits)
 }
 
-fn pitch_names(market: Market, max_branches: Size?) -> Text {
-  layout_of(allocate(market, max_branches))
+fn pitch_names(market: Market, limits: Limits?) -> Text {
+  layout_of(allocate(market, limits))
     .map(place => place.map(pitch => pitch.map(id => market.stalls[id].name).join("+")) else "-")
     .join(" ")
 }
@@ -382,7 +383,7 @@ test "a search that gives up says so, and leaves no stall empty that a waiting v
   var undecided = 0
   for seed in 0..20_000 {
     market = small_market(seed)
-    outcomes = allocate(market, max_branches: 0)
+    outcomes = allocate(market, low_limits())
     layout = layout_of(outcomes)
     for vendor, outcome in outcomes {
       choices = market.vendors[vendor].choices
@@ -423,7 +424,7 @@ fn without_juniors(market: Market, layout: [Pitch?], vendor: VendorId) -> List<P
 // This is what a vendor can see for themselves, by walking down the aisle.
 test "even if searches give up, nobody goes without a stall that's empty or only a junior's" {
   for market in sample_markets() {
-    layout = layout_of(allocate(market, max_branches: 0))
+    layout = layout_of(allocate(market, low_limits()))
     for vendor, details in market.vendors {
       var wanted = every_pitch_for(market, vendor)
       if layout[vendor] is some(given) {
@@ -444,7 +445,7 @@ test "a vendor whose search gave up isn't left waiting while a junior has a stal
   expect stalls_given(
     ["A,3,yes,yes,B", "B,3,,,C", "C,3,yes,yes,"],
     ["Al,tea,3,,,", "Bo,tea,3,yes,yes,", "Cy,jam,3,,,B", "Di,fish,3,,yes,"],
-    max_branches: 0,
+    limits: low_limits(),
   ) == "A C B -"
 }
 
@@ -452,7 +453,7 @@ test "a choice whose search gave up doesn't go to a junior instead" {
   expect stalls_given(
     ["A,3,yes,,", "B,3,yes,yes,", "C,4,yes,yes,B", "D,3,yes,yes,A;C"],
     ["Al,tea,3,,,D;A", "Bo,jam,3,,,C;A", "Cy,tea,3,yes,,", "Di,jam,3,,,", "Ed,fish,3,,yes,D"],
-    max_branches: 0,
+    limits: low_limits(),
   ) == "D C B A -"
 }
 
@@ -472,7 +473,7 @@ test "a vendor who is placed late isn't told that an unsuitable choice might be 
     "",
   ).market
 
-  expect allocate(market, max_branches: 0)[1] == :placed([4], [:unsuitable])
+  expect allocate(market, low_limits())[1] == :placed([4], [:unsuitable])
 }
 
 fn obstacles_of(outcome: Outcome) -> List<Obstacle> {
@@ -488,7 +489,7 @@ test "a search that gave up never changes a place or a choice unless some reason
   set_time_limit(120s)
   var changed = 0
   for market in sample_markets() {
-    outcomes = allocate(market, max_branches: 0)
+    outcomes = allocate(market, low_limits())
     layout = layout_of(outcomes)
     if owed(market, layout, placed(layout)) == model.expected_grants(market) { continue }
     changed += 1
@@ -503,7 +504,7 @@ test "a search that gave up never changes a place or a choice unless some reason
 test "a reason that doesn't admit to a limit is true, even if other searches gave up" {
   set_time_limit(120s)
   for market in sample_markets() {
-    outcomes = allocate(market, max_branches: 0)
+    outcomes = allocate(market, low_limits())
     for vendor, outcome in outcomes {
       for rank, obstacle in obstacles_of(outcome) {
         if admits_limit(obstacle) { continue }
@@ -523,7 +524,7 @@ test "a reason that doesn't admit to a limit doesn't rest on a guarantee that a 
   set_time_limit(120s)
   var unconfirmed = 0
   for market in sample_markets() {
-    outcomes = allocate(market, max_branches: 0)
+    outcomes = allocate(market, low_limits())
     guaranteed = model.expected_guarantees(market)
     for vendor, outcome in outcomes {
       if outcome is :waiting(obstacle) and market.vendors[vendor].needs_power {
@@ -563,8 +564,8 @@ test "closing a stall gives the same layout as deleting it, even if searches giv
   for seed in 0..10_000 {
     market = samples.partly_closed_market(seed)
     without = without_closed_stalls(market)
-    for max_branches in [none, some(Size(0)), some(Size(1)), some(Size(3))] {
-      expect pitch_names(market, max_branches) == pitch_names(without, max_branches)
+    for limits in [none, some(low_limits(0)), some(low_limits(1)), some(low_limits(3))] {
+      expect pitch_names(market, limits) == pitch_names(without, limits)
     }
   }
 }
@@ -574,7 +575,7 @@ test "a closed stall doesn't lower the search limit" {
   var stalls = copy full.stalls
   stalls[7].is_closed = true
   market = Market(stalls, full.vendors, [])
-  expect branch_limit(market) == branch_limit(without_closed_stalls(market))
+  expect Limits(market) == Limits(without_closed_stalls(market))
 }
 
 test "a vendor who needs power keeps their place against a junior in a crowded market of 15" {
@@ -624,16 +625,8 @@ test "exhaustive searches give the README's places and choices, or say that they
   max_steps = Size(each(10, 1_000_000))
   var needed = 0
   for market in sample_markets(2000) {
-    var allocator = Allocator {
-      vendors: market.vendors,
-      site: Site(market),
-      max_branches: List.filled(market.vendors.size, Size(0)),
-      steps_left: max_steps,
-    }
-
-    outcomes = allocator.run()
-    if not allocator.is_hard { continue }
-    needed += 1
+    outcomes = allocate(market, Limits { branches: 0, exhaustive_steps: max_steps })
+    if outcomes != allocate(market, low_limits()) { needed += 1 }
     layout = layout_of(outcomes)
     expect market.allows(layout)
     if outcomes.flat_map(outcome => obstacles_of(outcome)).any(each => admits_limit(each)) {

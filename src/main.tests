@@ -6,6 +6,7 @@ import server/scenarios { CommandResult, run_command, start_command, write_file 
 import ./audit
 import ./model
 import ./samples { owed, placed, sample_markets }
+import ./search { low_limits }
 import ./spelling
 
 const stalls_file = """
@@ -96,8 +97,8 @@ test "every printed sentence is true of the files, whether or not searches give 
   for seed, market in sample_markets(3000) {
     files = spelling.files_of(market, seed)
     as_read = input.read_market(files.stalls, files.vendors, files.competing).market
-    for max_branches in [none, some(Size(0))] {
-      outcomes = allocate.allocate(as_read, max_branches)
+    for limits in [none, some(low_limits())] {
+      outcomes = allocate.allocate(as_read, limits)
       text = report.render(as_read, outcomes)
       expect audit.check_report(market, text) == allocate.layout_of(outcomes)
       reports.add(text)
@@ -160,7 +161,7 @@ test "admits it when the search gave up" {
     "",
   ).market
 
-  expect report.render(market, allocate.allocate(market, max_branches: 0)).contains(
+  expect report.render(market, allocate.allocate(market, low_limits())).contains(
     "Choice 1: B might be possible, but the search reached its limit without finding a way."
   )
 }
@@ -182,7 +183,7 @@ test "admits it when a search gave up while the first guarantees were worked out
 
   reason = "Choice 1: A would strand Di (needs power)"
   expect report.render(market, allocate.allocate(market)).contains("{reason}.\n")
-  expect report.render(market, allocate.allocate(market, max_branches: 0))
+  expect report.render(market, allocate.allocate(market, low_limits()))
     .contains("{reason}, but that rests on a search that reached its limit.\n")
 }
 

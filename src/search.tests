@@ -1,6 +1,9 @@
 import ./market { Market, Vendor }
 import ./samples { Demand, can_fit, joined_market, small_market }
 
+// Limits that make searches give up soon, with no exhaustive search to back them up.
+pub fn low_limits(branches: Size = 0) -> Limits { Limits { branches, exhaustive_steps: 0 } }
+
 fn demand(vendor: VendorId, promise: Promise) -> Demand {
   (vendor, if promise is :including(stall) { stall } else { none })
 }
