@@ -17,6 +17,14 @@ import ./site { PitchId, ResourceId, Site }
 // src/single_stalls.stet.
 const passes_per_step = 25
 
+// For each of its passes, a step may make one push for every this many vendors. A push looks at
+// just one vendor's options, so pushing in vain stays a small part of the step's cost.
+const vendors_per_push = 4
+
+// What it costs to push out a vendor, and how much more for each time that they've been pushed out
+// before. A random part that's below this breaks ties.
+const eviction_cost = 100
+
 // With more options than this in all, a step is slow enough that it's worth counting heads first.
 const many_options = 2000
 
@@ -89,7 +97,10 @@ fn Packer.solve(edit self, take narrowed: Narrowed) -> Packing {
 fn Packer.step(edit self, take narrowed: Narrowed) -> Packing {
   passes = min(@passes_left, passes_per_step)
   @passes_left -= passes
-  if @push_in(narrowed.options, passes * @vendors.size / 4) { return :packed(@pitch_of) }
+  if @push_in(narrowed.options, passes * @vendors.size / vendors_per_push) {
+    return :packed(@pitch_of)
+  }
+
   match find_shortage(@site, narrowed.options, @pitch_of, passes) {
     :shortage(vendors) => return narrowed.blame(vendors)
     :favorites(favorites) => @pitch_of = favorites
@@ -232,7 +243,7 @@ fn Packer.least_upsetting(
       if users[resource] is some(other) { _ = in_the_way.push_unique(other) }
     })
 
-    in_the_way.sum(other => 100 * (1 + @evictions[other]) + @rng.below(100))
+    in_the_way.sum(other => eviction_cost * (1 + @evictions[other]) + @rng.below(eviction_cost))
   })
 
   pitches[costs.find_min_by(cost => cost) else panic("the vendor has an option")]

@@ -16,6 +16,14 @@ import ./site { ProductId, Site }
 // Most questions are settled within this many branches, which costs less than counting crowds.
 pub const quick_branches = 25
 
+// A branch may look at every possible move, and trying a swap takes about as long as looking at
+// this many. So swapping is given about as much time as the branches would take.
+const looks_per_swap = 4
+
+// One in this many of the swaps that add a clash is kept, since it may be the way out of a corner.
+// They have to be rare, or the clashes would never get down to none.
+const worse_swap_odds = 250
+
 // Finds a stall for the newcomer, who is the only one in the plan with a promise but no pitch.
 pub fn find_room(site: Site, plan: Plan, newcomer: VendorId, max_branches: Size) -> Attempt {
   require not plan.has_wide_vendor(site)
@@ -271,8 +279,7 @@ fn swap_apart(site: Site, plan: Plan, newcomer: VendorId, max_branches: Size) ->
     }
   }
 
-  // This takes about as long as the branches would, each of which may look at every move.
-  max_swaps = max_branches * moves.size / 4
+  max_swaps = max_branches * moves.size / looks_per_swap
   var rng = random.new(0)
   var clashes = site.plainest_first.sum(stall => seating.clashes_at(stall)) / 2
   for _ in 0..max_swaps {
@@ -283,9 +290,7 @@ fn swap_apart(site: Site, plan: Plan, newcomer: VendorId, max_branches: Size) ->
     before = seating.clashes_at(from) + seating.clashes_at(to)
     seating.swap(from, to)
     added = seating.clashes_at(from) + seating.clashes_at(to) - before
-
-    // Now and then a swap for the worse is kept, since it may be the way out of a corner.
-    if added <= 0 or (added == 1 and rng.below(250) == 0) {
+    if added <= 0 or (added == 1 and rng.below(worse_swap_odds) == 0) {
       clashes += added
       if clashes == 0 { return plan.rearranged(site, seating.stall_of) }
     } else {
