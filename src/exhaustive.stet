@@ -4,8 +4,7 @@
 // the bits of a number, and can afford millions. It remembers its dead ends, since many
 // arrangements leave the other vendors the very same room.
 import ./market { StallId, VendorId }
-import ./packing { Packing }
-import ./shortage { Options }
+import ./options { Options, Packing }
 import ./site { PitchId, Site }
 
 pub const max_stalls = 32
@@ -38,11 +37,12 @@ type Trial {
 
 // The options can cover at most `max_stalls` stalls. A step places one vendor.
 pub fn try_all(site: Site, options: Options, edit steps_left: Size) -> Packing {
-  vendors = List.filled_by(options.size, id => VendorId(id)).filter(id => options[id].size > 0)
-  stalls = Set.of(options.flat_map(pitches => pitches.flat_map(pitch => site.pitches[pitch])))
+  vendors = options.vendors
+  stalls =
+    Set.of(options.pitches.flat_map(pitches => pitches.flat_map(pitch => site.pitches[pitch])))
   entrants = vendors.map(vendor => Entrant {
     vendor,
-    spots: options[vendor].map(pitch => Spot {
+    spots: options.pitches[vendor].map(pitch => Spot {
       pitch,
       stalls: area_of(site.pitches[pitch], stalls),
       beside: area_of(site.pitches[pitch].flat_map(stall => site.neighbors[stall]), stalls),
@@ -50,7 +50,12 @@ pub fn try_all(site: Site, options: Options, edit steps_left: Size) -> Packing {
     is_rival: vendors.map(other => site.are_rivals(vendor, other)),
   })
 
-  var trial = Trial { entrants, pitch_of: List<PitchId?>.filled(options.size, none), steps_left }
+  var trial = Trial {
+    entrants,
+    pitch_of: List<PitchId?>.filled(site.vendor_count(), none),
+    steps_left,
+  }
+
   fits = trial.fill(List<Area?>.filled(vendors.size, Area.max_value())) catch OutOfSteps(_) {
     steps_left = 0
     return :undecided

@@ -4,7 +4,7 @@
 // stay together or avoid competitors. That leaves a bipartite matching, which takes one look at the
 // options. src/shortage.stet finds more, but takes dozens.
 import ./market { StallId, VendorId }
-import ./shortage { Options }
+import ./options { Options }
 import ./site { PitchId, Site }
 
 // It needs the stall at this position in one of the vendor's options.
@@ -33,7 +33,7 @@ pub fn find_overflow(site: Site, options: Options, pitch_of: [PitchId?]) -> List
   }
 
   var unseated = List<PartId>()
-  for vendor, pitches in options {
+  for vendor, pitches in options.pitches {
     smallest = pitches.min_by(pitch => site.pitches[pitch].size) else continue
     for position in 0..site.pitches[smallest].size {
       part = matching.parts.size
@@ -60,7 +60,7 @@ fn Matching.seat(edit self, newcomer: PartId) -> List<VendorId>? {
   var takers = List<Size?>.filled(@holders.size, none)
   while movers.get(next) is some((mover, _)) {
     part = @parts[mover]
-    for pitch in @options[part.vendor] {
+    for pitch in @options.pitches[part.vendor] {
       stall = @stalls[pitch][part.position]
       if takers[stall] is not none { continue }
       takers[stall] = next

@@ -1,14 +1,11 @@
 import ./input
 import ./market { Market }
 import ./samples { any_stall_for, can_fit, joined_market }
+import ./site { nobody_placed, suitable_options }
 
 fn overflow_in(market: Market) -> List<VendorId>? {
   site = Site(market)
-  options = List.filled_by(site.vendor_count(), vendor => {
-    site.plainest_pitches.filter(pitch => site.suits(vendor, pitch))
-  })
-
-  find_overflow(site, options, List<PitchId?>.filled(options.size, none))
+  find_overflow(site, suitable_options(site), nobody_placed(site))
 }
 
 test "a wide vendor uses up a powered stall, and a vendor who needs none isn't blamed" {

@@ -10,7 +10,8 @@ import random { Rng }
 import ./crowding { Member, find_crowd }
 import ./market { VendorId }
 import ./matching { find_overflow }
-import ./shortage { Options, find_shortage }
+import ./options { Options, Packing }
+import ./shortage { find_shortage }
 import ./site { PitchId, ResourceId, Site }
 
 // A pass looks at everyone's options, so it costs about as much as a branch in
@@ -28,17 +29,11 @@ const eviction_cost = 100
 // With more options than this in all, a step is slow enough that it's worth counting heads first.
 const many_options = 2000
 
-pub type Packing =
-  | packed(pitch_of: List<PitchId?>)
-  | blocked(Set<VendorId>)  // These can't all be placed.
-  | undecided
-
 // The options that are left, and for each vendor, the others who ruled out the rest.
 type Narrowed { options: Options, causes: List<Set<VendorId>> }
 
 type Packer {
   site: read Site,
-  vendors: List<VendorId>,
   pitch_of: List<PitchId?>,  // Where each vendor starts from in the next step.
   evictions: List<Int>,      // How often each vendor has been pushed out.
   passes_left: Size,
@@ -49,17 +44,16 @@ type Packer {
 pub fn pack(site: Site, take options: Options, pitch_of: [PitchId?], max_passes: Size) -> Packing {
   var packer = Packer {
     site,
-    vendors: List.filled_by(options.size, id => VendorId(id)).filter(id => options[id].size > 0),
     pitch_of,
-    evictions: List.filled(options.size, 0),
+    evictions: List.filled(site.vendor_count(), 0),
     passes_left: max_passes,
     rng: random.new(0),
   }
 
-  causes = List.filled(options.size, Set<VendorId>())
+  causes = List.filled(site.vendor_count(), Set<VendorId>())
   var narrowed = Narrowed { options, causes }
-  if narrowed.rule_out(site, packer.vendors) is some(vendor) { return narrowed.blame([vendor]) }
-  if narrowed.options.sum(pitches => pitches.size) > many_options
+  if narrowed.rule_out(site) is some(vendor) { return narrowed.blame([vendor]) }
+  if narrowed.options.pitches.sum(pitches => pitches.size) > many_options
       and counted_out(site, narrowed.options, pitch_of) is some(vendors) {
     return narrowed.blame(vendors)
   }
@@ -71,11 +65,11 @@ pub fn pack(site: Site, take options: Options, pitch_of: [PitchId?], max_passes:
 fn counted_out(site: Site, options: Options, pitch_of: [PitchId?]) -> List<VendorId>? {
   if find_overflow(site, options, pitch_of) is some(vendors) { return vendors }
   for family in site.families {
-    members = family.filter(vendor => options[vendor].size > 0)
+    members = family.filter(vendor => options.pitches[vendor].size > 0)
     if members.all(vendor => pitch_of[vendor] is not none) { continue }
     crowd = find_crowd(site, members.map(vendor => {
       var usable = List.filled(site.stall_count(), false)
-      for pitch in options[vendor] {
+      for pitch in options.pitches[vendor] {
         for stall in site.pitches[pitch] { usable[stall] = true }
       }
 
@@ -89,7 +83,7 @@ fn counted_out(site: Site, options: Options, pitch_of: [PitchId?]) -> List<Vendo
 }
 
 fn Packer.solve(edit self, take narrowed: Narrowed) -> Packing {
-  if narrowed.rule_out(@site, @vendors) is some(vendor) { return narrowed.blame([vendor]) }
+  if narrowed.rule_out(@site) is some(vendor) { return narrowed.blame([vendor]) }
   @step(narrowed)
 }
 
@@ -97,9 +91,8 @@ fn Packer.solve(edit self, take narrowed: Narrowed) -> Packing {
 fn Packer.step(edit self, take narrowed: Narrowed) -> Packing {
   passes = min(@passes_left, passes_per_step)
   @passes_left -= passes
-  if @push_in(narrowed.options, passes * @vendors.size / vendors_per_push) {
-    return :packed(@pitch_of)
-  }
+  max_pushes = passes * narrowed.options.vendors.size / vendors_per_push
+  if @push_in(narrowed.options, max_pushes) { return :packed(@pitch_of) }
 
   match find_shortage(@site, narrowed.options, @pitch_of, passes) {
     :shortage(vendors) => return narrowed.blame(vendors)
@@ -111,48 +104,49 @@ fn Packer.step(edit self, take narrowed: Narrowed) -> Packing {
 
 // Settles first the vendor who has been the most trouble for the options that they have.
 fn Packer.branch(edit self, take narrowed: Narrowed) -> Packing {
-  movable = @vendors.filter(vendor => narrowed.options[vendor].size > 1)
-  vendor = movable.max_by(each => F64(@evictions[each]) / F64(narrowed.options[each].size))
+  pitches = narrowed.options.pitches
+  movable = narrowed.options.vendors.filter(vendor => pitches[vendor].size > 1)
+  vendor = movable.max_by(each => F64(@evictions[each]) / F64(pitches[each].size))
     else panic("vendors who each have one option left have been seated")
 
   favorite = @pitch_of[vendor] else panic("everyone has a favorite")
   var settled = copy narrowed
-  settled.options[vendor] = [favorite]
+  settled.options.pitches[vendor] = [favorite]
   first = @solve(settled)
   :blocked(blamed) = first else return first
   if not blamed.has(vendor) { return first }
 
-  narrowed.options[vendor].retain(pitch => pitch != favorite)
+  narrowed.options.pitches[vendor].retain(pitch => pitch != favorite)
   second = @solve(narrowed)
   if second is :blocked(more) and more.has(vendor) { :blocked(blamed.union(more)) } else { second }
 }
 
 // A resource that a vendor needs in every option is nobody else's to use. Drops the options that
 // use one, and returns any vendor who is left with none.
-fn Narrowed.rule_out(edit self, site: Site, vendors: [VendorId]) -> VendorId? {
+fn Narrowed.rule_out(edit self, site: Site) -> VendorId? {
   var owners = List<VendorId?>.filled(site.resource_count(), none), has_changed = true
 
   // Only a pitch on or beside an owner's can use their resource, and that's far quicker to look up.
   var is_near_owner = List.filled(site.pitches.size, false)
   while has_changed {
     has_changed = false
-    for vendor in vendors {
-      @options[vendor].retain(pitch => {
+    for vendor in @options.vendors {
+      @options.pitches[vendor].retain(pitch => {
         if not is_near_owner[pitch] { return true }
         owner = other_user(site, owners, vendor, pitch) else return true
         _ = @causes[vendor].add(owner)
         false
       })
 
-      if @options[vendor].is_empty() { return vendor }
+      if @options.pitches[vendor].is_empty() { return vendor }
       var has_gained = false
-      for resource in always_used(site, vendor, @options[vendor]) {
+      for resource in always_used(site, vendor, @options.pitches[vendor]) {
         if replace(edit owners[resource], vendor) is none { has_gained = true }
       }
 
       if has_gained {
         has_changed = true
-        site.each_pitch_near(@options[vendor][0], pitch => { is_near_owner[pitch] = true })
+        site.each_pitch_near(@options.pitches[vendor][0], pitch => { is_near_owner[pitch] = true })
       }
     }
   }
@@ -199,12 +193,12 @@ fn Narrowed.blame(self, vendors: [VendorId]) -> Packing {
 
 // Seats each vendor who has no pitch, pushing out whoever is in the way, until everyone has one.
 // Those who have often been pushed out are spared, so that it doesn't go round in circles.
-fn Packer.push_in(edit self, options: Options, max_moves: Int) -> Bool {
+fn Packer.push_in(edit self, options: Options, max_pushes: Int) -> Bool {
   site = @site
   var users = List<VendorId?>.filled(site.resource_count(), none), unseated = List<VendorId>()
-  for vendor in @vendors {
+  for vendor in options.vendors {
     if @pitch_of[vendor] is some(pitch)
-        and options[vendor].has(pitch)
+        and options.pitches[vendor].has(pitch)
         and other_user(site, users, vendor, pitch) is none {
       site.each_resource(vendor, pitch, resource => { users[resource] = vendor })
     } else {
@@ -213,9 +207,9 @@ fn Packer.push_in(edit self, options: Options, max_moves: Int) -> Bool {
     }
   }
 
-  for _ in 0..max_moves {
+  for _ in 0..max_pushes {
     vendor = unseated.pop() else break
-    pitch = @least_upsetting(users, vendor, options[vendor])
+    pitch = @least_upsetting(users, vendor, options.pitches[vendor])
     while other_user(site, users, vendor, pitch) is some(other) {
       left = @pitch_of[other].take() else panic("a resource's user has a pitch")
       site.each_resource(other, left, resource => { users[resource] = none })

@@ -1,11 +1,10 @@
 import ./samples { can_pick, joined_market }
+import ./site { nobody_placed, suitable_options }
 
 // Each vendor has a drawn part of the pitches that suit them.
 fn drawn_options(site: Site, seed: Int) -> Options {
   var rng = random.new(seed)
-  List.filled_by(site.vendor_count(), vendor => {
-    site.plainest_pitches.filter(pitch => site.suits(vendor, pitch) and rng.below(5) > 0)
-  })
+  Options(suitable_options(site).pitches.map(pitches => pitches.filter(_ => rng.below(5) > 0)))
 }
 
 // Returns whether it was settled.
@@ -13,17 +12,18 @@ fn check_against_every_arrangement(seed: Int, max_passes: Size) -> Bool {
   market = joined_market(seed)
   site = Site(market)
   options = drawn_options(site, seed)
-  match pack(site, options, List<PitchId?>.filled(options.size, none), max_passes) {
+  match pack(site, options, nobody_placed(site), max_passes) {
     :undecided => return false
     :packed(pitch_of) => {
       expect market.allows(pitch_of.map(place => place.map(id => site.pitches[id])))
       for vendor, place in pitch_of {
-        expect place.map(pitch => options[vendor].has(pitch)) else options[vendor].is_empty()
+        expect place.map(pitch => options.pitches[vendor].has(pitch))
+          else options.pitches[vendor].is_empty()
       }
     }
     :blocked(blamed) => {
       expect not can_pick(market, blamed.map(vendor => {
-        (vendor, options[vendor].map(id => site.pitches[id]))
+        (vendor, options.pitches[vendor].map(id => site.pitches[id]))
       }))
     }
   }
@@ -47,18 +47,18 @@ test "vendors who are counted out really can't all be placed, wherever their sen
     market = joined_market(seed)
     site = Site(market)
     options = drawn_options(site, seed)
-    var seniors = copy options
+    var seniors = copy options.pitches
     for id, edit pitches in seniors {
       if id >= seed % 5 { pitches.clear() }
     }
 
-    nowhere = List<PitchId?>.filled(options.size, none)
-    :packed(pitch_of) = pack(site, seniors, nowhere, 100) else continue
+    :packed(pitch_of) = pack(site, Options(seniors), nobody_placed(site), 100) else continue
 
     vendors = counted_out(site, options, pitch_of) else continue
     if find_overflow(site, options, pitch_of) is none { crowds += 1 } else { overflows += 1 }
-    expect not can_pick(market, Set.of(vendors)
-      .map(vendor => { (vendor, options[vendor].map(id => site.pitches[id])) }))
+    expect not can_pick(market, Set.of(vendors).map(vendor => {
+      (vendor, options.pitches[vendor].map(id => site.pitches[id]))
+    }))
   }
 
   expect overflows > 1000 and crowds > 100

@@ -1,6 +1,7 @@
 // What has been promised to whom, and an arrangement that keeps those promises. It holds for
 // pitches of any size. The searches that rearrange a plan start from src/search.stet.
 import ./market { StallId, VendorId }
+import ./options { Options }
 import ./site { Footprint, PitchId, Site }
 
 // Where a vendor may be put. Within that, the search is free to move them.
@@ -145,8 +146,8 @@ pub fn Plan.options(self, site: Site, vendor: VendorId) -> List<PitchId> {
   pitches.filter(pitch => @may_use(site, vendor, pitch))
 }
 
-pub fn Plan.all_options(self, site: Site) -> List<List<PitchId>> {
-  List.filled_by(site.vendor_count(), vendor => @options(site, vendor))
+pub fn Plan.all_options(self, site: Site) -> Options {
+  Options(List.filled_by(site.vendor_count(), vendor => @options(site, vendor)))
 }
 
 // Returns a competitor next to the stall, and one who can't move if there is such a one.

@@ -8,7 +8,8 @@
 // the same answer. Changing any of these numbers can change who gets which stall.
 import ./exhaustive
 import ./market { Market, VendorId }
-import ./packing { Packing }
+import ./options { Packing }
+import ./packing
 import ./plan { Attempt, Plan, Promise, blocked_by }
 import ./single_stalls { quick_branches }
 import ./site { Site }

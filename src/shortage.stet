@@ -8,13 +8,11 @@
 // their cheapest, and a resource's price rises by as much as it's overbooked, or falls if it isn't.
 // Poor prices can only miss a shortage, and never make one up.
 import ./market { VendorId }
+import ./options { Options }
 import ./site { PitchId, ResourceId, Site }
 
 // One whole vendor or resource, in the units that they're split into.
 const whole = 1 << 24
-
-// The pitches that each vendor may have. A vendor with none isn't to be placed.
-pub type Options = List<List<PitchId>>
 
 pub type Finding =
   | shortage(List<VendorId>)   // These can't all be placed.
@@ -36,28 +34,27 @@ pub fn find_shortage(
   pitch_of: [PitchId?],
   max_passes: Size,
 ) -> Finding {
-  vendors = List.filled_by(options.size, id => VendorId(id)).filter(id => options[id].size > 0)
   var bookings = Bookings {
     site,
-    shares: List.filled(options.size, List<Share>()),
+    shares: List.filled(site.vendor_count(), List<Share>()),
     booked: List.filled(site.resource_count(), 0),
     last_prices: List.filled(site.resource_count(), 0),
   }
 
-  for vendor in vendors {
-    pitch = pitch_of[vendor] else options[vendor][0]
+  for vendor in options.vendors {
+    pitch = pitch_of[vendor] else options.pitches[vendor][0]
     bookings.shares[vendor].push(Share { pitch, amount: whole })
     bookings.book(vendor, pitch, whole)
   }
 
   for _ in 0..max_passes {
-    for vendor in vendors { bookings.shift(vendor, options[vendor]) }
+    for vendor in options.vendors { bookings.shift(vendor, options.pitches[vendor]) }
 
     prices = List.filled_by(site.resource_count(), resource => bookings.resource_price(resource))
     worth = prices.sum()
     if worth == 0 { break }
-    if vendors.sum(vendor => bookings.lowest_price(vendor, options[vendor])) > worth {
-      return :shortage(vendors.filter(vendor => bookings.lowest_price(vendor, options[vendor]) > 0))
+    if options.vendors.sum(vendor => bookings.lowest_price(vendor, options)) > worth {
+      return :shortage(options.vendors.filter(vendor => bookings.lowest_price(vendor, options) > 0))
     }
 
     bookings.last_prices = prices
@@ -80,8 +77,8 @@ fn Bookings.price(self, vendor: VendorId, pitch: PitchId) -> Int {
   total
 }
 
-fn Bookings.lowest_price(self, vendor: VendorId, pitches: [PitchId]) -> Int {
-  @price(vendor, @cheapest(vendor, pitches))
+fn Bookings.lowest_price(self, vendor: VendorId, options: Options) -> Int {
+  @price(vendor, @cheapest(vendor, options.pitches[vendor]))
 }
 
 fn Bookings.cheapest(self, vendor: VendorId, pitches: [PitchId]) -> PitchId {

@@ -1,14 +1,11 @@
 import ./input
 import ./market { Market }
 import ./samples { any_stall_for, can_fit, joined_market }
+import ./site { nobody_placed, suitable_options }
 
 fn shortage_in(market: Market) -> List<VendorId>? {
   site = Site(market)
-  options = List.filled_by(site.vendor_count(), vendor => {
-    site.plainest_pitches.filter(pitch => site.suits(vendor, pitch))
-  })
-
-  finding = find_shortage(site, options, List<PitchId?>.filled(options.size, none), 50)
+  finding = find_shortage(site, suitable_options(site), nobody_placed(site), 50)
   if finding is :shortage(vendors) { vendors } else { none }
 }
 
