@@ -10,9 +10,9 @@ import ./site { PitchId, Site }
 pub const max_stalls = 32
 
 // A bit for each stall that's among someone's options.
-type Area = u32
+type StallBits = u32
 
-type Spot { pitch: PitchId, stalls: Area, beside: Area }
+type Spot { pitch: PitchId, stalls: StallBits, beside: StallBits }
 
 // A vendor who is to be placed.
 type Entrant {
@@ -24,7 +24,7 @@ type Entrant {
 
 // By entrant, the stalls that are empty and clear of their competitors, or none once they're
 // placed.
-type Room = List<Area?>
+type Room = List<StallBits?>
 
 type OutOfSteps {}
 
@@ -44,8 +44,8 @@ pub fn try_all(site: Site, options: Options, edit steps_left: Size) -> Packing {
     vendor,
     spots: options.pitches[vendor].map(pitch => Spot {
       pitch,
-      stalls: area_of(site.pitches[pitch], stalls),
-      beside: area_of(site.pitches[pitch].flat_map(stall => site.neighbors[stall]), stalls),
+      stalls: bits_of(site.pitches[pitch], stalls),
+      beside: bits_of(site.pitches[pitch].flat_map(stall => site.neighbors[stall]), stalls),
     }),
     is_rival: vendors.map(other => site.are_rivals(vendor, other)),
   })
@@ -56,7 +56,9 @@ pub fn try_all(site: Site, options: Options, edit steps_left: Size) -> Packing {
     steps_left,
   }
 
-  fits = trial.fill(List<Area?>.filled(vendors.size, Area.max_value())) catch OutOfSteps(_) {
+  fits = trial.fill(
+    List<StallBits?>.filled(vendors.size, StallBits.max_value())
+  ) catch OutOfSteps(_) {
     steps_left = 0
     return :undecided
   }
@@ -65,21 +67,21 @@ pub fn try_all(site: Site, options: Options, edit steps_left: Size) -> Packing {
   if fits { :packed(take trial.pitch_of) } else { :blocked(Set.of(vendors)) }
 }
 
-fn area_of(stalls: [StallId], all_stalls: Set<StallId>) -> Area {
-  var area: Area = 0
+fn bits_of(stalls: [StallId], all_stalls: Set<StallId>) -> StallBits {
+  var area: StallBits = 0
   for stall in stalls {
-    if all_stalls.position(stall) is some(bit) { area |= Area(1) << bit }
+    if all_stalls.position(stall) is some(bit) { area |= StallBits(1) << bit }
   }
 
   area
 }
 
-fn Spot.is_within(self, area: Area) -> Bool { (@stalls & ~area) == 0 }
+fn Spot.is_within(self, area: StallBits) -> Bool { (@stalls & ~area) == 0 }
 
 // What's open to a vendor in some room.
-type Prospects { spot_count: Int = 0, stalls: Area = 0, fewest_stalls: Int = max_stalls }
+type Prospects { spot_count: Int = 0, stalls: StallBits = 0, fewest_stalls: Int = max_stalls }
 
-fn Entrant.prospects(self, area: Area) -> Prospects {
+fn Entrant.prospects(self, area: StallBits) -> Prospects {
   var prospects = Prospects {}
   for spot in @spots {
     if not spot.is_within(area) { continue }
@@ -97,7 +99,7 @@ fn Trial.fill(edit self, take room: Room) -> Bool {
   if @steps_left == 0 { fail OutOfSteps {} }
   @steps_left -= 1
 
-  var next: Int? = none, lowest_score = F64.infinity(), usable: Area = 0, needed = 0
+  var next: Int? = none, lowest_score = F64.infinity(), usable: StallBits = 0, needed = 0
   for at, edit area in room {
     prospects = @entrants[at].prospects(area else continue)
     if prospects.spot_count == 0 {

@@ -1,8 +1,8 @@
-// Shows that vendors need more stalls than they can get, as most do who come to a full market.
+// Finds a shortage of stalls, which is what keeps out most who come to a full market.
 //
 // Each vendor is split into as many parts as their smallest pitch has stalls, and the parts needn't
 // stay together or avoid competitors. That leaves a bipartite matching, which takes one look at the
-// options. src/shortage.stet finds more, but takes dozens.
+// options. src/pricing.stet finds more, but takes dozens.
 import ./market { StallId, VendorId }
 import ./options { Options }
 import ./site { PitchId, Site }
@@ -21,7 +21,7 @@ type Matching {
 }
 
 // Returns vendors who can't all be placed. It starts from the pitches that they have now.
-pub fn find_overflow(site: Site, options: Options, pitch_of: [PitchId?]) -> List<VendorId>? {
+pub fn find_shortage(site: Site, options: Options, pitch_of: [PitchId?]) -> List<VendorId>? {
   var plainness = List.filled(site.stall_count(), 0)
   for rank, stall in site.plainest_first { plainness[stall] = -rank }
 

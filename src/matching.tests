@@ -3,9 +3,9 @@ import ./market { Market }
 import ./samples { any_stall_for, can_fit, joined_market }
 import ./site { nobody_placed, suitable_options }
 
-fn overflow_in(market: Market) -> List<VendorId>? {
+fn shortage_in(market: Market) -> List<VendorId>? {
   site = Site(market)
-  find_overflow(site, suitable_options(site), nobody_placed(site))
+  find_shortage(site, suitable_options(site), nobody_placed(site))
 }
 
 test "a wide vendor uses up a powered stall, and a vendor who needs none isn't blamed" {
@@ -22,14 +22,14 @@ test "a wide vendor uses up a powered stall, and a vendor who needs none isn't b
     Bo,pies,6,yes,,1,
     Cy,tea,3,yes,,1,
     """
-  expect overflow_in(input.read_market(stalls, vendors, "").market)?.sorted() == [1, 2]
+  expect shortage_in(input.read_market(stalls, vendors, "").market)?.sorted() == [1, 2]
 }
 
-test "an overflow that's found is real" {
+test "a shortage that matching finds is real" {
   var found = 0
   for seed in 0..5000 {
     market = joined_market(seed)
-    vendors = overflow_in(market) else continue
+    vendors = shortage_in(market) else continue
     found += 1
     expect not can_fit(market, any_stall_for(Set.of(vendors).keys()))
   }

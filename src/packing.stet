@@ -7,12 +7,12 @@
 // A step is slow in a large market, where most who wait are plainly one too many. So there, the
 // vendors are counted first.
 import random { Rng }
-import ./crowding { Member, find_crowd }
 import ./market { VendorId }
-import ./matching { find_overflow }
+import ./matching
 import ./options { Options, Packing }
-import ./shortage { find_shortage }
+import ./pricing
 import ./site { PitchId, ResourceId, Site }
+import ./spacing { Member }
 
 // A pass looks at everyone's options, so it costs about as much as a branch in
 // src/single_stalls.stet.
@@ -63,11 +63,11 @@ pub fn pack(site: Site, take options: Options, pitch_of: [PitchId?], max_passes:
 
 // Returns vendors who are too many for their stalls, or competitors who are too many to keep apart.
 fn counted_out(site: Site, options: Options, pitch_of: [PitchId?]) -> List<VendorId>? {
-  if find_overflow(site, options, pitch_of) is some(vendors) { return vendors }
+  if matching.find_shortage(site, options, pitch_of) is some(vendors) { return vendors }
   for family in site.families {
     members = family.filter(vendor => options.pitches[vendor].size > 0)
     if members.all(vendor => pitch_of[vendor] is not none) { continue }
-    crowd = find_crowd(site, members.map(vendor => {
+    shortage = spacing.find_shortage(site, members.map(vendor => {
       var usable = List.filled(site.stall_count(), false)
       for pitch in options.pitches[vendor] {
         for stall in site.pitches[pitch] { usable[stall] = true }
@@ -76,7 +76,7 @@ fn counted_out(site: Site, options: Options, pitch_of: [PitchId?]) -> List<Vendo
       Member { vendor, usable }
     }))
 
-    if crowd is not none { return crowd }
+    if shortage is not none { return shortage }
   }
 
   none
@@ -94,7 +94,7 @@ fn Packer.step(edit self, take narrowed: Narrowed) -> Packing {
   max_pushes = passes * narrowed.options.vendors.size / vendors_per_push
   if @push_in(narrowed.options, max_pushes) { return :packed(@pitch_of) }
 
-  match find_shortage(@site, narrowed.options, @pitch_of, passes) {
+  match pricing.find_shortage(@site, narrowed.options, @pitch_of, passes) {
     :shortage(vendors) => return narrowed.blame(vendors)
     :favorites(favorites) => @pitch_of = favorites
   }

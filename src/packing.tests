@@ -42,7 +42,7 @@ test "the same holds of what's settled with hardly any work" {
 
 // `pack` only counts in markets that are too large to try every arrangement of.
 test "vendors who are counted out really can't all be placed, wherever their seniors are now" {
-  var overflows = 0, crowds = 0
+  var by_matching = 0, by_spacing = 0
   for seed in 0..20_000 {
     market = joined_market(seed)
     site = Site(market)
@@ -55,11 +55,16 @@ test "vendors who are counted out really can't all be placed, wherever their sen
     :packed(pitch_of) = pack(site, Options(seniors), nobody_placed(site), 100) else continue
 
     vendors = counted_out(site, options, pitch_of) else continue
-    if find_overflow(site, options, pitch_of) is none { crowds += 1 } else { overflows += 1 }
+    if matching.find_shortage(site, options, pitch_of) is none {
+      by_spacing += 1
+    } else {
+      by_matching += 1
+    }
+
     expect not can_pick(market, Set.of(vendors).map(vendor => {
       (vendor, options.pitches[vendor].map(id => site.pitches[id]))
     }))
   }
 
-  expect overflows > 1000 and crowds > 100
+  expect by_matching > 1000 and by_spacing > 100
 }

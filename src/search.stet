@@ -1,8 +1,17 @@
 // Answers one question: can this vendor be fitted in, if the others may be rearranged? This module
 // decides which search answers it, and how hard that tries.
 //
-// The usual search is src/single_stalls.stet if nobody in the plan is wide, and otherwise
-// src/packing.stet. In a small market, src/exhaustive.stet settles what that gives up on.
+// Branching is slow to show a shortage, which is a group of vendors with too little room for them
+// all. So three modules find one by counting: src/matching.stet counts stalls, src/spacing.stet the
+// gaps between competitors, and src/pricing.stet both at once, more slowly.
+//
+// The usual search tries these in order, until one settles the question:
+// - If nobody in the plan is wide (src/single_stalls.stet): a few branches, spacing, swapping
+//   vendors about, and the full number of branches.
+// - Otherwise: a pitch that's open. Then (src/packing.stet) ruling out options, matching and
+//   spacing if many options are left, and at each branch, pushing vendors about and pricing.
+//
+// In a small market, src/exhaustive.stet then settles what the usual search gives up on.
 //
 // The problem is NP-hard, so the work is limited, by counts and not a clock so that every run gives
 // the same answer. Changing any of these numbers can change who gets which stall.

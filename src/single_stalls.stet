@@ -8,12 +8,12 @@
 // One wrong branch near the top can use up the whole limit, even where there's plenty of room. So
 // before a long search, vendors are swapped about, which usually finds room if there is any.
 import random
-import ./crowding
 import ./market { StallId, VendorId }
 import ./plan { Attempt, Plan, blocked_by }
 import ./site { ProductId, Site }
+import ./spacing
 
-// Most questions are settled within this many branches, which costs less than counting crowds.
+// Most questions are settled within this many branches, which costs less than seeking a shortage.
 pub const quick_branches = 25
 
 // A branch may look at every possible move, and trying a swap takes about as long as looking at
@@ -30,7 +30,7 @@ pub fn find_room(site: Site, plan: Plan, newcomer: VendorId, max_branches: Size)
 
   quick = branch(site, plan, newcomer, min(max_branches, quick_branches))
   if quick is not :undecided { return quick }
-  if find_crowd(site, plan, newcomer) is some(crowd) { return blocked_by(crowd, newcomer) }
+  if find_shortage(site, plan, newcomer) is some(vendors) { return blocked_by(vendors, newcomer) }
   if swap_apart(site, plan, newcomer, max_branches) is some(apart) { return :fits(apart) }
   if max_branches <= quick_branches { return :undecided }
   branch(site, plan, newcomer, max_branches)
@@ -219,23 +219,23 @@ fn Search.explain(self, movers: [VendorId], unreached: [StallId]) -> DeadEnd {
 }
 
 // Returns competitors who have too little room, along with the fixed vendors who hem them in.
-fn find_crowd(site: Site, take plan: Plan, newcomer: VendorId) -> Set<VendorId>? {
+fn find_shortage(site: Site, take plan: Plan, newcomer: VendorId) -> Set<VendorId>? {
   // A newcomer who asks for a choice hems others in from there, whoever has that stall now.
   if plan.promises[newcomer] is some(:including(stall)) { plan.put(site, newcomer, stall) }
 
   for family in site.families {
     members = family
       .filter(vendor => plan.has(vendor) and not plan.is_fixed(vendor))
-      .map(vendor => crowding.Member {
+      .map(vendor => spacing.Member {
         vendor,
         usable: List.filled_by(site.stall_count(), stall => {
           plan.may_use(site, vendor, stall) and plan.fixed_obstacle(site, vendor, stall) is none
         }),
       })
 
-    crowd = crowding.find_crowd(site, members) else continue
+    too_many = spacing.find_shortage(site, members) else continue
     return Set.of(
-      crowd + crowd.flat_map(vendor => {
+      too_many + too_many.flat_map(vendor => {
         site.plainest_first
           .filter(stall => plan.may_use(site, vendor, stall))
           .filter_map(stall => plan.fixed_obstacle(site, vendor, stall))

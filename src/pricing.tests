@@ -30,7 +30,7 @@ test "two rows of three stalls hold only two pairs, and a vendor elsewhere isn't
   expect shortage_in(input.read_market(stalls, vendors, "").market) == [1, 2, 3]
 }
 
-test "a shortage that's found is real" {
+test "a shortage that pricing finds is real" {
   var found = 0
   for seed in 0..5000 {
     market = joined_market(seed)

@@ -1,4 +1,4 @@
-// Shows by counting that vendors can't all have pitches, which branching is slow to do.
+// Finds a shortage of any kind, by what the vendors' pitches would cost.
 //
 // Put any price on each resource. If every vendor's cheapest pitch adds up to more than all the
 // resources are worth, there's no room for them. Equal prices just count stalls. Others show that
