@@ -56,7 +56,7 @@ fn read_assignment(market: Market, lines: [Str]) -> List<Pitch?> {
     }
 
     for stall in pitch {
-      expect rows[stall][2..] == [Set.of(details.products).keys().join(", "), got]
+      expect rows[stall][2..] == [details.products.values().join(", "), got]
     }
   }
 

@@ -1,7 +1,9 @@
 // Reads the manager's three files, which are CSV, into a Market.
 import csv
 import unicode
-import ./market { Frontage, Market, Number, Seniority, Stall, StallId, Vendor, joins_by_stall }
+import ./market {
+  Frontage, Market, Number, Products, Seniority, Stall, StallId, Vendor, joins_by_stall,
+}
 
 pub type Source = stalls | vendors | competing
 pub data Mistake { source: Source, line: Int, message: Text }
@@ -11,9 +13,6 @@ pub data LoneProduct { line: Size, product: Text }
 
 // The warnings name products by their labels, as the file of competing products spells them.
 pub data Reading { market: Market, lone_products: List<LoneProduct>, unsold_products: List<Text> }
-
-// Each product's key, with the label of its first spelling.
-type Products = Map<Text, Text>
 
 // A line of a file, with its cells in the order that the columns were asked for.
 type Row { source: Source, line: Int, columns: List<Text>, cells: List<Text> }
@@ -287,7 +286,7 @@ fn read_vendor(row: Row, stall_ids: Map<Text, Size>) -> Vendor {
   // The vendor has what their row says, column for column.
   claim if succeeds {
     result.name == row.cell("vendor")
-      and result.products == read_products(row.cell("sells")).keys()
+      and identical(result.products, read_products(row.cell("sells")))
       and Number.read(visible(row.cell("frontage"))) == result.frontage
       and says(row.cell("power"), result.needs_power)
       and says(row.cell("water"), result.needs_water)
@@ -299,8 +298,7 @@ fn read_vendor(row: Row, stall_ids: Map<Text, Size>) -> Vendor {
   if products.is_empty() { fail row.bad_cell("sells", "at least one product") }
   Vendor {
     name: row.cell("vendor"),
-    products: products.keys(),
-    product_labels: products.values(),
+    products,
     frontage: row.frontage(),
     needs_power: row.yes_or_no("power"),
     needs_water: row.yes_or_no("water"),

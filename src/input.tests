@@ -1,5 +1,5 @@
 import random
-import ./samples { sample_markets }
+import ./samples { sample_markets, selling }
 import ./spelling
 
 const stall_heading = "stall,frontage,power,water,neighbors\n"
@@ -17,6 +17,11 @@ fn complaint(stalls: Str, vendors: Str = "", competing: Str = "") -> Text {
   complaint_of_files(stall_heading + stalls, vendor_heading + vendors, competing)
 }
 
+// Comparing two vendors ignores the order of their products.
+fn products_in_order(market: Market) -> List<List<Text>> {
+  market.vendors.map(vendor => vendor.products.keys())
+}
+
 test "reads a spreadsheet's export, whatever its case, spacing and order of columns" {
   site = read_market(
     "\u{feff}Neighbors, Stall ,Notes,Frontage,Power,Water\r\na2,A1,corner,3.5,Yes,\r\n,,,,,\r\n,A2,,2,no,y\r\n",
@@ -31,8 +36,7 @@ test "reads a spreadsheet's export, whatever its case, spacing and order of colu
   expect site.vendors == [
     Vendor {
       name: "Bo, Ltd",
-      products: ["tea", "café"],
-      product_labels: ["tea", "café"],
+      products: selling(["tea", "café"]),
       frontage: 2.25,
       needs_power: false,
       needs_water: true,
@@ -40,6 +44,7 @@ test "reads a spreadsheet's export, whatever its case, spacing and order of colu
       choices: [1, 0],
     },
   ]
+  expect products_in_order(site) == [["tea", "café"]]
   expect site.competing.map(group => group.join("+")).join(" ") == "tea+café jam+honey"
 }
 
@@ -58,8 +63,7 @@ fn awkward(sample: Market) -> Market {
   vendors = sample.vendors.map(vendor => Vendor {
     ..vendor,
     name: "{vendor.name}{spelling.list_marks} Ltd",
-    products: awkward_products(vendor.products),
-    product_labels: awkward_products(vendor.products),
+    products: selling(awkward_products(vendor.products.keys())),
     frontage: Frontage(Number.units(vendor.frontage.units + 50)),
     seniority: Seniority(Number.units(vendor.seniority.units / 4)),
   })
@@ -71,7 +75,8 @@ test "the market that's read is the one that the files describe, however they sp
   for seed, sample in sample_markets(1500) {
     described = awkward(sample)
     files = spelling.files_of(described, seed)
-    expect read_market(files.stalls, files.vendors, files.competing).market == described
+    as_read = read_market(files.stalls, files.vendors, files.competing).market
+    expect as_read == described and products_in_order(as_read) == products_in_order(described)
   }
 }
 
@@ -95,7 +100,7 @@ test "just the README's separators split a list, in every file, and no stall's n
     cell = "\"a{c}b\""
     market = read_market(stall_heading, "{vendor_heading}Al,{cell},3,,,1,", cell).market
     is_separator = separators.has(c)
-    expect (market.vendors[0].products == ["a", "b"]) == is_separator
+    expect (market.vendors[0].products.keys() == ["a", "b"]) == is_separator
     expect (market.competing == [["a", "b"]]) == is_separator
     expect (complaint("a,3,,,\nb,3,,,\nc,3,,,{cell}", "Al,jam,3,,,1,{cell}") == "none")
       == is_separator

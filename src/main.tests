@@ -136,6 +136,15 @@ test "every printed sentence is true of the files, whether or not searches give 
   }
 }
 
+test "a sample market is printed just as its files are" {
+  for seed, market in sample_markets(100) {
+    files = spelling.files_of(market, seed)
+    as_read = input.read_market(files.stalls, files.vendors, files.competing).market
+    expect report.render(market, allocate.allocate(market))
+      == report.render(as_read, allocate.allocate(as_read))
+  }
+}
+
 test "says who a stall was saved for" with scenarios {
   with_tool(() => {
     write_file("s", "stall,frontage,power,water,neighbors\nA,3,y,,\nB,3,y,y,\nC,3,,,\n")

@@ -25,10 +25,13 @@ pub data Stall {
   is_closed: Bool = false,
 }
 
+// A product's key is the same however it's spelled. It leads to the label that's printed, which
+// comes from the first spelling.
+pub type Products = Map<Text, Text>
+
 pub data Vendor {
   name: Text,
-  products: List<Text>,        // Keys, which are the same however a product is spelled.
-  product_labels: List<Text>,  // The same products, as they're printed for this vendor.
+  products: Products,
   frontage: Frontage,
   needs_power: Bool,
   needs_water: Bool,
@@ -44,7 +47,7 @@ pub fn Vendor.choices_missed(self, pitch: [StallId]) -> Size {
 pub type Market {
   pub readonly stalls: List<Stall>,
   pub readonly vendors: List<Vendor>,
-  pub readonly competing: List<List<Text>>,  // The products in a group all compete with each other.
+  pub readonly competing: List<List<Text>>,  // Keys of products. Those in a group all compete.
 }
   // The most senior vendor comes first, so a lower VendorId means a better rank.
   claim every i in 1..@vendors.size { @vendors[i - 1].seniority >= @vendors[i].seniority }
@@ -157,8 +160,8 @@ pub fn Market.are_competitors(self, a: VendorId, b: VendorId) -> Bool {
     result == not sell_nothing_competing(self, @vendors[a], @vendors[b])
   }
 
-  @vendors[a].products.any(mine => {
-    @vendors[b].products.any(theirs => @products_compete(mine, theirs))
+  @vendors[a].products.any((mine, _) => {
+    @vendors[b].products.any((theirs, _) => @products_compete(mine, theirs))
   })
 }
 
@@ -170,7 +173,7 @@ pub fn Market.unsold_products(self) -> List<Text> {
         and not @vendors.any(vendor => vendor.products.has(product)))
   }
 
-  sold = Set.of(@vendors.flat_map(vendor => vendor.products))
+  sold = Set.of(@vendors.flat_map(vendor => vendor.products.keys()))
   Set.of(@competing.flat_map(group => group)).keys().filter(product => not sold.has(product))
 }
 
@@ -256,8 +259,8 @@ spec fn lists_beside(market: Market, first: [StallId], second: [StallId]) -> Boo
 }
 
 spec fn sell_nothing_competing(market: Market, a: Vendor, b: Vendor) -> Bool {
-  every mine in a.products {
-    every theirs in b.products {
+  every mine, _ in a.products {
+    every theirs, _ in b.products {
       mine != theirs
         and every group in market.competing { not (group.has(mine) and group.has(theirs)) }
     }

@@ -1,10 +1,11 @@
+import ./samples { selling }
+
 const plain = Stall { name: "S", frontage: 3, has_power: false, has_water: false, neighbors: [] }
 
 fn seller(product: Str, seniority: Seniority = 1) -> Vendor {
   Vendor {
     name: product,
-    products: [product],
-    product_labels: [product],
+    products: selling([product]),
     frontage: 3,
     needs_power: false,
     needs_water: false,

@@ -167,7 +167,7 @@ fn assignment_row(market: Market, layout: [Pitch?], stall: StallId) -> List<Text
   vendor = holder_of(layout, stall) else return [name, "(empty)"]
   pitch = layout[vendor] else panic("a stall's holder has a pitch")
   details = market.vendors[vendor]
-  [name, details.name, details.product_labels.join(", "), choice_label(market, vendor, pitch)]
+  [name, details.name, details.products.values().join(", "), choice_label(market, vendor, pitch)]
 }
 
 fn assignment_rows(market: Market, layout: [Pitch?]) -> List<List<Text>> {

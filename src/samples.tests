@@ -1,11 +1,13 @@
 // Markets for the tests, and a slow, obvious way to tell what fits in one.
 import random
-import ./market { Frontage, Market, Number, Pitch, Seniority, Stall, StallId, Vendor, VendorId }
+import ./market {
+  Frontage, Market, Number, Pitch, Products, Seniority, Stall, StallId, Vendor, VendorId,
+}
 
 fn whole(n: Int) -> Number { Number.units(100 * n) }
 
-// The samples leave out the labels of their products. Whatever prints one reads it from files
-// first.
+// Products whose names are plain enough to be both their keys and their labels.
+pub fn selling(names: [Text]) -> Products { Map.of(names, name => (name, name)) }
 
 // Up to 7 stalls and 8 vendors, with needs, competitors and ties that often collide.
 pub fn small_market(seed: Int) -> Market {
@@ -23,8 +25,9 @@ pub fn small_market(seed: Int) -> Market {
 
   vendors = List.filled_by(1 + rng.below(8), id => Vendor {
     name: "V{id}",
-    products: List.filled_by(if rng.below(4) == 0 { 2 } else { 1 }, _ => "p{rng.below(7)}"),
-    product_labels: [],
+    products: selling(
+      List.filled_by(if rng.below(4) == 0 { 2 } else { 1 }, _ => "p{rng.below(7)}")
+    ),
     frontage: Frontage(whole(if rng.below(3) == 0 { 3 } else { 2 })),
     needs_power: rng.below(3) == 0,
     needs_water: rng.below(4) == 0,
@@ -52,8 +55,7 @@ pub fn tight_market(seed: Int) -> Market {
 
   vendors = List.filled_by(stall_count + 1 + rng.below(2), id => Vendor {
     name: "V{id}",
-    products: ["p{rng.below(if id < 3 { 2 } else { 4 })}"],
-    product_labels: [],
+    products: selling(["p{rng.below(if id < 3 { 2 } else { 4 })}"]),
     frontage: Frontage(whole(if rng.below(4) == 0 { 3 } else { 2 })),
     needs_power: id >= 2 and rng.below(3) > 0,
     needs_water: rng.below(4) == 0,
@@ -91,8 +93,9 @@ pub fn joined_market(seed: Int) -> Market {
 
   vendors = List.filled_by(2 + rng.below(5), id => Vendor {
     name: "V{id}",
-    products: List.filled_by(if rng.below(4) == 0 { 2 } else { 1 }, _ => "p{rng.below(6)}"),
-    product_labels: [],
+    products: selling(
+      List.filled_by(if rng.below(4) == 0 { 2 } else { 1 }, _ => "p{rng.below(6)}")
+    ),
     frontage: Frontage(whole([2, 2, 3, 3, 4, 5, 6, 8][rng.below(8)])),
     needs_power: rng.below(3) == 0,
     needs_water: rng.below(5) == 0,
@@ -136,8 +139,7 @@ pub fn full_market(seed: Int, stall_count: Size) -> Market {
     product = if product > 0 and rng.below(4) > 0 { 0 } else { (product + 1 + rng.below(2)) % 3 }
     vendors.push(Vendor {
       name: "V{id}",
-      products: ["p{product}"],
-      product_labels: [],
+      products: selling(["p{product}"]),
       frontage: if rng.below(2) == 0 { stall.frontage } else { 2 },
       needs_power: stall.has_power and rng.below(3) > 0,
       needs_water: stall.has_water and rng.below(2) == 0,

@@ -87,7 +87,7 @@ test "an exhaustive search fills as many stalls as it may have, however many oth
   for edit stall in stalls[..40 - exhaustive.max_stalls] { stall.is_closed = true }
   vendors = List.filled_by(40, id => Vendor {
     ..full.vendors[id],
-    products: ["p{id}"],
+    products: samples.selling(["p{id}"]),
     frontage: 2,
     needs_power: false,
     needs_water: false,

@@ -35,9 +35,11 @@ pub type Site {
 
 pub fn Site.new(market: Market) -> Site {
   stalls = market.stalls
-  names = Set.of(market.vendors.flat_map(vendor => vendor.products)).keys()
+  names = Set.of(market.vendors.flat_map(vendor => vendor.products.keys())).keys()
   products = market.vendors.map(vendor => {
-    vendor.products.map(name => ProductId(names.find(name) else panic("every product has an id")))
+    vendor.products.map(
+      (name, _) => ProductId(names.find(name) else panic("every product has an id"))
+    )
   })
 
   var neighbors = stalls.map(stall => stall.neighbors)
@@ -130,7 +132,9 @@ fn families_of(market: Market, products: [Text]) -> List<List<VendorId>> {
 
   vendors = List.filled_by(market.vendors.size, id => VendorId(id))
   families = groups
-    .map(group => vendors.filter(id => market.vendors[id].products.any(sold => group.has(sold))))
+    .map(
+      group => vendors.filter(id => market.vendors[id].products.any((sold, _) => group.has(sold)))
+    )
     .filter(family => family.size > 1)
   Set.of(families).keys()
 }

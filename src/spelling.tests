@@ -149,7 +149,7 @@ pub fn files_of(market: Market, seed: Int) -> Files {
 
   vendors: List<List<Text>> = out_of_rank(edit rng, market.vendors).map(vendor => [
     vendor.name,
-    list(edit rng, vendor.products),
+    list(edit rng, vendor.products.values()),
     number(edit rng, vendor.frontage),
     flag(edit rng, vendor.needs_power),
     flag(edit rng, vendor.needs_water),
