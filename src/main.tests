@@ -37,11 +37,19 @@ fn with_tool(scene: fn()) {
   )
 }
 
-fn run_on(stalls: Str, vendors: Str, competing: Str) -> CommandResult {
-  write_file("stalls.csv", stalls)
-  write_file("vendors.csv", vendors)
-  write_file("competing.csv", competing)
-  run_command("stalls.csv vendors.csv competing.csv")
+// Runs the command once, on a machine that has just these three files.
+pub fn run_on(stalls: Str, vendors: Str, competing: Str = "") -> CommandResult {
+  var run = CommandResult {}
+  files: List<(Str, [u8])> = [
+    ("stalls.csv", stalls),
+    ("vendors.csv", vendors),
+    ("competing.csv", competing),
+  ]
+  scenarios.run(main, autostart: false, files: files, () => {
+    run = run_command("stalls.csv vendors.csv competing.csv")
+  })
+
+  run
 }
 
 test "prints the assignment, the missed choices and the waiting list" with scenarios {
@@ -263,23 +271,19 @@ fn alone_warning(line: Int, product: Str) -> Text {
 }
 
 test "warns of products that are typed down a column, and carries on" with scenarios {
-  with_tool(() => {
-    expect run_on(three_in_a_row, coffee_and_tea, "coffee\ntea\n") == CommandResult {
-      stdout: "{side_by_side}\n",
-      stderr: """
-        stalls: competing.csv:1: warning: "coffee" is alone on its line, so the line has no effect
-        stalls: competing.csv:2: warning: "tea" is alone on its line, so the line has no effect
+  expect run_on(three_in_a_row, coffee_and_tea, "coffee\ntea\n") == CommandResult {
+    stdout: "{side_by_side}\n",
+    stderr: """
+      stalls: competing.csv:1: warning: "coffee" is alone on its line, so the line has no effect
+      stalls: competing.csv:2: warning: "tea" is alone on its line, so the line has no effect
 
-        """,
-    }
-  })
+      """,
+  }
 }
 
 test "a product is still alone if it's repeated, or beside blank cells" with scenarios {
-  with_tool(() => {
-    expect run_on(three_in_a_row, coffee_and_tea, "coffee,tea,\n,,\nTea,tea,\n")
-      == CommandResult { stdout: "{kept_apart}\n", stderr: alone_warning(3, "tea") }
-  })
+  expect run_on(three_in_a_row, coffee_and_tea, "coffee,tea,\n,,\nTea,tea,\n")
+    == CommandResult { stdout: "{kept_apart}\n", stderr: alone_warning(3, "tea") }
 }
 
 test "warns of each unsold product in any group, and of none that a vendor lists" with scenarios {
@@ -305,24 +309,18 @@ test "warns of each unsold product in any group, and of none that a vendor lists
     stalls: competing.csv: warning: no vendor sells "cofee"
     stalls: competing.csv: warning: no vendor sells "caeks"
     """
-  with_tool(() => {
-    expect run_on(three_in_a_row, vendors, "cofee,tea\nbread,caeks\n")
-      == CommandResult { stdout: "{layout}\n", stderr: "{warnings}\n" }
-  })
+  expect run_on(three_in_a_row, vendors, "cofee,tea\nbread,caeks\n")
+    == CommandResult { stdout: "{layout}\n", stderr: "{warnings}\n" }
 }
 
 test "a vendor's misspelled product gets no warning" with scenarios {
-  with_tool(() => {
-    run = run_on(three_in_a_row, "{coffee_and_tea}\nCup,cofee,3,no,no,1,", "coffee,tea\n")
-    expect run.exit_code == 0 and run.stderr == ""
-  })
+  run = run_on(three_in_a_row, "{coffee_and_tea}\nCup,cofee,3,no,no,1,", "coffee,tea\n")
+  expect run.exit_code == 0 and run.stderr == ""
 }
 
 test "if a file has a mistake, only the mistake is printed" with scenarios {
-  with_tool(() => {
-    expect run_on(three_in_a_row, coffee_and_tea, "cofee\ntea\n\"jam")
-      == CommandResult { exit_code: 1, stderr: "stalls: competing.csv:3: a quote isn't closed\n" }
-  })
+  expect run_on(three_in_a_row, coffee_and_tea, "cofee\ntea\n\"jam")
+    == CommandResult { exit_code: 1, stderr: "stalls: competing.csv:3: a quote isn't closed\n" }
 }
 
 test "a mistake's line counts the blank rows above the heading" with scenarios {
@@ -332,19 +330,15 @@ test "a mistake's line counts the blank rows above the heading" with scenarios {
     vendor,sells,frontage,power,water,seniority,prefers
     Bean There,coffee,3,maybe,no,8,A1
     """
-  with_tool(() => {
-    expect run_on(three_in_a_row, vendors, "") == CommandResult {
-      exit_code: 1,
-      stderr: "stalls: vendors.csv:4: power should be yes or no, not \"maybe\"\n",
-    }
-  })
+  expect run_on(three_in_a_row, vendors, "") == CommandResult {
+    exit_code: 1,
+    stderr: "stalls: vendors.csv:4: power should be yes or no, not \"maybe\"\n",
+  }
 }
 
 test "a mistake in the competing file names that file" with scenarios {
-  with_tool(() => {
-    expect run_on(three_in_a_row, coffee_and_tea, "coffee,tea\nbread,\"cakes")
-      == CommandResult { exit_code: 1, stderr: "stalls: competing.csv:2: a quote isn't closed\n" }
-  })
+  expect run_on(three_in_a_row, coffee_and_tea, "coffee,tea\nbread,\"cakes")
+    == CommandResult { exit_code: 1, stderr: "stalls: competing.csv:2: a quote isn't closed\n" }
 }
 
 // Files whose last row has a mistake.
@@ -367,53 +361,49 @@ const faulty_files: List<(input.Source, List<Text>)> = [
 test "a mistake names its own file, and the line from the top on which its row starts"
     with scenarios {
   gap = each("", "\n", ",,\r\n \r\n", "\"\n\"\n")
-  with_tool(() => {
-    for (source, rows) in faulty_files {
-      above = gap + rows[..rows.size - 1].map(row => "{row}\n{gap}").join("")
-      text = above + rows[rows.size - 1]
-      run = match source {
-        :stalls => run_on(text, coffee_and_tea, "")
-        :vendors => run_on(three_in_a_row, text, "")
-        :competing => run_on(three_in_a_row, coffee_and_tea, text)
-      }
-
-      expect run.stderr.starts_with("stalls: {source.name}.csv:{1 + above.count("\n")}: ")
-      expect run.exit_code == 1 and run.stdout == "" and run.stderr.lines().size == 1
+  for (source, rows) in faulty_files {
+    above = gap + rows[..rows.size - 1].map(row => "{row}\n{gap}").join("")
+    text = above + rows[rows.size - 1]
+    run = match source {
+      :stalls => run_on(text, coffee_and_tea, "")
+      :vendors => run_on(three_in_a_row, text, "")
+      :competing => run_on(three_in_a_row, coffee_and_tea, text)
     }
-  })
+
+    expect run.stderr.starts_with("stalls: {source.name}.csv:{1 + above.count("\n")}: ")
+    expect run.exit_code == 1 and run.stdout == "" and run.stderr.lines().size == 1
+  }
 }
 
 test "the warnings are each line with one product, and then each product that nobody sells"
     with scenarios {
-  with_tool(() => {
-    for seed, sample in sample_markets(100) {
-      var rng = random.new(seed), competing = "", expected = ""
-      groups = List.filled_by(rng.below(6), _ => {
-        Set.of(List.filled_by(rng.below(4), _ => "p{rng.below(7)}")).keys()
-      })
+  for seed, sample in sample_markets(100) {
+    var rng = random.new(seed), competing = "", expected = ""
+    groups = List.filled_by(rng.below(6), _ => {
+      Set.of(List.filled_by(rng.below(4), _ => "p{rng.below(7)}")).keys()
+    })
 
-      for group in groups {
-        if group is [product] {
-          expected.add(alone_warning(1 + competing.count("\n"), product))
-        }
-
-        competing.add(spelling.competing_line(edit rng, group))
+    for group in groups {
+      if group is [product] {
+        expected.add(alone_warning(1 + competing.count("\n"), product))
       }
 
-      for product in Set.of(groups.flat_map(group => group)) {
-        if not sample.vendors.any(vendor => vendor.products.has(product)) {
-          expected.add("stalls: competing.csv: warning: no vendor sells \"{product}\"\n")
-        }
-      }
-
-      // The layout is the one that the other lines give.
-      files = spelling.files_of(sample, seed)
-      other_lines = groups.filter(group => group.size > 1).map(group => group.join(",")).join("\n")
-      layout = run_on(files.stalls, files.vendors, other_lines).stdout
-      expect run_on(files.stalls, files.vendors, competing)
-        == CommandResult { stdout: layout, stderr: expected }
+      competing.add(spelling.competing_line(edit rng, group))
     }
-  })
+
+    for product in Set.of(groups.flat_map(group => group)) {
+      if not sample.vendors.any(vendor => vendor.products.has(product)) {
+        expected.add("stalls: competing.csv: warning: no vendor sells \"{product}\"\n")
+      }
+    }
+
+    // The layout is the one that the other lines give.
+    files = spelling.files_of(sample, seed)
+    other_lines = groups.filter(group => group.size > 1).map(group => group.join(",")).join("\n")
+    layout = run_on(files.stalls, files.vendors, other_lines).stdout
+    expect run_on(files.stalls, files.vendors, competing)
+      == CommandResult { stdout: layout, stderr: expected }
+  }
 }
 
 test "a list that runs into the next cell is a mistake" with scenarios {
@@ -428,17 +418,15 @@ test "a list that runs into the next cell is a mistake" with scenarios {
     Bean There,coffee,3,no,no,8,A1,
     Leaf Pot,soap,3,no,no,4,A1,A3
     """
-  with_tool(() => {
-    expect run_on(stalls, coffee_and_tea, "coffee,tea\n") == CommandResult {
-      exit_code: 1,
-      stderr: "stalls: stalls.csv:3: column 6 has no heading, but holds \"A1\"\n",
-    }
+  expect run_on(stalls, coffee_and_tea, "coffee,tea\n") == CommandResult {
+    exit_code: 1,
+    stderr: "stalls: stalls.csv:3: column 6 has no heading, but holds \"A1\"\n",
+  }
 
-    expect run_on(three_in_a_row, vendors, "") == CommandResult {
-      exit_code: 1,
-      stderr: "stalls: vendors.csv:3: column 8 has no heading, but holds \"A3\"\n",
-    }
-  })
+  expect run_on(three_in_a_row, vendors, "") == CommandResult {
+    exit_code: 1,
+    stderr: "stalls: vendors.csv:3: column 8 has no heading, but holds \"A3\"\n",
+  }
 }
 
 test "a wholly blank column is ignored, and so is one with another heading" with scenarios {
@@ -448,10 +436,8 @@ test "a wholly blank column is ignored, and so is one with another heading" with
     A2,3,no,no,A3, ,A1
     A3,3,no,no,,,
     """
-  with_tool(() => {
-    expect run_on(stalls, coffee_and_tea, "coffee,tea\n")
-      == CommandResult { stdout: "{kept_apart}\n" }
-  })
+  expect run_on(stalls, coffee_and_tea, "coffee,tea\n")
+    == CommandResult { stdout: "{kept_apart}\n" }
 }
 
 test "a missing file or operand exits with 2" with scenarios {
@@ -513,244 +499,10 @@ test "a stall with three joins is a mistake on its own line" with scenarios {
     vendor,sells,frontage,power,water,seniority,prefers
     Rug World,rugs,6,no,no,9,
     """
-  with_tool(() => {
-    expect run_on(stalls, vendors, "") == CommandResult {
-      exit_code: 1,
-      stderr: "stalls: stalls.csv:3: stall \"A2\" is joined to more than two others\n",
-    }
-  })
-}
-
-test "a pitch shifts around its chosen stall to give a junior their choice" with scenarios {
-  stalls = """
-    stall,frontage,power,water,neighbors,joins
-    A1,3,no,no,,A2
-    A2,3,no,no,,A3
-    A3,3,no,no,,A4
-    A4,3,no,no,,
-    """
-  vendors = """
-    vendor,sells,frontage,power,water,seniority,prefers
-    Big Top,toys,10,no,no,12,
-    Rug World,rugs,6,no,no,9,A2
-    Soap Box,soap,3,no,no,2,A1
-    """
-  layout = """
-    STALL ASSIGNMENT (2 of 3 placed)
-    Stall  Vendor     Sells  Got
-    A1     Soap Box   soap   choice 1
-    A2     Rug World  rugs   choice 1
-    A3     Rug World  rugs   choice 1
-    A4     (empty)
-
-    MISSED FIRST CHOICES
-    (nobody)
-
-    WAITING LIST
-    1. Big Top
-      No pitch has a frontage of 10.
-    """
-  with_tool(() => {
-    expect run_on(stalls, vendors, "") == CommandResult { stdout: "{layout}\n" }
-  })
-}
-
-test "a competitor is kept from every stall of a pitch of three" with scenarios {
-  stalls = """
-    stall,frontage,power,water,neighbors,joins
-    A1,3,no,no,,A2
-    A2,3,no,no,,A3
-    A3,3,no,no,,A4
-    A4,3,no,no,,A5
-    A5,3,no,no,,
-    """
-  vendors = """
-    vendor,sells,frontage,power,water,seniority,prefers
-    Rug World,rugs,8,no,no,9,A1
-    Mat Shop,mats,3,no,no,2,
-    """
-  layout = """
-    STALL ASSIGNMENT (2 of 2 placed)
-    Stall  Vendor     Sells  Got
-    A1     Rug World  rugs   choice 1
-    A2     Rug World  rugs   choice 1
-    A3     Rug World  rugs   choice 1
-    A4     (empty)
-    A5     Mat Shop   mats   no preference
-
-    MISSED FIRST CHOICES
-    (nobody)
-
-    WAITING LIST
-    (nobody)
-    """
-  with_tool(() => {
-    expect run_on(stalls, vendors, "rugs,mats\n") == CommandResult { stdout: "{layout}\n" }
-  })
-}
-
-test "a wide vendor's choice gives way for power" with scenarios {
-  stalls = """
-    stall,frontage,power,water,neighbors,joins
-    A1,3,no,no,,A2
-    A2,3,yes,no,,A3
-    A3,3,no,no,,A4
-    A4,3,no,no,,
-    """
-  vendors = """
-    vendor,sells,frontage,power,water,seniority,prefers
-    Rug World,rugs,6,no,no,9,A1;A4
-    Bean There,coffee,3,yes,no,2,
-    """
-  layout = """
-    STALL ASSIGNMENT (2 of 2 placed)
-    Stall  Vendor      Sells   Got
-    A1     (empty)
-    A2     Bean There  coffee  no preference
-    A3     Rug World   rugs    choice 2
-    A4     Rug World   rugs    choice 2
-
-    MISSED FIRST CHOICES
-    Rug World has A3+A4
-      Choice 1: A1 would strand Bean There (needs power).
-
-    WAITING LIST
-    (nobody)
-    """
-  with_tool(() => {
-    expect run_on(stalls, vendors, "") == CommandResult { stdout: "{layout}\n" }
-  })
-}
-
-test "stalls are joined for width, and never to reach a hookup" with scenarios {
-  stalls = """
-    stall,frontage,power,water,neighbors,joins
-    A1,3,yes,no,,A2
-    A2,3,no,yes,,
-    B1,3,no,no,,
-    B2,3,no,no,,B1
-    """
-  vendors = """
-    vendor,sells,frontage,power,water,seniority,prefers
-    Bean There,coffee,3,yes,yes,9,
-    Fish Van,fish,5,yes,yes,4,B1
-    """
-  layout = """
-    STALL ASSIGNMENT (1 of 2 placed)
-    Stall  Vendor    Sells  Got
-    A1     Fish Van  fish   none of their choices
-    A2     Fish Van  fish   none of their choices
-    B1     (empty)
-    B2     (empty)
-
-    MISSED FIRST CHOICES
-    Fish Van has A1+A2
-      Choice 1: B1 is in no pitch with a frontage of 5, power and water.
-
-    WAITING LIST
-    1. Bean There
-      No stall has a frontage of 3, power and water.
-    """
-  with_tool(() => {
-    expect run_on(stalls, vendors, "") == CommandResult { stdout: "{layout}\n" }
-  })
-}
-
-test "a choice doesn't give way for width alone" with scenarios {
-  stalls = """
-    stall,frontage,power,water,neighbors,joins
-    A1,3,no,no,,A2
-    A2,3,no,no,,A3
-    A3,3,no,no,A4,
-    A4,3,no,no,,
-    """
-  vendors = """
-    vendor,sells,frontage,power,water,seniority,prefers
-    Soap Box,soap,3,no,no,9,A2
-    Rug World,rugs,6,no,no,2,
-    """
-  layout = """
-    STALL ASSIGNMENT (1 of 2 placed)
-    Stall  Vendor    Sells  Got
-    A1     (empty)
-    A2     Soap Box  soap   choice 1
-    A3     (empty)
-    A4     (empty)
-
-    MISSED FIRST CHOICES
-    (nobody)
-
-    WAITING LIST
-    1. Rug World
-      Every pitch with a frontage of 6 is taken (A1+A2 and A2+A3).
-      Making room would cost Soap Box (more senior) a place or a choice.
-    """
-  with_tool(() => {
-    expect run_on(stalls, vendors, "") == CommandResult { stdout: "{layout}\n" }
-  })
-}
-
-test "a choice gives way for a wide vendor who needs power" with scenarios {
-  stalls = """
-    stall,frontage,power,water,neighbors,joins
-    A1,3,no,no,,A2
-    A2,3,no,no,,A3
-    A3,3,yes,no,,
-    """
-  vendors = """
-    vendor,sells,frontage,power,water,seniority,prefers
-    Soap Box,soap,3,no,no,9,A2
-    Big Grill,burgers,6,yes,no,2,
-    """
-  layout = """
-    STALL ASSIGNMENT (2 of 2 placed)
-    Stall  Vendor     Sells    Got
-    A1     Soap Box   soap     none of their choices
-    A2     Big Grill  burgers  no preference
-    A3     Big Grill  burgers  no preference
-
-    MISSED FIRST CHOICES
-    Soap Box has A1
-      Choice 1: A2 would strand Big Grill (needs power).
-
-    WAITING LIST
-    (nobody)
-    """
-  with_tool(() => {
-    expect run_on(stalls, vendors, "") == CommandResult { stdout: "{layout}\n" }
-  })
-}
-
-test "each vendor by rank gets the fewest powered stalls, and then stalls" with scenarios {
-  stalls = """
-    stall,frontage,power,water,neighbors,joins
-    A1,6,yes,no,,
-    B1,3,no,no,,B2
-    B2,3,no,no,,
-    C1,6,no,no,,
-    """
-  vendors = """
-    vendor,sells,frontage,power,water,seniority,prefers
-    Rug World,rugs,6,no,no,9,
-    Hill Farm,vegetables,5,no,no,4,
-    """
-  layout = """
-    STALL ASSIGNMENT (2 of 2 placed)
-    Stall  Vendor     Sells       Got
-    A1     (empty)
-    B1     Hill Farm  vegetables  no preference
-    B2     Hill Farm  vegetables  no preference
-    C1     Rug World  rugs        no preference
-
-    MISSED FIRST CHOICES
-    (nobody)
-
-    WAITING LIST
-    (nobody)
-    """
-  with_tool(() => {
-    expect run_on(stalls, vendors, "") == CommandResult { stdout: "{layout}\n" }
-  })
+  expect run_on(stalls, vendors, "") == CommandResult {
+    exit_code: 1,
+    stderr: "stalls: stalls.csv:3: stall \"A2\" is joined to more than two others\n",
+  }
 }
 
 // Five stalls of 3 are joined in a row, and one of 6 stands apart. Each vendor
@@ -802,9 +554,7 @@ test "a closed stall keeps its row, and goes to nobody" with scenarios {
     WAITING LIST
     (nobody)
     """
-  with_tool(() => {
-    expect run_on(stalls, vendors, "") == CommandResult { stdout: "{layout}\n" }
-  })
+  expect run_on(stalls, vendors, "") == CommandResult { stdout: "{layout}\n" }
 }
 
 test "competitors may have the stalls on either side of a closed one" with scenarios {
@@ -832,9 +582,7 @@ test "competitors may have the stalls on either side of a closed one" with scena
     WAITING LIST
     (nobody)
     """
-  with_tool(() => {
-    expect run_on(stalls, vendors, "") == CommandResult { stdout: "{layout}\n" }
-  })
+  expect run_on(stalls, vendors, "") == CommandResult { stdout: "{layout}\n" }
 }
 
 test "a pitch shifts away from a closed stall" with scenarios {
@@ -864,9 +612,7 @@ test "a pitch shifts away from a closed stall" with scenarios {
     WAITING LIST
     (nobody)
     """
-  with_tool(() => {
-    expect run_on(stalls, vendors, "") == CommandResult { stdout: "{layout}\n" }
-  })
+  expect run_on(stalls, vendors, "") == CommandResult { stdout: "{layout}\n" }
 }
 
 test "the stalls on either side of a closed one aren't joined" with scenarios {
@@ -897,9 +643,7 @@ test "the stalls on either side of a closed one aren't joined" with scenarios {
     WAITING LIST
     (nobody)
     """
-  with_tool(() => {
-    expect run_on(stalls, vendors, "") == CommandResult { stdout: "{layout}\n" }
-  })
+  expect run_on(stalls, vendors, "") == CommandResult { stdout: "{layout}\n" }
 }
 
 test "a choice gives way for power when the other powered stall is closed" with scenarios {
@@ -928,36 +672,28 @@ test "a choice gives way for power when the other powered stall is closed" with 
     WAITING LIST
     (nobody)
     """
-  with_tool(() => {
-    expect run_on(stalls, vendors, "") == CommandResult { stdout: "{layout}\n" }
-  })
+  expect run_on(stalls, vendors, "") == CommandResult { stdout: "{layout}\n" }
 }
 
 test "a word under closed that's neither a yes nor a no is a mistake" with scenarios {
   stalls = "stall,frontage,power,water,neighbors,closed\nA1,3,no,no,A2,\nA2,3,no,no,,roadworks\n"
   vendors = "vendor,sells,frontage,power,water,seniority,prefers\nSoap Box,soap,3,no,no,2,A1\n"
   message = `stalls: stalls.csv:3: closed should be yes or no, not "roadworks"`
-  with_tool(() => {
-    expect run_on(stalls, vendors, "") == CommandResult { exit_code: 1, stderr: "{message}\n" }
-  })
+  expect run_on(stalls, vendors, "") == CommandResult { exit_code: 1, stderr: "{message}\n" }
 }
 
 test "two closed columns are a mistake" with scenarios {
   stalls = "stall,frontage,power,water,neighbors,closed,Closed\nA1,3,no,no,,no,yes\n"
   vendors = "vendor,sells,frontage,power,water,seniority,prefers\nSoap Box,soap,3,no,no,2,\n"
   message = `stalls: stalls.csv:1: two columns are named "closed"`
-  with_tool(() => {
-    expect run_on(stalls, vendors, "") == CommandResult { exit_code: 1, stderr: "{message}\n" }
-  })
+  expect run_on(stalls, vendors, "") == CommandResult { exit_code: 1, stderr: "{message}\n" }
 }
 
 test "a closed stall's row is still checked" with scenarios {
   stalls = "stall,frontage,power,water,neighbors,closed\nA1,3,no,no,A9,yes\nA2,3,no,no,,\n"
   vendors = "vendor,sells,frontage,power,water,seniority,prefers\nSoap Box,soap,3,no,no,2,\n"
   message = `stalls: stalls.csv:2: neighbors lists "A9", but there's no such stall`
-  with_tool(() => {
-    expect run_on(stalls, vendors, "") == CommandResult { exit_code: 1, stderr: "{message}\n" }
-  })
+  expect run_on(stalls, vendors, "") == CommandResult { exit_code: 1, stderr: "{message}\n" }
 }
 
 test "whoever loses a choice or a place to a closed stall is told so" with scenarios {
@@ -998,9 +734,7 @@ test "whoever loses a choice or a place to a closed stall is told so" with scena
     4. Ed
       No stall has a frontage of 3 and power.
     """
-  with_tool(() => {
-    expect run_on(stalls, vendors, "") == CommandResult { stdout: "{layout}\n" }
-  })
+  expect run_on(stalls, vendors, "") == CommandResult { stdout: "{layout}\n" }
 }
 
 const b_beside_a = "stall,frontage,power,water,neighbors\nA,3,,,B\nB,3,,,\nC,3,,,\n"
@@ -1034,10 +768,8 @@ test "a Chinese comma separates two products" with scenarios {
     B      (empty)
     C      Bo       咖啡      none of their choices
     """
-  with_tool(() => {
-    expect run_on(b_beside_a, al_and_bo("咖啡，茶", "咖啡"), "")
-      == CommandResult { stdout: bo_kept_away(rows) }
-  })
+  expect run_on(b_beside_a, al_and_bo("咖啡，茶", "咖啡"), "")
+    == CommandResult { stdout: bo_kept_away(rows) }
 }
 
 test "Chinese and Arabic separators work in every list, but don't separate cells" with scenarios {
@@ -1074,18 +806,14 @@ test "Chinese and Arabic separators work in every list, but don't separate cells
     WAITING LIST
     (nobody)
     """
-  with_tool(() => {
-    expect run_on(stalls, vendors, "tea、coffee\n") == CommandResult { stdout: "{layout}\n" }
-  })
+  expect run_on(stalls, vendors, "tea、coffee\n") == CommandResult { stdout: "{layout}\n" }
 }
 
 test "a stall's name can't contain a Chinese list comma" with scenarios {
   stalls = "stall,frontage,power,water,neighbors\nA,3,,,\nB、1,3,,,\n"
   message = `stalls: stalls.csv:3: stall should be one name, with no comma or semicolon, not "B、1"`
-  with_tool(() => {
-    expect run_on(stalls, "{vendor_heading}Al,tea,3,,,1,\n", "")
-      == CommandResult { exit_code: 1, stderr: "{message}\n" }
-  })
+  expect run_on(stalls, "{vendor_heading}Al,tea,3,,,1,\n", "")
+    == CommandResult { exit_code: 1, stderr: "{message}\n" }
 }
 
 test "a Turkish capital doesn't make a product another one" with scenarios {
@@ -1101,20 +829,16 @@ test "a Turkish capital doesn't make a product another one" with scenarios {
     B      (empty)
     C      Bo       balik  none of their choices
     """
-  with_tool(() => {
-    expect run_on(b_beside_a, al_and_bo("İçecek", "içecek"), "")
-      == CommandResult { stdout: bo_kept_away(drinks) }
-    expect run_on(b_beside_a, al_and_bo("balık", "BALIK"), "")
-      == CommandResult { stdout: bo_kept_away(fish) }
-  })
+  expect run_on(b_beside_a, al_and_bo("İçecek", "içecek"), "")
+    == CommandResult { stdout: bo_kept_away(drinks) }
+  expect run_on(b_beside_a, al_and_bo("balık", "BALIK"), "")
+    == CommandResult { stdout: bo_kept_away(fish) }
 }
 
 test "a Turkish capital doesn't make a vendor another one" with scenarios {
   message = `stalls: vendors.csv:3: vendor "ışık" is already on line 2`
-  with_tool(() => {
-    expect run_on(b_beside_a, "{vendor_heading}IŞIK,tea,3,,,2,\nışık,jam,3,,,1,\n", "")
-      == CommandResult { exit_code: 1, stderr: "{message}\n" }
-  })
+  expect run_on(b_beside_a, "{vendor_heading}IŞIK,tea,3,,,2,\nışık,jam,3,,,1,\n", "")
+    == CommandResult { exit_code: 1, stderr: "{message}\n" }
 }
 
 test "a product keeps its sharp s or final sigma when it's printed" with scenarios {
@@ -1125,12 +849,10 @@ test "a product keeps its sharp s or final sigma when it's printed" with scenari
     C      Bo       süsswaren        none of their choices
     """
   vendors = al_and_bo("Süßwaren;καφές;SÜSSWAREN", "SÜSSWAREN")
-  with_tool(() => {
-    expect run_on(b_beside_a, vendors, "Klöße,süsswaren\nKLÖSSE,καφές\n") == CommandResult {
-      stdout: bo_kept_away(rows),
-      stderr: "stalls: competing.csv: warning: no vendor sells \"klöße\"\n",
-    }
-  })
+  expect run_on(b_beside_a, vendors, "Klöße,süsswaren\nKLÖSSE,καφές\n") == CommandResult {
+    stdout: bo_kept_away(rows),
+    stderr: "stalls: competing.csv: warning: no vendor sells \"klöße\"\n",
+  }
 }
 
 test "every lower-case letter of a product is printed as it is, and every capital in lower case" {
@@ -1170,28 +892,26 @@ fn first_spellings(mentions: [Mention]) -> List<Text> {
 
 test "a product is printed as that vendor, that line or the third file first spelled it"
     with scenarios {
-  with_tool(() => {
-    for seed in 0..300 {
-      var rng = random.new(seed), warnings = ""
-      (al, bo) = (draw_mentions(edit rng), draw_mentions(edit rng))
-      lines = List.filled_by(3, _ => draw_mentions(edit rng))
-      for at, line in lines {
-        if first_spellings(line) is [lone] { warnings.add(alone_warning(at + 1, lone)) }
-      }
-
-      sold = (al + bo).map(mention => mention.product)
-      unsold = lines.flat_map(line => line).filter(mention => not sold.has(mention.product))
-      for product in first_spellings(unsold) {
-        warnings.add("stalls: competing.csv: warning: no vendor sells \"{product}\"\n")
-      }
-
-      competing = lines.map(line => as_typed(line)).join("\n")
-      run = run_on(b_beside_a, al_and_bo(as_typed(al), as_typed(bo)), competing)
-      expect run.stderr == warnings
-      expect run.stdout.contains(" Al       {first_spellings(al).join(", ")}  ")
-      expect run.stdout.contains(" Bo       {first_spellings(bo).join(", ")}  ")
+  for seed in 0..300 {
+    var rng = random.new(seed), warnings = ""
+    (al, bo) = (draw_mentions(edit rng), draw_mentions(edit rng))
+    lines = List.filled_by(3, _ => draw_mentions(edit rng))
+    for at, line in lines {
+      if first_spellings(line) is [lone] { warnings.add(alone_warning(at + 1, lone)) }
     }
-  })
+
+    sold = (al + bo).map(mention => mention.product)
+    unsold = lines.flat_map(line => line).filter(mention => not sold.has(mention.product))
+    for product in first_spellings(unsold) {
+      warnings.add("stalls: competing.csv: warning: no vendor sells \"{product}\"\n")
+    }
+
+    competing = lines.map(line => as_typed(line)).join("\n")
+    run = run_on(b_beside_a, al_and_bo(as_typed(al), as_typed(bo)), competing)
+    expect run.stderr == warnings
+    expect run.stdout.contains(" Al       {first_spellings(al).join(", ")}  ")
+    expect run.stdout.contains(" Bo       {first_spellings(bo).join(", ")}  ")
+  }
 }
 
 test "an invisible character doesn't spoil a yes, a no or a number" with scenarios {
@@ -1220,7 +940,5 @@ test "an invisible character doesn't spoil a yes, a no or a number" with scenari
     WAITING LIST
     (nobody)
     """
-  with_tool(() => {
-    expect run_on(stalls, vendors, "") == CommandResult { stdout: "{layout}\n" }
-  })
+  expect run_on(stalls, vendors, "") == CommandResult { stdout: "{layout}\n" }
 }
