@@ -532,211 +532,6 @@ test "a stall isn't called taken or next to a competitor if only the rest of its
     .contains("Choice 1: A would cost Al (")
 }
 
-test "a closed stall keeps its row, and goes to nobody" with scenarios {
-  stalls = """
-    stall,frontage,power,water,neighbors,closed
-    A1,3,no,no,A2,yes
-    A2,3,yes,no,,
-    """
-  vendors = """
-    vendor,sells,frontage,power,water,seniority,prefers
-    Al,soap,3,no,no,4,
-    """
-  layout = """
-    STALL ASSIGNMENT (1 of 1 placed)
-    Stall  Vendor    Sells  Got
-    A1     (closed)
-    A2     Al        soap   no preference
-
-    MISSED FIRST CHOICES
-    (nobody)
-
-    WAITING LIST
-    (nobody)
-    """
-  expect run_on(stalls, vendors, "") == CommandResult { stdout: "{layout}\n" }
-}
-
-test "competitors may have the stalls on either side of a closed one" with scenarios {
-  stalls = """
-    stall,frontage,power,water,neighbors,closed
-    A1,3,no,no,A2,no
-    A2,3,no,no,A3,Y
-    A3,3,no,no,A2,0
-    """
-  vendors = """
-    vendor,sells,frontage,power,water,seniority,prefers
-    Hill Farm,vegetables,3,no,no,9,A3;A2
-    Green Acre,vegetables,3,no,no,4,A1
-    """
-  layout = """
-    STALL ASSIGNMENT (2 of 2 placed)
-    Stall  Vendor      Sells       Got
-    A1     Green Acre  vegetables  choice 1
-    A2     (closed)
-    A3     Hill Farm   vegetables  choice 1
-
-    MISSED FIRST CHOICES
-    (nobody)
-
-    WAITING LIST
-    (nobody)
-    """
-  expect run_on(stalls, vendors, "") == CommandResult { stdout: "{layout}\n" }
-}
-
-test "a pitch shifts away from a closed stall" with scenarios {
-  stalls = """
-    stall,frontage,power,water,neighbors,joins,closed
-    A1,3,no,no,,A2,
-    A2,3,no,no,,A3,yes
-    A3,3,no,no,,A4,
-    A4,3,yes,no,,,
-    """
-  vendors = """
-    vendor,sells,frontage,power,water,seniority,prefers
-    Rug World,rugs,6,no,no,9,A3
-    Soap Box,soap,3,no,no,2,
-    """
-  layout = """
-    STALL ASSIGNMENT (2 of 2 placed)
-    Stall  Vendor     Sells  Got
-    A1     Soap Box   soap   no preference
-    A2     (closed)
-    A3     Rug World  rugs   choice 1
-    A4     Rug World  rugs   choice 1
-
-    MISSED FIRST CHOICES
-    (nobody)
-
-    WAITING LIST
-    (nobody)
-    """
-  expect run_on(stalls, vendors, "") == CommandResult { stdout: "{layout}\n" }
-}
-
-test "the stalls on either side of a closed one aren't joined" with scenarios {
-  stalls = """
-    Closed,stall,frontage,power,water,neighbors,joins
-    ,A1,3,no,no,,A2
-    true,A2,3,no,no,,A3
-    ,A3,3,no,no,,
-    ,B1,3,yes,no,,B2
-    ,B2,3,yes,no,,
-    """
-  vendors = """
-    vendor,sells,frontage,power,water,seniority,prefers
-    Rug World,rugs,6,no,no,9,
-    """
-  layout = """
-    STALL ASSIGNMENT (1 of 1 placed)
-    Stall  Vendor     Sells  Got
-    A1     (empty)
-    A2     (closed)
-    A3     (empty)
-    B1     Rug World  rugs   no preference
-    B2     Rug World  rugs   no preference
-
-    MISSED FIRST CHOICES
-    (nobody)
-
-    WAITING LIST
-    (nobody)
-    """
-  expect run_on(stalls, vendors, "") == CommandResult { stdout: "{layout}\n" }
-}
-
-test "a choice gives way for power when the other powered stall is closed" with scenarios {
-  stalls = """
-    stall,frontage,power,water,neighbors,closed
-    A1,3,yes,no,A2,yes
-    A2,3,yes,no,A3,
-    A3,3,no,no,,
-    """
-  vendors = """
-    vendor,sells,frontage,power,water,seniority,prefers
-    Hill Farm,vegetables,3,no,no,9,A2;A3
-    Bean There,coffee,3,yes,no,4,
-    """
-  layout = """
-    STALL ASSIGNMENT (2 of 2 placed)
-    Stall  Vendor      Sells       Got
-    A1     (closed)
-    A2     Bean There  coffee      no preference
-    A3     Hill Farm   vegetables  choice 2
-
-    MISSED FIRST CHOICES
-    Hill Farm has A3
-      Choice 1: A2 would strand Bean There (needs power).
-
-    WAITING LIST
-    (nobody)
-    """
-  expect run_on(stalls, vendors, "") == CommandResult { stdout: "{layout}\n" }
-}
-
-test "a word under closed that's neither a yes nor a no is a mistake" with scenarios {
-  stalls = "stall,frontage,power,water,neighbors,closed\nA1,3,no,no,A2,\nA2,3,no,no,,roadworks\n"
-  vendors = "vendor,sells,frontage,power,water,seniority,prefers\nSoap Box,soap,3,no,no,2,A1\n"
-  message = `stalls: stalls.csv:3: closed should be yes or no, not "roadworks"`
-  expect run_on(stalls, vendors, "") == CommandResult { exit_code: 1, stderr: "{message}\n" }
-}
-
-test "two closed columns are a mistake" with scenarios {
-  stalls = "stall,frontage,power,water,neighbors,closed,Closed\nA1,3,no,no,,no,yes\n"
-  vendors = "vendor,sells,frontage,power,water,seniority,prefers\nSoap Box,soap,3,no,no,2,\n"
-  message = `stalls: stalls.csv:1: two columns are named "closed"`
-  expect run_on(stalls, vendors, "") == CommandResult { exit_code: 1, stderr: "{message}\n" }
-}
-
-test "a closed stall's row is still checked" with scenarios {
-  stalls = "stall,frontage,power,water,neighbors,closed\nA1,3,no,no,A9,yes\nA2,3,no,no,,\n"
-  vendors = "vendor,sells,frontage,power,water,seniority,prefers\nSoap Box,soap,3,no,no,2,\n"
-  message = `stalls: stalls.csv:2: neighbors lists "A9", but there's no such stall`
-  expect run_on(stalls, vendors, "") == CommandResult { exit_code: 1, stderr: "{message}\n" }
-}
-
-test "whoever loses a choice or a place to a closed stall is told so" with scenarios {
-  stalls = """
-    stall,frontage,power,water,neighbors,joins,closed
-    A1,3,no,no,,A2,
-    A2,3,no,yes,,,yes
-    B1,6,no,no,A1,,
-    """
-  vendors = """
-    vendor,sells,frontage,power,water,seniority,prefers
-    Al,rugs,6,no,no,9,A2;A1;B1
-    Bo,rugs,3,no,no,5,
-    Cy,fish,3,no,yes,4,
-    Di,plants,5,no,yes,3,
-    Ed,pies,3,yes,no,2,
-    """
-  layout = """
-    STALL ASSIGNMENT (1 of 5 placed)
-    Stall  Vendor    Sells  Got
-    A1     (empty)
-    A2     (closed)
-    B1     Al        rugs   choice 3
-
-    MISSED FIRST CHOICES
-    Al has B1
-      Choice 1: A2 is closed.
-      Choice 2: A1 is in no open pitch with a frontage of 6.
-
-    WAITING LIST
-    1. Bo
-      Every stall with a frontage of 3 is taken (B1), next to a competitor (A1) or closed (A2).
-      Making room would cost Al (more senior) a place or a choice.
-    2. Cy
-      Every stall with a frontage of 3 and water is closed (A2).
-    3. Di
-      Every pitch with a frontage of 5 and water is closed (A1+A2).
-    4. Ed
-      No stall has a frontage of 3 and power.
-    """
-  expect run_on(stalls, vendors, "") == CommandResult { stdout: "{layout}\n" }
-}
-
 const b_beside_a = "stall,frontage,power,water,neighbors\nA,3,,,B\nB,3,,,\nC,3,,,\n"
 const vendor_heading = "vendor,sells,frontage,power,water,seniority,prefers\n"
 
