@@ -4,6 +4,8 @@ import tasks
 import unicode
 import server/scenarios { CommandResult, run_command, start_command, write_file }
 import ./audit
+import ./csv_files { coffee_and_tea, three_in_a_row }
+import ./end_to_end/expected { alone_warning, kept_apart, unsold_warning }
 import ./model
 import ./samples { owed, placed, sample_markets }
 import ./search { low_limits }
@@ -53,7 +55,7 @@ pub fn run_on(stalls: Str, vendors: Str, competing: Str = "") -> CommandResult {
 }
 
 test "prints the assignment, the missed choices and the waiting list" with scenarios {
-  expected = """
+  layout = """
     STALL ASSIGNMENT (4 of 6 placed)
     Stall  Vendor   Sells   Got
     A      Al       coffee  choice 2
@@ -78,7 +80,7 @@ test "prints the assignment, the missed choices and the waiting list" with scena
       No stall has a frontage of 4.5 and water.
     """
   with_tool(() => {
-    expect run_command("s v c") == CommandResult { stdout: "{expected}\n" }
+    expect run_command("s v c") == CommandResult { stdout: "{layout}\n" }
   })
 }
 
@@ -218,109 +220,9 @@ test "warns of a competing product that nobody sells, and carries on" with scena
   with_tool(() => {
     write_file("c", "Cofee,tea\ncofee,jam\n")
     run = run_command("s v c")
-    expect run.stderr == "stalls: c: warning: no vendor sells \"cofee\"\n"
+    expect run.stderr == unsold_warning("cofee", file: "c")
     expect run.exit_code == 0 and run.stdout.starts_with("STALL ASSIGNMENT")
   })
-}
-
-const three_in_a_row = """
-  stall,frontage,power,water,neighbors
-  A1,3,no,no,A2
-  A2,3,no,no,A3
-  A3,3,no,no,
-  """
-
-const coffee_and_tea = """
-  vendor,sells,frontage,power,water,seniority,prefers
-  Bean There,coffee,3,no,no,8,A1
-  Leaf Pot,tea,3,no,no,4,A2
-  """
-
-const side_by_side = """
-  STALL ASSIGNMENT (2 of 2 placed)
-  Stall  Vendor      Sells   Got
-  A1     Bean There  coffee  choice 1
-  A2     Leaf Pot    tea     choice 1
-  A3     (empty)
-
-  MISSED FIRST CHOICES
-  (nobody)
-
-  WAITING LIST
-  (nobody)
-  """
-
-const kept_apart = """
-  STALL ASSIGNMENT (2 of 2 placed)
-  Stall  Vendor      Sells   Got
-  A1     Bean There  coffee  choice 1
-  A2     (empty)
-  A3     Leaf Pot    tea     none of their choices
-
-  MISSED FIRST CHOICES
-  Leaf Pot has A3
-    Choice 1: A2 is next to a competitor, Bean There (more senior).
-
-  WAITING LIST
-  (nobody)
-  """
-
-fn alone_warning(line: Int, product: Str) -> Text {
-  "stalls: competing.csv:{line}: warning: \"{product}\" is alone on its line, "
-    + "so the line has no effect\n"
-}
-
-test "warns of products that are typed down a column, and carries on" with scenarios {
-  expect run_on(three_in_a_row, coffee_and_tea, "coffee\ntea\n") == CommandResult {
-    stdout: "{side_by_side}\n",
-    stderr: """
-      stalls: competing.csv:1: warning: "coffee" is alone on its line, so the line has no effect
-      stalls: competing.csv:2: warning: "tea" is alone on its line, so the line has no effect
-
-      """,
-  }
-}
-
-test "a product is still alone if it's repeated, or beside blank cells" with scenarios {
-  expect run_on(three_in_a_row, coffee_and_tea, "coffee,tea,\n,,\nTea,tea,\n")
-    == CommandResult { stdout: "{kept_apart}\n", stderr: alone_warning(3, "tea") }
-}
-
-test "warns of each unsold product in any group, and of none that a vendor lists" with scenarios {
-  vendors = """
-    vendor,sells,frontage,power,water,seniority,prefers
-    Bean There,coffee;bread,3,no,no,8,A1
-    Leaf Pot,tea;cakes,3,no,no,4,A2
-    """
-  layout = """
-    STALL ASSIGNMENT (2 of 2 placed)
-    Stall  Vendor      Sells          Got
-    A1     Bean There  coffee, bread  choice 1
-    A2     Leaf Pot    tea, cakes     choice 1
-    A3     (empty)
-
-    MISSED FIRST CHOICES
-    (nobody)
-
-    WAITING LIST
-    (nobody)
-    """
-  warnings = """
-    stalls: competing.csv: warning: no vendor sells "cofee"
-    stalls: competing.csv: warning: no vendor sells "caeks"
-    """
-  expect run_on(three_in_a_row, vendors, "cofee,tea\nbread,caeks\n")
-    == CommandResult { stdout: "{layout}\n", stderr: "{warnings}\n" }
-}
-
-test "a vendor's misspelled product gets no warning" with scenarios {
-  run = run_on(three_in_a_row, "{coffee_and_tea}\nCup,cofee,3,no,no,1,", "coffee,tea\n")
-  expect run.exit_code == 0 and run.stderr == ""
-}
-
-test "if a file has a mistake, only the mistake is printed" with scenarios {
-  expect run_on(three_in_a_row, coffee_and_tea, "cofee\ntea\n\"jam")
-    == CommandResult { exit_code: 1, stderr: "stalls: competing.csv:3: a quote isn't closed\n" }
 }
 
 test "a mistake's line counts the blank rows above the heading" with scenarios {
@@ -375,37 +277,6 @@ test "a mistake names its own file, and the line from the top on which its row s
   }
 }
 
-test "the warnings are each line with one product, and then each product that nobody sells"
-    with scenarios {
-  for seed, sample in sample_markets(100) {
-    var rng = random.new(seed), competing = "", expected = ""
-    groups = List.filled_by(rng.below(6), _ => {
-      Set.of(List.filled_by(rng.below(4), _ => "p{rng.below(7)}")).keys()
-    })
-
-    for group in groups {
-      if group is [product] {
-        expected.add(alone_warning(1 + competing.count("\n"), product))
-      }
-
-      competing.add(spelling.competing_line(edit rng, group))
-    }
-
-    for product in Set.of(groups.flat_map(group => group)) {
-      if not sample.vendors.any(vendor => vendor.products.has(product)) {
-        expected.add("stalls: competing.csv: warning: no vendor sells \"{product}\"\n")
-      }
-    }
-
-    // The layout is the one that the other lines give.
-    files = spelling.files_of(sample, seed)
-    other_lines = groups.filter(group => group.size > 1).map(group => group.join(",")).join("\n")
-    layout = run_on(files.stalls, files.vendors, other_lines).stdout
-    expect run_on(files.stalls, files.vendors, competing)
-      == CommandResult { stdout: layout, stderr: expected }
-  }
-}
-
 test "a list that runs into the next cell is a mistake" with scenarios {
   stalls = """
     stall,frontage,power,water,neighbors,
@@ -436,8 +307,7 @@ test "a wholly blank column is ignored, and so is one with another heading" with
     A2,3,no,no,A3, ,A1
     A3,3,no,no,,,
     """
-  expect run_on(stalls, coffee_and_tea, "coffee,tea\n")
-    == CommandResult { stdout: "{kept_apart}\n" }
+  expect run_on(stalls, coffee_and_tea, "coffee,tea\n") == kept_apart()
 }
 
 test "a missing file or operand exits with 2" with scenarios {
@@ -644,10 +514,8 @@ test "a product keeps its sharp s or final sigma when it's printed" with scenari
     C      Bo       süsswaren        none of their choices
     """
   vendors = al_and_bo("Süßwaren;καφές;SÜSSWAREN", "SÜSSWAREN")
-  expect run_on(b_beside_a, vendors, "Klöße,süsswaren\nKLÖSSE,καφές\n") == CommandResult {
-    stdout: bo_kept_away(rows),
-    stderr: "stalls: competing.csv: warning: no vendor sells \"klöße\"\n",
-  }
+  expect run_on(b_beside_a, vendors, "Klöße,süsswaren\nKLÖSSE,καφές\n")
+    == CommandResult { stdout: bo_kept_away(rows), stderr: unsold_warning("klöße") }
 }
 
 test "every lower-case letter of a product is printed as it is, and every capital in lower case" {
@@ -697,9 +565,7 @@ test "a product is printed as that vendor, that line or the third file first spe
 
     sold = (al + bo).map(mention => mention.product)
     unsold = lines.flat_map(line => line).filter(mention => not sold.has(mention.product))
-    for product in first_spellings(unsold) {
-      warnings.add("stalls: competing.csv: warning: no vendor sells \"{product}\"\n")
-    }
+    for product in first_spellings(unsold) { warnings.add(unsold_warning(product)) }
 
     competing = lines.map(line => as_typed(line)).join("\n")
     run = run_on(b_beside_a, al_and_bo(as_typed(al), as_typed(bo)), competing)
