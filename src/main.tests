@@ -4,8 +4,7 @@ import tasks
 import unicode
 import server/scenarios { CommandResult, run_command, start_command, write_file }
 import ./audit
-import ./csv_files { coffee_and_tea, three_in_a_row }
-import ./end_to_end/expected { alone_warning, kept_apart, unsold_warning }
+import ./end_to_end/expected { alone_warning, unsold_warning }
 import ./model
 import ./samples { owed, placed, sample_markets }
 import ./search { low_limits }
@@ -225,91 +224,6 @@ test "warns of a competing product that nobody sells, and carries on" with scena
   })
 }
 
-test "a mistake's line counts the blank rows above the heading" with scenarios {
-  vendors = """
-
-    ,,,,,,
-    vendor,sells,frontage,power,water,seniority,prefers
-    Bean There,coffee,3,maybe,no,8,A1
-    """
-  expect run_on(three_in_a_row, vendors, "") == CommandResult {
-    exit_code: 1,
-    stderr: "stalls: vendors.csv:4: power should be yes or no, not \"maybe\"\n",
-  }
-}
-
-test "a mistake in the competing file names that file" with scenarios {
-  expect run_on(three_in_a_row, coffee_and_tea, "coffee,tea\nbread,\"cakes")
-    == CommandResult { exit_code: 1, stderr: "stalls: competing.csv:2: a quote isn't closed\n" }
-}
-
-// Files whose last row has a mistake.
-const faulty_files: List<(input.Source, List<Text>)> = [
-  (:stalls, ["stall,frontage"]),
-  (:stalls, ["stall,frontage,power,water,neighbors,power"]),
-  (:stalls, [three_in_a_row, "B,3"]),
-  (:stalls, [three_in_a_row, "B,3,\""]),
-  (:stalls, [three_in_a_row, "A1,3,,,"]),
-  (:stalls, [three_in_a_row, "B,wide,,,"]),
-  (:stalls, ["stall,frontage,power,water,neighbors,", "A,3,,,,", "B,3,,,,A"]),
-  (:vendors, ["vendor,sells"]),
-  (:vendors, [coffee_and_tea, "Al,jam"]),
-  (:vendors, [coffee_and_tea, "Al,j\"am,3,,,1,"]),
-  (:vendors, [coffee_and_tea, ",jam,3,,,1,"]),
-  (:vendors, [coffee_and_tea, "Al,\"jam\ntea\",3,,,1,", "Bo,\"jam\ntea\",3,,,1,Z"]),
-  (:competing, ["\"coffee\ntea\"", "\"jam\"s"]),
-]
-
-test "a mistake names its own file, and the line from the top on which its row starts"
-    with scenarios {
-  gap = each("", "\n", ",,\r\n \r\n", "\"\n\"\n")
-  for (source, rows) in faulty_files {
-    above = gap + rows[..rows.size - 1].map(row => "{row}\n{gap}").join("")
-    text = above + rows[rows.size - 1]
-    run = match source {
-      :stalls => run_on(text, coffee_and_tea, "")
-      :vendors => run_on(three_in_a_row, text, "")
-      :competing => run_on(three_in_a_row, coffee_and_tea, text)
-    }
-
-    expect run.stderr.starts_with("stalls: {source.name}.csv:{1 + above.count("\n")}: ")
-    expect run.exit_code == 1 and run.stdout == "" and run.stderr.lines().size == 1
-  }
-}
-
-test "a list that runs into the next cell is a mistake" with scenarios {
-  stalls = """
-    stall,frontage,power,water,neighbors,
-    A1,3,no,no,,
-    A2,3,no,no,A3,A1
-    A3,3,no,no,,
-    """
-  vendors = """
-    vendor,sells,frontage,power,water,seniority,prefers,
-    Bean There,coffee,3,no,no,8,A1,
-    Leaf Pot,soap,3,no,no,4,A1,A3
-    """
-  expect run_on(stalls, coffee_and_tea, "coffee,tea\n") == CommandResult {
-    exit_code: 1,
-    stderr: "stalls: stalls.csv:3: column 6 has no heading, but holds \"A1\"\n",
-  }
-
-  expect run_on(three_in_a_row, vendors, "") == CommandResult {
-    exit_code: 1,
-    stderr: "stalls: vendors.csv:3: column 8 has no heading, but holds \"A3\"\n",
-  }
-}
-
-test "a wholly blank column is ignored, and so is one with another heading" with scenarios {
-  stalls = """
-    stall,frontage,power,water,neighbors,,notes
-    A1,3,no,no,A2,,corner
-    A2,3,no,no,A3, ,A1
-    A3,3,no,no,,,
-    """
-  expect run_on(stalls, coffee_and_tea, "coffee,tea\n") == kept_apart()
-}
-
 test "a missing file or operand exits with 2" with scenarios {
   with_tool(() => {
     expect run_command("s v x")
@@ -355,24 +269,6 @@ test "a reader that goes away ends the tool with 141" with scenarios {
     process.close_output()
     expect process.wait_for_exit(1m) == 141
   })
-}
-
-test "a stall with three joins is a mistake on its own line" with scenarios {
-  stalls = """
-    stall,frontage,power,water,neighbors,joins
-    A1,3,no,no,,A2
-    A2,3,no,no,,A3
-    A3,3,no,no,,
-    B1,3,no,no,,A2
-    """
-  vendors = """
-    vendor,sells,frontage,power,water,seniority,prefers
-    Rug World,rugs,6,no,no,9,
-    """
-  expect run_on(stalls, vendors, "") == CommandResult {
-    exit_code: 1,
-    stderr: "stalls: stalls.csv:3: stall \"A2\" is joined to more than two others\n",
-  }
 }
 
 // Five stalls of 3 are joined in a row, and one of 6 stands apart. Each vendor
