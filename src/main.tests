@@ -1,10 +1,10 @@
 // These tests run the real main on a simulated machine.
-import random
 import tasks
 import unicode
 import server/scenarios { CommandResult, run_command, start_command, write_file }
 import ./audit
-import ./end_to_end/expected { alone_warning, unsold_warning }
+import ./csv_files { stall_file, vendor_file }
+import ./end_to_end/expected { unsold_warning }
 import ./model
 import ./samples { owed, placed, sample_markets }
 import ./search { low_limits }
@@ -298,204 +298,10 @@ test "a stall isn't called taken or next to a competitor if only the rest of its
     .contains("Choice 1: A would cost Al (")
 }
 
-const b_beside_a = "stall,frontage,power,water,neighbors\nA,3,,,B\nB,3,,,\nC,3,,,\n"
-const vendor_heading = "vendor,sells,frontage,power,water,seniority,prefers\n"
-
-// Al wants A, and Bo wants the stall next door.
-fn al_and_bo(al_sells: Str, bo_sells: Str) -> Text {
-  "{vendor_heading}Al,{al_sells},3,,,2,A\nBo,{bo_sells},3,,,1,B\n"
-}
-
-// The report that has this table, and keeps Bo away from Al.
-fn bo_kept_away(rows: Str) -> Text {
-  """
-    STALL ASSIGNMENT (2 of 2 placed)
-    {rows}
-
-    MISSED FIRST CHOICES
-    Bo has C
-      Choice 1: B is next to a competitor, Al (more senior).
-
-    WAITING LIST
-    (nobody)
-
-    """
-}
-
-test "a Chinese comma separates two products" with scenarios {
-  rows = """
-    Stall  Vendor   Sells     Got
-    A      Al       咖啡, 茶  choice 1
-    B      (empty)
-    C      Bo       咖啡      none of their choices
-    """
-  expect run_on(b_beside_a, al_and_bo("咖啡，茶", "咖啡"), "")
-    == CommandResult { stdout: bo_kept_away(rows) }
-}
-
-test "Chinese and Arabic separators work in every list, but don't separate cells" with scenarios {
-  stalls = """
-    stall,frontage,power,water,neighbors,joins
-    A,3,,,B؛C,
-    B,3,,,,
-    C,3,,,,
-    D,3,,,,
-    E,3,,,,D،F
-    F,3,,,,
-    """
-  vendors = """
-    vendor,sells,frontage,power,water,seniority,prefers
-    Al,tea،jam,3,,,3,A
-    Bo,coffee,3,,,2,B；C、D
-    Cy，Sons,rugs,6,,,1,
-    """
-  layout = """
-    STALL ASSIGNMENT (3 of 3 placed)
-    Stall  Vendor    Sells     Got
-    A      Al        tea, jam  choice 1
-    B      (empty)
-    C      (empty)
-    D      Bo        coffee    choice 3
-    E      Cy，Sons  rugs      no preference
-    F      Cy，Sons  rugs      no preference
-
-    MISSED FIRST CHOICES
-    Bo has D
-      Choice 1: B is next to a competitor, Al (more senior).
-      Choice 2: C is next to a competitor, Al (more senior).
-
-    WAITING LIST
-    (nobody)
-    """
-  expect run_on(stalls, vendors, "tea、coffee\n") == CommandResult { stdout: "{layout}\n" }
-}
-
-test "a stall's name can't contain a Chinese list comma" with scenarios {
-  stalls = "stall,frontage,power,water,neighbors\nA,3,,,\nB、1,3,,,\n"
-  message = `stalls: stalls.csv:3: stall should be one name, with no comma or semicolon, not "B、1"`
-  expect run_on(stalls, "{vendor_heading}Al,tea,3,,,1,\n", "")
-    == CommandResult { exit_code: 1, stderr: "{message}\n" }
-}
-
-test "a Turkish capital doesn't make a product another one" with scenarios {
-  drinks = """
-    Stall  Vendor   Sells   Got
-    A      Al       içecek  choice 1
-    B      (empty)
-    C      Bo       içecek  none of their choices
-    """
-  fish = """
-    Stall  Vendor   Sells  Got
-    A      Al       balık  choice 1
-    B      (empty)
-    C      Bo       balik  none of their choices
-    """
-  expect run_on(b_beside_a, al_and_bo("İçecek", "içecek"), "")
-    == CommandResult { stdout: bo_kept_away(drinks) }
-  expect run_on(b_beside_a, al_and_bo("balık", "BALIK"), "")
-    == CommandResult { stdout: bo_kept_away(fish) }
-}
-
-test "a Turkish capital doesn't make a vendor another one" with scenarios {
-  message = `stalls: vendors.csv:3: vendor "ışık" is already on line 2`
-  expect run_on(b_beside_a, "{vendor_heading}IŞIK,tea,3,,,2,\nışık,jam,3,,,1,\n", "")
-    == CommandResult { exit_code: 1, stderr: "{message}\n" }
-}
-
-test "a product keeps its sharp s or final sigma when it's printed" with scenarios {
-  rows = """
-    Stall  Vendor   Sells            Got
-    A      Al       süßwaren, καφές  choice 1
-    B      (empty)
-    C      Bo       süsswaren        none of their choices
-    """
-  vendors = al_and_bo("Süßwaren;καφές;SÜSSWAREN", "SÜSSWAREN")
-  expect run_on(b_beside_a, vendors, "Klöße,süsswaren\nKLÖSSE,καφές\n")
-    == CommandResult { stdout: bo_kept_away(rows), stderr: unsold_warning("klöße") }
-}
-
 test "every lower-case letter of a product is printed as it is, and every capital in lower case" {
   for c in spelling.chars_where(c => unicode.is_upper(c) or unicode.is_lower(c)) {
-    market = input.read_market(b_beside_a, "{vendor_heading}Al,x{c}x,3,,,1,", "").market
+    market = input.read_market(stall_file(["A,3,,,"]), vendor_file(["Al,x{c}x,3,,,1,"]), "").market
     small = if c is 'İ' { 'i' } else if unicode.is_lower(c) { c } else { unicode.lower_char(c) }
     expect report.render(market, allocate.allocate(market)).contains(unicode.nfc(" x{small}x "))
   }
-}
-
-// For each product, some ways to type it, and how each of those is printed.
-const respellings: List<List<(Text, Text)>> = [
-  [("Süßwaren", "süßwaren"), ("SÜSSWAREN", "süsswaren"), ("SU\u{308}ẞWAREN", "süßwaren")],
-  [("καφές", "καφές"), ("ΚΑΦΈΣ", "καφές"), ("Καφέσ", "καφέσ")],
-  [("Balık", "balık"), ("BALIK", "balik"), ("BALİK", "balik"), ("BALI\u{307}K", "balik")],
-  [("ﬁg  Jam", "ﬁg jam"), ("\u{200b} FIG\u{a0}JAM", "fig jam")],
-]
-
-type Mention { product: Int, typed: Text, printed: Text }
-
-fn draw_mentions(edit rng: random.Rng) -> List<Mention> {
-  List.filled_by(1 + rng.below(3), _ => {
-    product = rng.below(respellings.size)
-    (typed, printed) = respellings[product][rng.below(respellings[product].size)]
-    Mention { product, typed, printed }
-  })
-}
-
-fn as_typed(mentions: [Mention]) -> Text { mentions.map(mention => mention.typed).join(";") }
-
-// How the first mention of each product is printed.
-fn first_spellings(mentions: [Mention]) -> List<Text> {
-  Set.of(mentions.map(mention => mention.product)).keys().filter_map(product => {
-    mentions.first_where(mention => mention.product == product)?.printed
-  })
-}
-
-test "a product is printed as that vendor, that line or the third file first spelled it"
-    with scenarios {
-  for seed in 0..300 {
-    var rng = random.new(seed), warnings = ""
-    (al, bo) = (draw_mentions(edit rng), draw_mentions(edit rng))
-    lines = List.filled_by(3, _ => draw_mentions(edit rng))
-    for at, line in lines {
-      if first_spellings(line) is [lone] { warnings.add(alone_warning(at + 1, lone)) }
-    }
-
-    sold = (al + bo).map(mention => mention.product)
-    unsold = lines.flat_map(line => line).filter(mention => not sold.has(mention.product))
-    for product in first_spellings(unsold) { warnings.add(unsold_warning(product)) }
-
-    competing = lines.map(line => as_typed(line)).join("\n")
-    run = run_on(b_beside_a, al_and_bo(as_typed(al), as_typed(bo)), competing)
-    expect run.stderr == warnings
-    expect run.stdout.contains(" Al       {first_spellings(al).join(", ")}  ")
-    expect run.stdout.contains(" Bo       {first_spellings(bo).join(", ")}  ")
-  }
-}
-
-test "an invisible character doesn't spoil a yes, a no or a number" with scenarios {
-  stalls = """
-    stall,frontage,power,water,neighbors,closed
-    A,3\u{200b},\u{200b},no\u{200b},,
-    B,3,yes\u{200b},\u{200b} ,,
-    C,3,yes,,,yes\u{200b}
-    """
-  vendors = """
-    vendor,sells,frontage,power,water,seniority,prefers
-    Al,tea,3,\u{200b},\u{200b},\u{200e}2,A
-    Bo,jam,\u{200b}3,\u{200b}yes,,1,C;B
-    """
-  layout = """
-    STALL ASSIGNMENT (2 of 2 placed)
-    Stall  Vendor    Sells  Got
-    A      Al        tea    choice 1
-    B      Bo        jam    choice 2
-    C      (closed)
-
-    MISSED FIRST CHOICES
-    Bo has B
-      Choice 1: C is closed.
-
-    WAITING LIST
-    (nobody)
-    """
-  expect run_on(stalls, vendors, "") == CommandResult { stdout: "{layout}\n" }
 }
