@@ -1,39 +1,17 @@
 // These tests run the real main on a simulated machine.
-import tasks
-import unicode
 import server/scenarios { CommandResult, run_command, start_command, write_file }
 import ./audit
-import ./csv_files { stall_file, vendor_file }
+import ./csv_files { five_stalls, six_vendors, stall_file, vendor_file }
 import ./end_to_end/expected { unsold_warning }
 import ./model
 import ./samples { owed, placed, sample_markets }
-import ./search { low_limits }
 import ./spelling
-
-const stalls_file = """
-  stall,frontage,power,water,neighbors
-  A,3,yes,no,B
-  B,3,no,no,C
-  C,3,no,no,
-  D,4,no,no,
-  E,2,no,no,
-  """
-
-const vendors_file = """
-  vendor,sells,frontage,power,water,seniority,prefers
-  Fay,fish,4.5,no,yes,1,
-  Al,coffee,3,yes,no,9,E;A
-  Bo,rugs,4,no,no,8,
-  Cy,tea,3,no,no,8,A;B;D;C
-  Di,tea,3,no,no,2,B
-  Ed,jam,2,no,no,2,E
-  """
 
 fn with_tool(scene: fn()) {
   scenarios.run(
     main,
     autostart: false,
-    files: [("s", stalls_file), ("v", vendors_file), ("c", "coffee,tea\n")],
+    files: [("s", five_stalls), ("v", six_vendors), ("c", "coffee,tea\n")],
     scene,
   )
 }
@@ -99,61 +77,6 @@ test "the command prints the README's layout of what the files say, with true re
   })
 }
 
-// This leaves out the simulated machine, so that it can try many more markets.
-test "every printed sentence is true of the files, whether or not searches give up" {
-  set_time_limit(120s)
-  var reports = ""
-  for seed, market in sample_markets(3000) {
-    files = spelling.files_of(market, seed)
-    as_read = input.read_market(files.stalls, files.vendors, files.competing).market
-    for limits in [none, some(low_limits())] {
-      outcomes = allocate.allocate(as_read, limits)
-      text = report.render(as_read, outcomes)
-      expect audit.check_report(market, text) == allocate.layout_of(outcomes)
-      reports.add(text)
-    }
-  }
-
-  // Each way of wording a reason came up.
-  for words in [
-    "is too narrow, has no power and has no water",
-    "went to",
-    "is next to a competitor,",
-    "(more senior)",
-    "but listed earlier",
-    "in a tie",
-    "or one of 2 others",
-    "and 2 others)",
-    "(needs power) or",
-    "(outranks a vendor",
-    "No stall has",
-    "No pitch has",
-    "Every pitch with",
-    "is in no pitch with",
-    ") or next to a competitor",
-    "is closed.",
-    "is in no open pitch with",
-    "is closed (",
-    ") or closed (",
-    "), next to a competitor",
-    "Making room would cost",
-    "Making room would strand",
-    "might be possible",
-    "but that rests on",
-  ] {
-    expect reports.contains(words)
-  }
-}
-
-test "a sample market is printed just as its files are" {
-  for seed, market in sample_markets(100) {
-    files = spelling.files_of(market, seed)
-    as_read = input.read_market(files.stalls, files.vendors, files.competing).market
-    expect report.render(market, allocate.allocate(market))
-      == report.render(as_read, allocate.allocate(as_read))
-  }
-}
-
 test "says who a stall was saved for" with scenarios {
   with_tool(() => {
     write_file("s", "stall,frontage,power,water,neighbors\nA,3,y,,\nB,3,y,y,\nC,3,,,\n")
@@ -172,42 +95,9 @@ test "says who a stall was saved for" with scenarios {
   })
 }
 
-test "admits it when the search gave up" {
-  market = input.read_market(
-    "stall,frontage,power,water,neighbors\nA,3,,,B\nB,3,,,C\nC,3,,,D\nD,3,,,\n",
-    "vendor,sells,frontage,power,water,seniority,prefers\nAl,tea,3,,,2,\nBo,tea,3,,,1,B\n",
-    "",
-  ).market
-
-  expect report.render(market, allocate.allocate(market, low_limits())).contains(
-    "Choice 1: B might be possible, but the search reached its limit without finding a way."
-  )
-}
-
-// The only search that gives up is the one for Cy, before the first turn. Had Cy fitted, Di
-// wouldn't.
-test "admits it when a search gave up while the first guarantees were worked out" {
-  market = input.read_market(
-    "stall,frontage,power,water,neighbors\nA,3,y,,B;C\nB,2,y,,C\nC,3,y,,\n",
-    """
-      vendor,sells,frontage,power,water,seniority,prefers
-      Al,jam,2,,,4,C
-      Bo,tea,2,,,3,A;B
-      Cy,tea,2,,,2,
-      Di,pies,3,y,,1,
-      """,
-    "",
-  ).market
-
-  reason = "Choice 1: A would strand Di (needs power)"
-  expect report.render(market, allocate.allocate(market)).contains("{reason}.\n")
-  expect report.render(market, allocate.allocate(market, low_limits()))
-    .contains("{reason}, but that rests on a search that reached its limit.\n")
-}
-
 test "a mistake names its file and line, and prints no layout" with scenarios {
   with_tool(() => {
-    write_file("v", "{vendors_file}\nGus,pies,3,no,no,1,Z\n")
+    write_file("v", "{six_vendors}\nGus,pies,3,no,no,1,Z\n")
     expect run_command("s v c") == CommandResult {
       exit_code: 1,
       stderr: "stalls: v:8: prefers lists \"Z\", but there's no such stall\n",
@@ -235,31 +125,12 @@ test "a missing file or operand exits with 2" with scenarios {
 
 test "a name can't add a line or control the terminal" with scenarios {
   with_tool(() => {
-    write_file("v", "{vendors_file}\n\"G\u{1b}[2J\nus\",pies,9,no,no,0,\n")
+    write_file("v", "{six_vendors}\n\"G\u{1b}[2J\nus\",pies,9,no,no,0,\n")
     expect run_command("s v c").stdout.contains("\n3. G\u{fffd}[2J\u{fffd}us\n")
 
     // With a place, the name is in the table instead.
-    write_file("v", "{vendors_file}\n\"G\u{1b}[2J\nus\",pies,2,no,no,0,\n")
+    write_file("v", "{six_vendors}\n\"G\u{1b}[2J\nus\",pies,2,no,no,0,\n")
     expect run_command("s v c").stdout.contains("\nB      G\u{fffd}[2J\u{fffd}us  pies")
-  })
-}
-
-// Changes one byte of a valid file, or truncates the file there.
-test "damaged input gives a layout or a mistake" (is_stalls: Bool, position: u16, new_byte: u8?) {
-  var bytes = copy (if is_stalls { stalls_file } else { vendors_file }).bytes
-  index = Int(position) % bytes.size
-  if new_byte is some(byte) { bytes[index] = byte } else { bytes.truncate(index) }
-  text = bytes.utf8_lossy()
-  _ = tasks.isolated(limits: tasks.Limits { cpu: :total(1s), memory: 1 << 28 }, () => {
-    reading = input.read_market(
-      if is_stalls { text } else { stalls_file },
-      if is_stalls { vendors_file } else { text },
-      "coffee,tea",
-    ) catch _ {
-      return 0
-    }
-
-    report.render(reading.market, allocate.allocate(reading.market)).size
   })
 }
 
@@ -269,39 +140,4 @@ test "a reader that goes away ends the tool with 141" with scenarios {
     process.close_output()
     expect process.wait_for_exit(1m) == 141
   })
-}
-
-// Five stalls of 3 are joined in a row, and one of 6 stands apart. Each vendor
-// is "name,sells,frontage,prefers".
-fn report_on_a_row(vendors: [Str]) -> Text {
-  market = input.read_market(
-    "stall,frontage,power,water,neighbors,joins\nA,3,,,,B\nB,3,,,,C\nC,3,,,,D\nD,3,,,,E\nE,3,,,,\n"
-      + "F,6,,,,\n",
-    "seniority,power,water,vendor,sells,frontage,prefers\n{vendors.map(v => "1,,,{v}\n").join("")}",
-    "",
-  ).market
-
-  report.render(market, allocate.allocate(market))
-}
-
-test "a reason covers the whole of a senior's pitch, wherever it ends up" {
-  seniors: List<Str> = ["Al,rugs,6,B", "Bo,soap,3,A"]
-  expect report_on_a_row(seniors + ["Cy,{each("jam", "rugs")},3,C"]).contains("C went to Al (")
-  expect report_on_a_row(seniors + ["Cy,rugs,3,D"]).contains("D is next to a competitor, Al (")
-
-  // Al only shifts into C after Cy's turn.
-  expect report_on_a_row(["Al,rugs,6,B", "Cy,rugs,3,C", "Di,soap,3,A"]).contains("C went to Al (")
-}
-
-test "a stall isn't called taken or next to a competitor if only the rest of its pitch is" {
-  expect report_on_a_row([each("Al,jam,3,B", "Al,rugs,3,C"), "Bo,rugs,6,A"])
-    .contains("Choice 1: A would cost Al (")
-}
-
-test "every lower-case letter of a product is printed as it is, and every capital in lower case" {
-  for c in spelling.chars_where(c => unicode.is_upper(c) or unicode.is_lower(c)) {
-    market = input.read_market(stall_file(["A,3,,,"]), vendor_file(["Al,x{c}x,3,,,1,"]), "").market
-    small = if c is 'İ' { 'i' } else if unicode.is_lower(c) { c } else { unicode.lower_char(c) }
-    expect report.render(market, allocate.allocate(market)).contains(unicode.nfc(" x{small}x "))
-  }
 }
