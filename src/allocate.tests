@@ -208,7 +208,7 @@ fn check_stands_in_the_way(market: Market, layout: [Pitch?], wish: Demand, senio
 fn check_obstacle(market: Market, layout: [Pitch?], wish: Demand, obstacle: Obstacle) {
   (vendor, wanted) = wish
   match obstacle {
-    :undecided | :unconfirmed(_) => panic("a small market never reaches the search limit")
+    :undecided | :unconfirmed(_) => panic("only a firm reason can be checked")
     :unsuitable => expect not can_fit(market, [wish])
     :taken(holder) => {
       expect layout[holder] is some(pitch) and wanted is some(stall) and pitch.has(stall)
@@ -236,24 +236,44 @@ fn check_obstacle(market: Market, layout: [Pitch?], wish: Demand, obstacle: Obst
   }
 }
 
-test "every missed choice and every wait has a reason, which is true of the final layout" {
-  set_time_limit(120s)
-  for market in sample_markets() {
-    outcomes = allocate(market)
-    layout = layout_of(outcomes)
-    for vendor, outcome in outcomes {
-      choices = market.vendors[vendor].choices
-      match outcome {
-        :waiting(obstacle) => check_obstacle(market, layout, (vendor, none), obstacle)
-        :placed(pitch, missed) => {
-          expect missed.size == (choices.find_where(stall => pitch.has(stall)) else choices.size)
-          for rank, obstacle in missed {
-            check_obstacle(market, layout, (vendor, choices[rank]), obstacle)
-          }
-        }
+// Each place or choice that was refused, with what was said to be in its way. It also checks that a
+// placed vendor has an obstacle for just the choices above the one that they got.
+fn refusals(market: Market, outcomes: [Outcome]) -> List<(Demand, Obstacle)> {
+  var refused = List<(Demand, Obstacle)>()
+  for vendor, outcome in outcomes {
+    choices = market.vendors[vendor].choices
+    match outcome {
+      :waiting(obstacle) => refused.push(((vendor, none), obstacle))
+      :placed(pitch, missed) => {
+        expect missed.size == (choices.find_where(stall => pitch.has(stall)) else choices.size)
+        for rank, obstacle in missed { refused.push(((vendor, choices[rank]), obstacle)) }
       }
     }
   }
+
+  refused
+}
+
+fn admits_limit(obstacle: Obstacle) -> Bool { obstacle is :undecided | :unconfirmed(_) }
+
+// Checks each reason that doesn't admit to a limit, and returns whether that was all of them.
+fn check_reasons(market: Market, outcomes: [Outcome]) -> Bool {
+  layout = layout_of(outcomes)
+  var are_all_firm = true
+  for (wish, obstacle) in refusals(market, outcomes) {
+    if admits_limit(obstacle) {
+      are_all_firm = false
+    } else {
+      check_obstacle(market, layout, wish, obstacle)
+    }
+  }
+
+  are_all_firm
+}
+
+test "every missed choice and every wait has a reason, which is true of the final layout" {
+  set_time_limit(120s)
+  for market in sample_markets() { expect check_reasons(market, allocate(market)) }
 }
 
 test "who is placed, and which choice they get, is exactly what the README says" {
@@ -385,20 +405,13 @@ test "a search that gives up says so, and leaves no stall empty that a waiting v
     market = small_market(seed)
     outcomes = allocate(market, low_limits())
     layout = layout_of(outcomes)
-    for vendor, outcome in outcomes {
-      choices = market.vendors[vendor].choices
-      match outcome {
-        :placed(pitch, missed) => {
-          expect missed.size == (choices.find_where(stall => pitch.has(stall)) else choices.size)
-        }
-        :waiting(obstacle) => {
-          if obstacle is :undecided { undecided += 1 }
-          for pitch in every_pitch_for(market, vendor) {
-            var with_them = copy layout
-            with_them[vendor] = pitch
-            expect not market.allows(with_them)
-          }
-        }
+    for ((vendor, wanted), obstacle) in refusals(market, outcomes) {
+      if wanted is not none { continue }
+      if obstacle is :undecided { undecided += 1 }
+      for pitch in every_pitch_for(market, vendor) {
+        var with_them = copy layout
+        with_them[vendor] = pitch
+        expect not market.allows(with_them)
       }
     }
   }
@@ -476,15 +489,6 @@ test "a vendor who is placed late isn't told that an unsuitable choice might be 
   expect allocate(market, low_limits())[1] == :placed([4], [:unsuitable])
 }
 
-fn obstacles_of(outcome: Outcome) -> List<Obstacle> {
-  match outcome {
-    :placed(_, missed) => missed
-    :waiting(obstacle) => [obstacle]
-  }
-}
-
-fn admits_limit(obstacle: Obstacle) -> Bool { obstacle is :undecided | :unconfirmed(_) }
-
 test "a search that gave up never changes a place or a choice unless some reason says so" {
   set_time_limit(120s)
   var changed = 0
@@ -493,9 +497,7 @@ test "a search that gave up never changes a place or a choice unless some reason
     layout = layout_of(outcomes)
     if owed(market, layout, placed(layout)) == model.expected_grants(market) { continue }
     changed += 1
-    expect outcomes
-      .flat_map(outcome => obstacles_of(outcome))
-      .any(obstacle => admits_limit(obstacle))
+    expect refusals(market, outcomes).any(((_, obstacle)) => admits_limit(obstacle))
   }
 
   expect changed > 10
@@ -503,21 +505,7 @@ test "a search that gave up never changes a place or a choice unless some reason
 
 test "a reason that doesn't admit to a limit is true, even if other searches gave up" {
   set_time_limit(120s)
-  for market in sample_markets() {
-    outcomes = allocate(market, low_limits())
-    for vendor, outcome in outcomes {
-      for rank, obstacle in obstacles_of(outcome) {
-        if admits_limit(obstacle) { continue }
-        wanted = if outcome is :waiting(_) {
-          none
-        } else {
-          some(market.vendors[vendor].choices[rank])
-        }
-
-        check_obstacle(market, layout_of(outcomes), (vendor, wanted), obstacle)
-      }
-    }
-  }
+  for market in sample_markets() { _ = check_reasons(market, allocate(market, low_limits())) }
 }
 
 test "a reason that doesn't admit to a limit doesn't rest on a guarantee that a limit changed" {
@@ -526,15 +514,13 @@ test "a reason that doesn't admit to a limit doesn't rest on a guarantee that a 
   for market in sample_markets() {
     outcomes = allocate(market, low_limits())
     guaranteed = model.expected_guarantees(market)
-    for vendor, outcome in outcomes {
-      if outcome is :waiting(obstacle) and market.vendors[vendor].needs_power {
+    for ((vendor, wanted), obstacle) in refusals(market, outcomes) {
+      if wanted is none and market.vendors[vendor].needs_power {
         expect admits_limit(obstacle) or not guaranteed.has(vendor)
       }
 
-      for obstacle in obstacles_of(outcome) {
-        if obstacle is :unconfirmed(_) { unconfirmed += 1 }
-        if obstacle is :reserved(juniors) { expect juniors.all(junior => guaranteed.has(junior)) }
-      }
+      if obstacle is :unconfirmed(_) { unconfirmed += 1 }
+      if obstacle is :reserved(juniors) { expect juniors.all(junior => guaranteed.has(junior)) }
     }
   }
 
@@ -629,22 +615,10 @@ test "exhaustive searches give the README's places and choices, or say that they
     if outcomes != allocate(market, low_limits()) { needed += 1 }
     layout = layout_of(outcomes)
     expect market.allows(layout)
-    if outcomes.flat_map(outcome => obstacles_of(outcome)).any(each => admits_limit(each)) {
+    if check_reasons(market, outcomes) {
+      expect owed(market, layout, placed(layout)) == model.expected_grants(market)
+    } else {
       expect max_steps == 10
-      continue
-    }
-
-    expect owed(market, layout, placed(layout)) == model.expected_grants(market)
-    for vendor, outcome in outcomes {
-      for rank, obstacle in obstacles_of(outcome) {
-        wanted = if outcome is :waiting(_) {
-          none
-        } else {
-          market.vendors[vendor].choices.get(rank)
-        }
-
-        check_obstacle(market, layout, (vendor, wanted), obstacle)
-      }
     }
   }
 

@@ -35,7 +35,7 @@ test "a packing obeys the rules, and the vendors who are blamed really can't all
   for seed in 0..20_000 { expect check_against_every_arrangement(seed, 5000) }
 }
 
-test "the same holds of what's settled with hardly any work" {
+test "packings and blame are right when they're settled with hardly any work" {
   max_passes = Size(each(0, 1, 26))
   for seed in 0..5000 { _ = check_against_every_arrangement(seed, max_passes) }
 }

@@ -52,22 +52,22 @@ test "a plan obeys the rules, and the vendors who are blamed really leave no roo
   for seed in 0..3000 { check_against_every_arrangement(small_market(seed), 1000) }
 }
 
-test "the same holds when counting has to do the work of branching" {
+test "plans and blame are right when counting has to do the work of branching" {
   for seed in 0..3000 { check_against_every_arrangement(small_market(seed), 0) }
 }
 
-test "the same holds when swapping has to do it" {
+test "plans and blame are right when swapping has to do the work of branching" {
   for seed in 0..10_000 { check_against_every_arrangement(small_market(seed), 1) }
 }
 
-test "the same holds where stalls are joined" {
+test "plans and blame are right where stalls are joined" {
   max_branches = Size(each(0, 1, 1000))
   for seed in 0..3000 {
     check_against_every_arrangement(joined_market(seed), max_branches)
   }
 }
 
-test "the same holds of an exhaustive search, which only gives up when its steps run out" {
+test "an exhaustive search's plans and blame are right, unless its steps have run out" {
   max_steps = Size(each(3, 100_000))
   for market in samples.sample_markets(1500) {
     is_settled = check_answers(market, (plan, site, vendor, promise) => {
