@@ -1,4 +1,4 @@
-import ./input
+import ./csv_files { market_of, stall_file, vendor_file }
 import ./market { Stall }
 import ./model
 import ./samples {
@@ -15,11 +15,11 @@ fn stalls_given(
   competing: Str = "",
   limits: Limits? = none,
 ) -> Text {
-  market = input.read_market(
-    "stall,frontage,power,water,neighbors\n{stalls.join("\n")}",
+  market = market_of(
+    stall_file(stalls),
     "seniority,vendor,sells,frontage,power,water,prefers\n{vendors.map(v => "1,{v}\n").join("")}",
     competing,
-  ).market
+  )
 
   pitch_names(market, limits)
 }
@@ -163,12 +163,11 @@ test "vendors shuffle along to leave a powered stall free" {
 }
 
 test "a long row takes a competitor in every other stall, and the rest get a firm reason" {
-  var stalls = "stall,frontage,power,water,neighbors\nS0,3,,,\n"
-  for id in 1..61 { stalls.add("S{id},3,,,S{id - 1}\n") }
-  var vendors = "vendor,sells,frontage,power,water,seniority,prefers\n"
-  for id in 0..40 { vendors.add("V{id},tea,3,,,1,\n") }
+  var stalls = stall_file(["S0,3,,,"]), vendors = vendor_file([])
+  for id in 1..61 { stalls.add("\nS{id},3,,,S{id - 1}") }
+  for id in 0..40 { vendors.add("\nV{id},tea,3,,,1,") }
 
-  outcomes = allocate(input.read_market(stalls, vendors, "").market)
+  outcomes = allocate(market_of(stalls, vendors))
   expect outcomes[..31].all(outcome => outcome is :placed(_, _))
   expect outcomes[31..].all(outcome => outcome is :waiting(:seniors(_)))
 }
@@ -472,19 +471,13 @@ test "a choice whose search gave up doesn't go to a junior instead" {
 
 // The search for Bo gives up, and Bo is only placed at the second try, in a stall that came free.
 test "a vendor who is placed late isn't told that an unsuitable choice might be possible" {
-  market = input.read_market(
-    "stall,frontage,power,water,neighbors\nA,2,y,,\nB,2,y,,\nC,2,y,,\nD,2,y,,B\nE,3,y,,A;D\n",
-    """
-      vendor,sells,frontage,power,water,seniority,prefers
-      Al,jam,2,,,1,B
-      Bo,tea,3,,,1,A
-      Cy,tea,3,y,,1,C
-      Di,tea,3,y,,1,
-      Ed,tea,2,y,,1,C
-      Fay,jam,2,y,,1,
-      """,
-    "",
-  ).market
+  market = market_of(
+    stall_file(["A,2,y,,", "B,2,y,,", "C,2,y,,", "D,2,y,,B", "E,3,y,,A;D"]),
+    vendor_file([
+      "Al,jam,2,,,1,B", "Bo,tea,3,,,1,A", "Cy,tea,3,y,,1,C", "Di,tea,3,y,,1,", "Ed,tea,2,y,,1,C",
+      "Fay,jam,2,y,,1,",
+    ]),
+  )
 
   expect allocate(market, low_limits())[1] == :placed([4], [:unsuitable])
 }
@@ -565,42 +558,23 @@ test "a closed stall doesn't lower the search limit" {
 }
 
 test "a vendor who needs power keeps their place against a junior in a crowded market of 15" {
-  stalls = """
-    stall,frontage,power,water,neighbors,joins
-    S1,3,no,no,,
-    S2,3,no,no,,S1
-    S3,3,no,no,,S2
-    S4,3,yes,no,,S3
-    S5,3,yes,no,,S4
-    S6,3,yes,no,,S5
-    S7,3,yes,no,S1,
-    S8,3,no,no,S2,S7
-    S9,3,no,no,S3,S8
-    S10,3,yes,no,S4,S9
-    S11,3,no,no,S5,S10
-    S12,3,yes,no,S6,S11
-    S13,3,no,no,,
-    S14,3,no,no,,S13
-    S15,3,yes,no,,S14
-    """
-  vendors = """
-    vendor,sells,frontage,power,water,seniority,prefers
-    V1,p8,3,no,no,14,
-    V2,p8,3,no,no,13,
-    V3,p6,3,no,no,12,
-    V4,p4,3,yes,no,11,
-    V5,p0,6,yes,no,10,
-    V6,p9,3,yes,no,9,
-    V7,p4,3,no,no,8,
-    V8,p8,3,no,no,7,
-    V9,p7,6,yes,no,6,
-    V10,p2,6,no,no,5,
-    V11,p3;p9,3,no,no,4,
-    V12,p7;p9,3,yes,no,3,
-    V13,p9,3,yes,no,2,
-    """
+  stalls = stall_file(
+    [
+      "S1,3,no,no,,", "S2,3,no,no,,S1", "S3,3,no,no,,S2", "S4,3,yes,no,,S3", "S5,3,yes,no,,S4",
+      "S6,3,yes,no,,S5", "S7,3,yes,no,S1,", "S8,3,no,no,S2,S7", "S9,3,no,no,S3,S8",
+      "S10,3,yes,no,S4,S9", "S11,3,no,no,S5,S10", "S12,3,yes,no,S6,S11", "S13,3,no,no,,",
+      "S14,3,no,no,,S13", "S15,3,yes,no,,S14",
+    ],
+    ["joins"],
+  )
+  vendors = vendor_file([
+    "V1,p8,3,no,no,14,", "V2,p8,3,no,no,13,", "V3,p6,3,no,no,12,", "V4,p4,3,yes,no,11,",
+    "V5,p0,6,yes,no,10,", "V6,p9,3,yes,no,9,", "V7,p4,3,no,no,8,", "V8,p8,3,no,no,7,",
+    "V9,p7,6,yes,no,6,", "V10,p2,6,no,no,5,", "V11,p3;p9,3,no,no,4,", "V12,p7;p9,3,yes,no,3,",
+    "V13,p9,3,yes,no,2,",
+  ])
   competing = "p6,p7\np4,p8\np8,p9\np7,p3\np0,p9\np8,p3\n"
-  outcomes = allocate(input.read_market(stalls, vendors, competing).market)
+  outcomes = allocate(market_of(stalls, vendors, competing))
   expect outcomes[..12].all(outcome => outcome is :placed(_, _))
   expect outcomes[12] is :waiting(:seniors(_))
 }

@@ -2,8 +2,8 @@
 import ./input
 import ./market { Market }
 
-pub const stall_heading = "stall,frontage,power,water,neighbors"
-pub const vendor_heading = "vendor,sells,frontage,power,water,seniority,prefers"
+const stall_heading = "stall,frontage,power,water,neighbors"
+const vendor_heading = "vendor,sells,frontage,power,water,seniority,prefers"
 
 fn csv_file(heading: Str, more_columns: [Str], rows: [Str]) -> Text {
   heading + more_columns.map(column => ",{column}").join("") + rows.map(row => "\n{row}").join("")

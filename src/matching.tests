@@ -1,4 +1,4 @@
-import ./input
+import ./csv_files { market_of, stall_file, vendor_file }
 import ./market { Market }
 import ./samples { any_stall_for, can_fit, joined_market }
 import ./site { nobody_placed, suitable_options }
@@ -9,20 +9,9 @@ fn shortage_in(market: Market) -> List<VendorId>? {
 }
 
 test "a wide vendor uses up a powered stall, and a vendor who needs none isn't blamed" {
-  stalls = """
-    stall,frontage,power,water,neighbors,joins
-    A1,3,,,,
-    A2,3,yes,,,A1;A3
-    A3,3,,,,
-    B1,3,,,,
-    """
-  vendors = """
-    vendor,sells,frontage,power,water,seniority,prefers
-    Al,jam,3,,,1,
-    Bo,pies,6,yes,,1,
-    Cy,tea,3,yes,,1,
-    """
-  expect shortage_in(input.read_market(stalls, vendors, "").market)?.sorted() == [1, 2]
+  stalls = stall_file(["A1,3,,,,", "A2,3,yes,,,A1;A3", "A3,3,,,,", "B1,3,,,,"], ["joins"])
+  vendors = vendor_file(["Al,jam,3,,,1,", "Bo,pies,6,yes,,1,", "Cy,tea,3,yes,,1,"])
+  expect shortage_in(market_of(stalls, vendors))?.sorted() == [1, 2]
 }
 
 test "a shortage that matching finds is real" {

@@ -1,4 +1,4 @@
-import ./input
+import ./csv_files { market_of, stall_file, vendor_file }
 import ./market { Market }
 import ./samples { any_stall_for, can_fit, joined_market }
 import ./site { nobody_placed, suitable_options }
@@ -10,24 +10,15 @@ fn shortage_in(market: Market) -> List<VendorId>? {
 }
 
 test "two rows of three stalls hold only two pairs, and a vendor elsewhere isn't blamed" {
-  stalls = """
-    stall,frontage,power,water,neighbors,joins
-    A1,3,,,,
-    A2,3,,,,A1;A3
-    A3,3,,,,
-    B1,3,,,,
-    B2,3,,,,B1;B3
-    B3,3,,,,
-    C1,3,,yes,,
-    """
-  vendors = """
-    vendor,sells,frontage,power,water,seniority,prefers
-    Al,fish,3,,yes,1,
-    Bo,rugs,6,,,1,
-    Cy,toys,6,,,1,
-    Di,hats,6,,,1,
-    """
-  expect shortage_in(input.read_market(stalls, vendors, "").market) == [1, 2, 3]
+  stalls = stall_file(
+    [
+      "A1,3,,,,", "A2,3,,,,A1;A3", "A3,3,,,,", "B1,3,,,,", "B2,3,,,,B1;B3", "B3,3,,,,",
+      "C1,3,,yes,,",
+    ],
+    ["joins"],
+  )
+  vendors = vendor_file(["Al,fish,3,,yes,1,", "Bo,rugs,6,,,1,", "Cy,toys,6,,,1,", "Di,hats,6,,,1,"])
+  expect shortage_in(market_of(stalls, vendors)) == [1, 2, 3]
 }
 
 test "a shortage that pricing finds is real" {
