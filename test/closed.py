@@ -1,14 +1,8 @@
 #!/usr/bin/env python3
 """Checks that closing stalls gives the same layout as deleting them, where the search works hard."""
-import os
 import random
-import re
-import subprocess
 
-
-def write(name, lines):
-    with open(name, "w") as file:
-        file.writelines(line + "\n" for line in lines)
+from program import placements, run, write_market
 
 
 def check(stall_count, seed):
@@ -27,16 +21,16 @@ def check(stall_count, seed):
         def names(listed):
             return ";".join(f"S{s}" for s in listed if s not in deleted)
 
-        write("stalls", [f"stall,frontage,power,water,{links},closed"] + [
-            f"S{s},3,{int(s % 10 < 3)},,{names([s - 1] if s % 10 else [])},,{int(s in closed)}"
-            for s in stalls if s not in deleted
-        ])
-        write("vendors", ["vendor,sells,frontage,power,water,seniority,prefers"] + [
-            f"V{v},{details[v]},{names(prefers[v])}" for v in vendors
-        ])
-        write("competing", [f"p{p},p{p + 1}" for p in range(0, 20, 2)])
-        command = [os.environ["PROGRAM"], "stalls", "vendors", "competing"]
-        return re.findall(r"^S(\d+) +V(\d+)", subprocess.check_output(command, text=True), re.M)
+        write_market(
+            [
+                f"S{s},3,{int(s % 10 < 3)},,{names([s - 1] if s % 10 else [])},,{int(s in closed)}"
+                for s in stalls if s not in deleted
+            ],
+            [f"V{v},{details[v]},{names(prefers[v])}" for v in vendors],
+            [f"p{p},p{p + 1}" for p in range(0, 20, 2)],
+            last_stall_columns=f"{links},closed",
+        )
+        return placements(run())
 
     expected = layout(deleted=closed)
     assert expected and layout(deleted=[]) == expected, f"{stall_count} stalls, seed {seed}"

@@ -1,17 +1,13 @@
 #!/usr/bin/env python3
 """Runs the built program on large, crowded markets, and checks what it prints against the files."""
 import itertools
-import os
 import random
 import re
-import subprocess
+from concurrent.futures import ThreadPoolExecutor
+
+from program import placements, run, write_market
 
 ROW_LENGTH = 20
-
-
-def write(name, rows):
-    with open(name, "w") as file:
-        file.writelines(",".join(map(str, row)) + "\n" for row in rows)
 
 
 def check(stall_count, vendor_count, product_count, seed=1):
@@ -27,22 +23,26 @@ def check(stall_count, vendor_count, product_count, seed=1):
     prefers = [rng.sample(range(stall_count), rng.randrange(4)) for _ in needs]
     seniority = [rng.randrange(30) for _ in needs]
 
-    write("stalls", [("stall", "frontage", "power", "water", "neighbors")] + [
-        (f"S{s}", *has[s], f"S{s - 1}" if s % ROW_LENGTH else "") for s in range(stall_count)
-    ])
-    write("vendors", [("vendor", "sells", "frontage", "power", "water", "seniority", "prefers")] + [
-        (f"V{v}", f"p{sells[v]}", *needs[v], seniority[v], ";".join(f"S{s}" for s in prefers[v]))
-        for v in range(vendor_count)
-    ])
-    write("competing", [(f"p{p}", f"p{p + 1}") for p in range(0, product_count, 2)])
+    def row(*cells):
+        return ",".join(map(str, cells))
 
-    command = [os.environ["PROGRAM"], "stalls", "vendors", "competing"]
-    with subprocess.Popen(command, stdout=subprocess.PIPE, text=True) as other_run:
-        report = subprocess.check_output(command, text=True)
-        assert report == other_run.communicate()[0] and other_run.returncode == 0, "two runs differ"
+    write_market(
+        [row(f"S{s}", *has[s], f"S{s - 1}" if s % ROW_LENGTH else "") for s in range(stall_count)],
+        [
+            row(f"V{v}", f"p{sells[v]}", *needs[v], seniority[v], ";".join(f"S{s}" for s in prefers[v]))
+            for v in range(vendor_count)
+        ],
+        [f"p{p},p{p + 1}" for p in range(0, product_count, 2)],
+        last_stall_columns="neighbors",
+    )
+
+    with ThreadPoolExecutor() as pool:
+        other_run = pool.submit(run)
+        report = run()
+        assert report == other_run.result(), "two runs differ"
 
     assignment, missed, waiting = report.split("\n\n")
-    placed = [(int(s), int(v)) for s, v in re.findall(r"^S(\d+) +V(\d+)", assignment, re.M)]
+    placed = placements(assignment)
     vendor_at = dict(placed)
     assert len(vendor_at) == len(placed), "a stall is shared"
 

@@ -1,14 +1,8 @@
 #!/usr/bin/env python3
 """Runs the built program on oversubscribed rows of ten joined stalls, with some wide vendors."""
-import os
 import random
-import re
-import subprocess
 
-
-def write(name, lines):
-    with open(name, "w") as file:
-        file.writelines(line + "\n" for line in lines)
+from program import placements, run, write_market
 
 
 def reaches_limit(stall_count, seed):
@@ -22,19 +16,18 @@ def reaches_limit(stall_count, seed):
     sells = [rng.randrange(20) for _ in vendors]
     family = [product // 2 if is_hard else product for product in sells]
 
-    write("stalls", ["stall,frontage,power,water,neighbors,joins"] + [
-        f"S{s},3,{has_power[s]},,," + (f"S{s - 1}" if s % 10 else "") for s in stalls
-    ])
-    write("vendors", ["vendor,sells,frontage,power,water,seniority,prefers"] + [
-        f"V{v},p{sells[v]},{3 * size[v]},{needs_power[v]},,{rng.randrange(30)},"
-        + ";".join(f"S{s}" for s in rng.sample(stalls, rng.randrange(4)))
-        for v in vendors
-    ])
-    write("competing", [f"p{p},p{p + 1}" for p in range(0, 20, 2) if is_hard])
+    write_market(
+        [f"S{s},3,{has_power[s]},,," + (f"S{s - 1}" if s % 10 else "") for s in stalls],
+        [
+            f"V{v},p{sells[v]},{3 * size[v]},{needs_power[v]},,{rng.randrange(30)},"
+            + ";".join(f"S{s}" for s in rng.sample(stalls, rng.randrange(4)))
+            for v in vendors
+        ],
+        [f"p{p},p{p + 1}" for p in range(0, 20, 2) if is_hard],
+    )
 
-    command = [os.environ["PROGRAM"], "stalls", "vendors", "competing"]
-    report = subprocess.run(command, capture_output=True, text=True, check=True, timeout=20).stdout
-    vendor_at = {int(s): int(v) for s, v in re.findall(r"^S(\d+) +V(\d+)", report, re.M)}
+    report = run(timeout=20)
+    vendor_at = dict(placements(report))
 
     def is_open(pitch, vendor):
         row = pitch[0] // 10

@@ -1,14 +1,8 @@
 #!/usr/bin/env python3
 """Checks that no search gives up in crowded markets of 12 to 15 stalls, in rows that face each other."""
-import os
 import random
-import re
-import subprocess
 
-
-def write(name, lines):
-    with open(name, "w") as file:
-        file.writelines(line + "\n" for line in lines)
+from program import places_and_choices, run, write_market
 
 
 def check(seed):
@@ -28,24 +22,23 @@ def check(seed):
         rng.sample(range(stall_count), 2) if rng.random() < choosy else []
         for _ in range(rng.randint(stall_count - 2, stall_count + 6))
     ]
-    write("vendors", ["vendor,sells,frontage,power,water,seniority,prefers"] + [
+    vendors = [
         f"V{v},{';'.join(rng.sample(products, rng.choice([1, 1, 1, 2])))},"
         + f"{6 if rng.random() < wide else 3},{int(rng.random() < powered)},,1,"
         + ";".join(f"S{s}" for s in choices)
         for v, choices in enumerate(prefers)
-    ])
-    write("competing", [",".join(rng.sample(products, 2)) for _ in products[1:]])
+    ]
+    competing = [",".join(rng.sample(products, 2)) for _ in products[1:]]
 
-    def places_and_choices(rows):
-        write("stalls", ["stall,frontage,power,water,neighbors,joins"] + rows)
-        command = [os.environ["PROGRAM"], "stalls", "vendors", "competing"]
-        report = subprocess.run(command, capture_output=True, text=True, check=True, timeout=20).stdout
+    def answer_for(rows):
+        write_market(rows, vendors, competing)
+        report = run(timeout=20)
         assert "its limit" not in report, f"a search gave up, with seed {seed}"
-        return set(re.findall(r"^S\d+ +(V\d+) .*  (\w.*)$", report, re.M))
+        return places_and_choices(report)
 
     # There's only one right answer, so it can't depend on the order that the search meets stalls in.
-    answer = places_and_choices(stalls)
-    assert answer and answer == places_and_choices(stalls[::-1]), f"the order matters, with seed {seed}"
+    answer = answer_for(stalls)
+    assert answer and answer == answer_for(stalls[::-1]), f"the order matters, with seed {seed}"
 
 
 for seed in range(150):

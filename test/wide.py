@@ -1,22 +1,14 @@
 #!/usr/bin/env python3
 """Checks that one wide vendor doesn't make an easy market of 500 joined stalls slow."""
-import os
 import random
 import re
-import subprocess
+
+from program import places_and_choices, run, write_market
 
 
-def write(name, lines):
-    with open(name, "w") as file:
-        file.writelines(line + "\n" for line in lines)
-
-
-def run(stalls, vendors, competing, timeout):
-    write("stalls", ["stall,frontage,power,water,neighbors,joins"] + stalls)
-    write("vendors", ["vendor,sells,frontage,power,water,seniority,prefers"] + vendors)
-    write("competing", competing)
-    command = [os.environ["PROGRAM"], "stalls", "vendors", "competing"]
-    report = subprocess.run(command, capture_output=True, text=True, check=True, timeout=timeout).stdout
+def settle(stalls, vendors, competing, timeout):
+    write_market(stalls, vendors, competing)
+    report = run(timeout)
     assert "its limit" not in report, "a search gave up"
     return report
 
@@ -31,7 +23,7 @@ def left_of(stall):
 
 PAIRS = [f"p{a},p{b}" for a in range(100) for b in range(a) if a // 10 == b // 10]
 
-report = run(
+report = settle(
     [f"S{s},3,,,,{left_of(s)}" for s in range(500)],
     ["Rugs,rugs,6,,,9,S0"] + [f"V{v},p{v % 100},3,,,1," for v in range(700)],
     PAIRS,
@@ -56,9 +48,6 @@ def check_against_one_stall(seed):
     def stall(s, frontage, neighbors, joins):
         return f"S{s},{frontage},{int(s % 10 >= 7)},,{neighbors},{joins}"
 
-    def places_and_choices(report):
-        return set(re.findall(r"^S\d+ +(V\d+) .*  (\w.*)$", report, re.M))
-
     rest = [
         f"V{v},p{0 if kind == 'one product' else rng.randrange(100)},3,"
         + f"{int(kind == 'power' and rng.random() < 0.3)},,1,"
@@ -71,8 +60,8 @@ def check_against_one_stall(seed):
     merged = [stall(first, 3 * len(pitch), "", "")] + [
         stall(s, 3, f"S{first}" if s == pitch.stop else left_of(s), "") for s in others
     ]
-    wide = run(joined, vendors("" if kind == "no preference" else f"S{first}"), competing, timeout=20)
-    narrow = run(merged, vendors(f"S{first}"), competing, timeout=None)
+    wide = settle(joined, vendors("" if kind == "no preference" else f"S{first}"), competing, timeout=20)
+    narrow = settle(merged, vendors(f"S{first}"), competing, timeout=None)
     assert waiting_list(wide) == waiting_list(narrow) != [], f"seed {seed}"
     assert places_and_choices(wide) == places_and_choices(narrow), f"seed {seed}"
 
