@@ -25,7 +25,9 @@ def write_market(stalls, vendors, competing, last_stall_columns="neighbors,joins
 def run(timeout=None):
     """Returns the report on the market that was last written. Any exit code but 0 fails the test."""
     command = [os.environ["PROGRAM"], "stalls", "vendors", "competing"]
-    return subprocess.run(command, capture_output=True, text=True, check=True, timeout=timeout).stdout
+    finished = subprocess.run(command, capture_output=True, text=True, timeout=timeout)
+    assert finished.returncode == 0, f"exit code {finished.returncode}: {finished.stderr}"
+    return finished.stdout
 
 
 def placements(report):
