@@ -21,6 +21,18 @@ pub fn run_on(stalls: Str, vendors: Str, competing: Str = "") -> CommandResult {
   run
 }
 
+const readme: [u8] = embed "../README.md"
+const example_stalls: [u8] = embed "../example/stalls.csv"
+const example_vendors: [u8] = embed "../example/vendors.csv"
+const example_competing: [u8] = embed "../example/competing.csv"
+
+test "the README shows the example's files, and what they print" {
+  files = [example_stalls, example_vendors, example_competing].map(bytes => bytes.utf8_lossy())
+  run = run_on(files[0], files[1], files[2])
+  expect run.exit_code == 0 and run.stderr == ""
+  for text in files + [run.stdout] { expect readme.contains("```\n{text}```\n") }
+}
+
 // A machine with a good market in the files s, v and c.
 fn with_tool(scene: fn()) {
   scenarios.run(
