@@ -143,50 +143,52 @@ inline fn Search.access(self, vendor: VendorId, stall: StallId) -> Access {
 
 // The chains of moves that lead away from a newcomer.
 type Chains {
-  takers: List<VendorId?>,  // By stall, who would move into it.
-  movers: List<VendorId>,   // The newcomer, and then each vendor whom a taker would displace.
+  takers: List<VendorId?>,     // By stall, who would move into it.
+  movers: List<VendorId>,      // The newcomer, and then each vendor whom a taker would displace.
+  stuck: List<VendorId> = [],  // Those who'd be displaced from their choice, and so can't move.
 }
 
-// Seats the vendor by a chain of moves that ends at an empty stall, found breadth first. A move
-// next to a competitor is only considered once the other moves have run out.
+// Adds a move to a chain, and returns whether that ends it, because the stall is empty.
+inline fn Chains.extend(edit self, plan: Plan, mover: VendorId, stall: StallId) -> Bool {
+  @takers[stall] = mover
+  occupant = plan.vendor_at[stall] else return true
+  if plan.is_fixed(occupant) { @stuck.push(occupant) } else { @movers.push(occupant) }
+  false
+}
+
+// Seats the vendor by a chain of moves that ends at an empty stall.
 fn Search.seat(edit self, newcomer: VendorId) -> DeadEnd? {
   var chains = Chains {
     takers: List<VendorId?>.filled(@site.stall_count(), none),
     movers: [newcomer],
   }
 
-  var last_resorts = Map<StallId, VendorId>()
-  var unreached = copy @site.plainest_first, next = 0
+  empty = @reach_empty_stall(edit chains) else return @explain(chains)
+  @move_along(chains.takers, empty)
+  none
+}
 
+// Extends the chains breadth first. A move next to a competitor is only considered once the other
+// moves have run out.
+fn Search.reach_empty_stall(self, edit chains: Chains) -> StallId? {
+  var last_resorts = Map<StallId, VendorId>(), next = 0
+  var unreached = copy @site.plainest_first
   loop {
     if chains.movers.get(next) is some(mover) {
       next += 1
       for stall in unreached {
         access = @access(mover, stall)
         if access is :beside_rival { _ = last_resorts.get_or_insert(stall, mover) }
-        if access is :clear and @extend(edit chains, mover, stall) { return none }
+        if access is :clear and chains.extend(@plan, mover, stall) { return stall }
       }
     } else {
       last_resorts.retain((stall, _) => chains.takers[stall] is none)
-      stall = last_resorts.keys().min_by(stall => @plan.vendor_at[stall] is not none)
-        else return @explain(chains.movers, unreached)
-      if @extend(edit chains, last_resorts[stall], stall) { return none }
+      stall = try last_resorts.keys().min_by(stall => @plan.vendor_at[stall] is not none)
+      if chains.extend(@plan, last_resorts[stall], stall) { return stall }
     }
 
     unreached.retain(stall => chains.takers[stall] is none)
   }
-}
-
-// Adds a move to a chain. If the stall is empty, it makes that chain's moves and returns true.
-fn Search.extend(edit self, edit chains: Chains, mover: VendorId, stall: StallId) -> Bool {
-  chains.takers[stall] = mover
-  if @plan.vendor_at[stall] is some(occupant) {
-    chains.movers.push(occupant)
-    return false
-  }
-
-  @move_along(chains.takers, stall)
-  true
 }
 
 // Fills the empty stall with its taker, and then the stall that they left, back to the newcomer.
@@ -201,10 +203,11 @@ fn Search.move_along(edit self, takers: [VendorId?], empty: StallId) {
   }
 }
 
-// The movers outnumber the stalls that they reached. Blames them, and what kept them from the rest.
-fn Search.explain(self, movers: [VendorId], unreached: [StallId]) -> DeadEnd {
-  var dead_end = DeadEnd { vendors: Set.of(movers) }
-  for mover in movers {
+// The chains have more vendors than stalls. Blames them, and what kept them from the other stalls.
+fn Search.explain(self, chains: Chains) -> DeadEnd {
+  unreached = @site.plainest_first.filter(stall => chains.takers[stall] is none)
+  var dead_end = DeadEnd { vendors: Set.of(chains.movers + chains.stuck) }
+  for mover in chains.movers {
     for stall in unreached {
       match @access(mover, stall) {
         :beside_fixed(rival) => _ = dead_end.vendors.add(rival)
