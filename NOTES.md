@@ -35,8 +35,8 @@ is guaranteed a place.
   fit without it. Say that Al's choice shuts out Bo, which frees a stall for Cy, who needs power. Cy
   then leaves no room for Di, a junior competitor who needs power too. Al keeps the choice, since Di
   loses to Cy by seniority.
-- The last tie-break settles both powered stalls and stalls for one vendor before the next. So a senior
-  gets one plain stall and not two, even if that puts a junior in a powered stall.
+- The last tie-break, for fewer powered stalls and then fewer stalls, settles both for one vendor before
+  the next. So a senior gets one plain stall and not two, even if that puts a junior in a powered stall.
 - Competing isn't transitive: `coffee,tea` and `tea,juice` let coffee stand next to juice.
 - Joins may form a ring. In a ring of three, every two of the stalls are a joined pair.
 

@@ -27,11 +27,11 @@ import ./site { Site }
 // many comparisons, so a larger market gets fewer branches.
 const comparisons_per_search = 10_000_000
 
-// However small the market. Searches that succeed seldom need more than a few branches, so more
-// would mostly be spent on those that fail.
+// Even the smallest market gets no more. Searches that succeed seldom need more than a few
+// branches, so the rest would be spent on those that fail.
 const most_branches = 5000
 
-// This many steps take a few seconds.
+// A market's exhaustive searches share this many steps, which take a few seconds.
 const steps_per_market = 4_000_000
 
 // At most this many of them are left for the last tie-break, which isn't worth a wait.
@@ -44,11 +44,9 @@ pub data Limits {
 
 pub fn Limits.new(market: Market) -> Limits {
   stall_count = market.open_stall_count()
-  comparisons_per_branch = max(1, market.vendors.size * stall_count)
+  affordable = comparisons_per_search / max(1, market.vendors.size * stall_count)
   Limits {
-    branches: (comparisons_per_search / comparisons_per_branch).clamp(
-      quick_branches, most_branches,
-    ),
+    branches: affordable.clamp(quick_branches, most_branches),
     exhaustive_steps: if stall_count <= exhaustive.max_stalls { steps_per_market } else { 0 },
   }
 }
@@ -129,12 +127,8 @@ fn exhaustive_search(
 ) -> Attempt {
   start = plan.promising(site, vendor, promise)
   if start.options(site, vendor).is_empty() { return :blocked([]) }
-  attempt_of(
-    site,
-    start,
-    vendor,
-    exhaustive.try_all(site, start.all_options(site), edit steps_left),
-  )
+  found = exhaustive.try_all(site, start.all_options(site), edit steps_left)
+  attempt_of(site, start, vendor, found)
 }
 
 fn pack(site: Site, take plan: Plan, newcomer: VendorId, max_branches: Size) -> Attempt {
